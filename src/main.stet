@@ -2,15 +2,21 @@
 import cli
 import io
 import printf
+import ./entry
+import ./fleet
 import ./inventory
 import ./lines { InvalidFile }
 
 // Audits a list of test expectations.
 data Options {
-  tests: cli.File,  // the test inventory, with one path on each line
+  expectations: cli.File,  // the list of known failures and skips
+  tests: cli.File,         // the test inventory, with one path on each line
+  machines: cli.File,      // the platform tags, their groups and the build machines
 }
 
-Options is cli.Cli { tests as "--tests FILE" }
+Options is cli.Cli {
+  expectations as "EXPECTATIONS", tests as "--tests FILE", machines as "--machines FILE"
+}
 
 table Exit  | code: u8 {
   clean     | 0
@@ -33,7 +39,11 @@ fn load<T: Owned>(file: cli.File, parse: fn(Str) -> T fails InvalidFile) -> T {
 
 fn run(options: Options) -> Exit {
   tests = load(options.tests, inventory.parse)
-  Console.print("Checked {tests.size.with_noun("test", "tests")}.")
+  builders = load(options.machines, fleet.parse)
+  entries = load(options.expectations, text => entry.parse_all(text, builders))
+  Console.print(
+    "Checked {entries.size} entries, {tests.size} tests and {builders.machines.size} machines."
+  )
   :clean
 }
 

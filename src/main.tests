@@ -1,15 +1,26 @@
 // These tests run the real main on a simulated machine.
 import server/scenarios { CommandResult, run_command, write_file }
+import ./samples
 
-const command = "--tests tests"
+const command = "list --tests tests --machines machines"
 
 fn with_tool(scene: fn()) {
-  scenarios.run(main, autostart: false, files: [("tests", "a.html\nb.html\n")], scene)
+  scenarios.run(
+    main,
+    autostart: false,
+    files: [
+      ("list", "a.html [ Failure ]\n[ Mac ] b.html [ Skip ]\n"),
+      ("tests", "a.html\nb.html\n"),
+      ("machines", samples.machines),
+    ],
+    scene,
+  )
 }
 
 test "the inputs are counted" with scenarios {
   with_tool(() => {
-    expect run_command(command) == CommandResult { stdout: "Checked 2 tests.\n" }
+    expect run_command(command)
+      == CommandResult { stdout: "Checked 2 entries, 2 tests and 4 machines.\n" }
   })
 }
 
@@ -17,6 +28,16 @@ test "input that can't be used is refused, with its place" with scenarios {
   with_tool(() => {
     expect run_command(command.replace("--tests tests", "--tests gone"))
       == CommandResult { exit_code: 2, stderr: "gone: no such file or folder\n" }
+
+    write_file("list", "[ Mca ] a.html [ Skip ]\nb.html [ Skip ]\nb.html [ ]\n")
+    expect run_command(command) == CommandResult {
+      exit_code: 2,
+      stderr: "list:1: unknown tag or group 'Mca'\nlist:3: the list of results is empty\n",
+    }
+
+    write_file("machines", "")
+    expect run_command(command)
+      == CommandResult { exit_code: 2, stderr: "machines: no machine is declared\n" }
 
     write_file("tests", "a.html\n/\u{1b}b.html\n")
     expect run_command(command) == CommandResult {

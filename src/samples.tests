@@ -1,4 +1,6 @@
 // Inputs that several modules' tests share.
+import ./entry { Entry }
+import ./fleet
 
 // No machine has Win7, and none is both Win and Debug.
 pub const machines = """
@@ -12,3 +14,5 @@ pub const machines = """
   machine win-rel = Win11 Release
   machine linux-dbg = Linux Debug
   """
+
+pub fn entries(text: Str) -> List<Entry> { entry.parse_all(text, fleet.parse(machines)) }

@@ -18,12 +18,14 @@ expect_text() {
   grep -qF -- "$2" "$1" || { echo "expected '$2' in $1, but got: $(cat "$1")"; exit 1; }
 }
 
-printf 'a\nb\n' > in
-echo 'Checked 2 tests.' > expected
-expect_exit 0 "$PROGRAM" --tests in
+printf 'a\nb\n' > tests
+printf 'dimension os = Mac Win\nmachine mac = Mac\nmachine win = Win\n' > machines
+printf '[ Mac ] a [ Skip ]\nb [ Failure ]\n' > list
+echo 'Checked 2 entries, 2 tests and 2 machines.' > expected
+expect_exit 0 "$PROGRAM" list --tests tests --machines machines
 diff expected out
 
-expect_exit 2 "$PROGRAM" --tests missing
+expect_exit 2 "$PROGRAM" missing --tests tests --machines machines
 expect_text err 'no such file or folder'
 
 expect_exit 0 "$PROGRAM" --help

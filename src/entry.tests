@@ -1,0 +1,55 @@
+import ./samples
+
+fn parse_line(text: Str) -> Entry { parse(1, text, fleet.parse(samples.machines)) }
+
+test "every part of a line is read" {
+  text = "crbug.com/12 Bug(ann) https://bugs.example/?id=3 [ Mac Win Release ] fast/dom/ [ Skip ]"
+  expect samples.entries("# top\n\n{text}  # why\n") == [
+    Entry {
+      line: 3,
+      text,
+      path: "fast/dom",
+      has_condition: true,
+      machines: [0, 2],
+      expectation: :skip,
+    },
+  ]
+}
+
+test "an entry with no condition matches every machine" {
+  entry = parse_line(each("a.html [ Pass ]", "[ ] a.html [ Pass ]", "b/1\ta.html\t[Pass]"))
+  expect entry.path == "a.html" and entry.machines == [0, 1, 2, 3] and not entry.has_condition
+}
+
+expect parse_line("[Win] a.html?x=[1] [Skip]").path == "a.html?x=[1]"
+
+test "a line of the wrong shape is refused" {
+  text = each(
+    "a.html",
+    "[ Skip ]",
+    "[ Mac ] [ Skip ]",
+    "[Mac] [Skip]",
+    "[ Mac a.html [ Skip ]",
+    "a.html [ Skip",
+    "a.html [ Skip ] more",
+    "[ Mac ] [ Debug ] a.html [ Skip ]",
+  )
+  expect parse_line(text) fails Invalid { reason: "expected BUG... [ TAG... ] PATH [ RESULT... ]" }
+}
+
+test "a mistyped word is refused" {
+  expect parse_line("Mac a.html [ Skip ]") fails Invalid {
+    reason: "'Mac' comes before the path, and isn't a bug",
+  }
+
+  expect parse_line("fast/a.html fast/b.html [ Skip ]") fails Invalid { .. }
+  expect parse_line("[ Mca ] a.html [ Skip ]") fails Invalid {
+    reason: "unknown tag or group 'Mca'",
+  }
+
+  expect parse_line("a.html [ Fail ]") fails Invalid {
+    reason: "'Fail' isn't Pass, Failure, Timeout, Crash or Skip",
+  }
+
+  expect parse_line("a.html [ ]") fails Invalid { reason: "the list of results is empty" }
+}

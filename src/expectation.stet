@@ -1,0 +1,40 @@
+// What an entry expects of a test.
+import ./lines { Invalid }
+
+// The outcomes that a run may have. A flaky test has more than one.
+pub data Outcomes {
+  pass: Bool = false,
+  failure: Bool = false,
+  timeout: Bool = false,
+  crash: Bool = false,
+}
+
+pub type Expectation = skip | run(Outcomes)
+
+// What's expected of a test that no entry applies to.
+pub const passes: Expectation = :run(Outcomes { pass: true })
+
+pub fn parse(words: [Str]) -> Expectation {
+  if words.is_empty() { fail Invalid { reason: "the list of results is empty" } }
+  if words.all(word => word == "Skip") { return :skip }
+
+  var outcomes = Outcomes {}
+  for word in words {
+    match word {
+      "Pass" => outcomes.pass = true
+      "Failure" => outcomes.failure = true
+      "Timeout" => outcomes.timeout = true
+      "Crash" => outcomes.crash = true
+      "Skip" => fail Invalid { reason: "Skip can't be combined with another result" }
+      else => fail Invalid { reason: "'{word}' isn't Pass, Failure, Timeout, Crash or Skip" }
+    }
+  }
+
+  :run(outcomes)
+}
+
+expect parse(["Pass"]) == passes
+expect parse(["Skip"]) == :skip
+expect parse(["Timeout", "Failure", "Timeout"]) == :run(Outcomes { failure: true, timeout: true })
+expect parse(["Crash"]) == :run(Outcomes { crash: true })
+expect parse(["Failure", "Skip"]) fails Invalid { .. }
