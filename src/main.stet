@@ -2,10 +2,13 @@
 import cli
 import io
 import printf
+import ./audit
 import ./entry
 import ./fleet
 import ./inventory
 import ./lines { InvalidFile }
+import ./report
+import ./suite { Suite }
 
 // Audits a list of test expectations.
 data Options {
@@ -18,9 +21,10 @@ Options is cli.Cli {
   expectations as "EXPECTATIONS", tests as "--tests FILE", machines as "--machines FILE"
 }
 
-table Exit  | code: u8 {
-  clean     | 0
-  bad_input | 2
+table Exit     | code: u8 {
+  clean        | 0
+  has_findings | 1
+  bad_input    | 2
 }
 
 data BadInput { messages: List<Text> }
@@ -41,10 +45,13 @@ fn run(options: Options) -> Exit {
   tests = load(options.tests, inventory.parse)
   builders = load(options.machines, fleet.parse)
   entries = load(options.expectations, text => entry.parse_all(text, builders))
-  Console.print(
-    "Checked {entries.size} entries, {tests.size} tests and {builders.machines.size} machines."
-  )
-  :clean
+  checked = Suite(entries, tests, builders.machines)
+  findings = audit.run(checked)
+  for line in report.lines(options.expectations.text(), checked, findings) {
+    Console.print(printf.replace_control_chars(line))
+  }
+
+  if findings.is_empty() { :clean } else { :has_findings }
 }
 
 fn main() -> u8 {

@@ -17,10 +17,18 @@ fn with_tool(scene: fn()) {
   )
 }
 
-test "the inputs are counted" with scenarios {
+test "a sound list exits with 0" with scenarios {
   with_tool(() => {
     expect run_command(command)
-      == CommandResult { stdout: "Checked 2 entries, 2 tests and 4 machines.\n" }
+      == CommandResult { stdout: "Checked 2 entries, 2 tests and 4 machines: no problems.\n" }
+  })
+}
+
+test "any finding makes the exit code 1" with scenarios {
+  with_tool(() => {
+    write_file("list", "gone.html [ Failure ]")
+    result = run_command(command)
+    expect result.exit_code == 1 and result.stdout.lines().size == 2 and result.stderr == ""
   })
 }
 

@@ -1,6 +1,8 @@
 // Inputs that several modules' tests share.
 import ./entry { Entry }
 import ./fleet
+import ./inventory
+import ./suite { Suite }
 
 // No machine has Win7, and none is both Win and Debug.
 pub const machines = """
@@ -16,3 +18,12 @@ pub const machines = """
   """
 
 pub fn entries(text: Str) -> List<Entry> { entry.parse_all(text, fleet.parse(machines)) }
+
+// `tests` are separated by spaces.
+pub fn suite_of(tests: Str, lines: [Str]) -> Suite {
+  Suite(
+    entries(lines.join("\n")),
+    inventory.parse(tests.replace(" ", "\n")),
+    fleet.parse(machines).machines,
+  )
+}

@@ -3,6 +3,21 @@
 // What follows a ? is a test's variant, as in `play.html?type=video/mp4`, and is taken literally.
 import ./lines { Invalid }
 
+// Whether `path` names the test itself, or a folder that it's in. `a/b` doesn't cover `a/bc.html`.
+pub fn covers(path: Str, test: Str) -> Bool {
+  claim result
+    == (path == "" or path == test or (test.starts_with(path + "/") and not path.has('?')))
+
+  test.starts_with(path) and is_path_end(test, path.size)
+}
+
+// Whether the test's first `end` bytes are a path that covers it.
+pub fn is_path_end(test: Str, end: Size) -> Bool {
+  require end <= test.size
+
+  end == 0 or end == test.size or (test[end] == '/' and not test[..end].has('?'))
+}
+
 pub fn parse_test(written: Str) -> Text {
   path = written.trim_prefix("./")
   (file, _) = path.cut('?')

@@ -21,7 +21,7 @@ expect_text() {
 printf 'a\nb\n' > tests
 printf 'dimension os = Mac Win\nmachine mac = Mac\nmachine win = Win\n' > machines
 printf '[ Mac ] a [ Skip ]\nb [ Failure ]\n' > list
-echo 'Checked 2 entries, 2 tests and 2 machines.' > expected
+echo 'Checked 2 entries, 2 tests and 2 machines: no problems.' > expected
 expect_exit 0 "$PROGRAM" list --tests tests --machines machines
 diff expected out
 

@@ -1,0 +1,54 @@
+// Finds the entries that cover a test by looking up its folders, rather than trying every entry.
+import ./entry { Entry }
+import ./test_paths { covers, is_path_end }
+
+// Whether `positions` are those of exactly the entries that cover the test.
+pub spec fn lists_covering(positions: [Int], entries: [Entry], test: Str) -> Bool {
+  (every at in positions { 0 <= at < entries.size and covers(entries[at].path, test) })
+    and every at, entry in entries {
+      if covers(entry.path, test) { positions.has(at) }
+    }
+}
+
+pub type PathIndex { by_path: Map<Text, List<Int>> }
+
+pub spec fn PathIndex.is_of(self, entries: [Entry]) -> Bool {
+  (every path, positions in @by_path {
+    every at in positions { 0 <= at < entries.size and entries[at].path == path }
+  })
+    and every at, entry in entries {
+      @by_path.get(entry.path) is some(positions) and positions.has(at)
+    }
+}
+
+pub fn PathIndex.new(entries: [Entry]) -> PathIndex {
+  claim result.is_of(entries)
+
+  var index = PathIndex { by_path: Map() }
+  for at, entry in entries {
+    invariant index.is_of(entries[..at])
+
+    index.by_path.get_or_insert(entry.path, []).push(at)
+  }
+
+  index
+}
+
+pub fn PathIndex.covering(self, entries: [Entry], test: Str) -> List<Int> {
+  proved require @is_of(entries)
+  claim lists_covering(result, entries, test)
+
+  var found = List<Int>()
+  for end in 0..test.size + 1 {
+    invariant every at in found { 0 <= at < entries.size and covers(entries[at].path, test) }
+    invariant every at, entry in entries {
+      if entry.path.size < end and covers(entry.path, test) { found.has(at) }
+    }
+
+    if is_path_end(test, end) and @by_path.get(test[..end]) is some(positions) {
+      found.extend(positions)
+    }
+  }
+
+  found
+}

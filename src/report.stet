@@ -1,0 +1,28 @@
+// Words the findings, one to a line, in the FILE:LINE: form that editors follow.
+import ./audit { Findings }
+import ./suite { Suite }
+
+// `file` is the name of the expectations file. The last line is a summary.
+pub fn lines(file: Str, suite: Suite, findings: Findings) -> List<Text> {
+  var notes = List<Text>()
+  for at in findings.vanished { notes.push(vanished_note(suite, at)) }
+  notes.map(note => "{file}:{note}") + [summary(suite, findings)]
+}
+
+fn vanished_note(suite: Suite, at: Int) -> Text {
+  entry = suite.entries[at]
+  "{entry.line}: vanished: no test is at or under {shown_path(entry.path)}"
+}
+
+fn summary(suite: Suite, findings: Findings) -> Text {
+  entries = suite.entries.size.with_noun("entry", "entries")
+  tests = suite.tests.size.with_noun("test", "tests")
+  machines = suite.machines.size.with_noun("machine", "machines")
+  counts = ["{findings.vanished.size.with_commas()} vanished"]
+  verdict = if findings.is_empty() { "no problems" } else { counts.join(", ") }
+  "Checked {entries}, {tests} and {machines}: {verdict}."
+}
+
+fn shown_path(path: Str) -> Str {
+  if path.is_empty() { "*" } else { path }
+}

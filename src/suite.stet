@@ -1,0 +1,61 @@
+// The three inputs together, with each entry's path expanded to its tests.
+import ./entry { Entry }
+import ./fleet { Machine }
+import ./path_index { PathIndex, lists_covering }
+
+// Tests that the same entries cover. They have the same expectations, so each audit looks at a
+// cohort once, however many tests it has. `entries` are positions in the suite's list.
+pub data Cohort { entries: List<Int>, tests: List<Text> }
+
+pub type Suite {
+  pub readonly entries: List<Entry>,
+  pub readonly tests: List<Text>,
+  pub readonly machines: List<Machine>,
+  pub readonly cohorts: List<Cohort>,
+}
+  claim every test in @tests {
+    any cohort in @cohorts { cohort.tests.has(test) }
+  }
+  claim every cohort in @cohorts { cohort.tests.size > 0 }
+  claim every cohort in @cohorts {
+    every test in cohort.tests {
+      @tests.has(test) and lists_covering(cohort.entries, @entries, test)
+    }
+  }
+
+pub fn Suite.new(
+  take entries: List<Entry>,
+  take tests: List<Text>,
+  take machines: List<Machine>,
+) -> Suite {
+  claim result.entries == old entries
+    and result.tests == old tests
+    and result.machines == old machines
+
+  index = PathIndex(entries)
+  var groups = Map<List<Int>, List<Text>>()
+  for at, test in tests {
+    invariant every done in tests[..at] {
+      any _, group in groups { group.has(done) }
+    }
+
+    invariant every _, group in groups { group.size > 0 }
+    invariant every covering, group in groups {
+      every member in group {
+        tests.has(member) and lists_covering(covering, entries, member)
+      }
+    }
+
+    groups.get_or_insert(index.covering(entries, test), []).push(test)
+  }
+
+  cohorts = groups.entry_list().map(group => Cohort { entries: group.key, tests: group.value })
+  Suite { entries, tests, machines, cohorts }
+}
+
+// The position of every entry.
+pub fn Suite.positions(self) -> List<Int> {
+  claim every at: Int { result.has(at) == (0 <= at < @entries.size) }
+
+  List.filled_by(@entries.size, at => at)
+}

@@ -1,0 +1,26 @@
+// Finds the entries whose tests no longer exist.
+import ./path_index { lists_covering }
+import ./suite { Suite }
+import ./test_paths { covers }
+
+pub spec fn has_vanished(suite: Suite, path: Str) -> Bool {
+  every test in suite.tests { not covers(path, test) }
+}
+
+// Returns their positions, in order.
+pub fn find(suite: Suite) -> List<Int> {
+  claim every at in result { 0 <= at < suite.entries.size }
+  claim every at, entry in suite.entries { result.has(at) == has_vanished(suite, entry.path) }
+
+  prove every cohort in suite.cohorts {
+    every at in cohort.entries {
+      0 <= at < suite.entries.size and not has_vanished(suite, suite.entries[at].path)
+    }
+  } by {
+    prove suite.tests.has(cohort.tests[0])
+      and lists_covering(cohort.entries, suite.entries, cohort.tests[0])
+  }
+
+  covering = Set.of(suite.cohorts.flat_map(cohort => cohort.entries))
+  suite.positions().filter(at => not covering.has(at))
+}
