@@ -1,10 +1,36 @@
-// Runs every check on a suite.
-import ./suite { Suite }
-import ./vanished
+// Runs every check on a suite. The claims on `run` are the checker's promises.
+import ./conflicts { Conflict, lists_clashes_of }
+import ./suite { Suite, positions_in }
+import ./vanished { has_vanished }
 
 // Entries and machines are given by their positions in the suite.
-pub data Findings { vanished: List<Int> }
+pub data Findings { conflicts: List<Conflict>, vanished: List<Int> }
 
-pub fn Findings.is_empty(self) -> Bool { @vanished.is_empty() }
+pub fn Findings.is_empty(self) -> Bool { @conflicts.is_empty() and @vanished.is_empty() }
 
-pub fn run(suite: Suite) -> Findings { Findings { vanished: vanished.find(suite) } }
+pub fn run(suite: Suite) -> Findings {
+  claim every at, entry in suite.entries {
+    result.vanished.has(at) == has_vanished(suite, entry.path)
+  }
+
+  claim every conflict in result.conflicts {
+    conflict.is_real(suite) and not result.vanished.has(conflict.later)
+  }
+
+  claim every at in 0..suite.entries.size {
+    result.vanished.has(at) or lists_clashes_of(result.conflicts, suite, at)
+  }
+
+  gone = vanished.find(suite)
+  current = without(positions_in(suite.entries), gone)
+  Findings { conflicts: conflicts.find(suite, current), vanished: gone }
+}
+
+fn without(positions: [Int], unwanted: [Int]) -> List<Int> {
+  claim every at: Int {
+    result.has(at) == (positions.has(at) and not unwanted.has(at))
+  }
+
+  lookup = Set.of(unwanted)
+  positions.filter(at => not lookup.has(at))
+}

@@ -9,7 +9,7 @@ pub data Entry {
   text: Text,  // The line without its comment, for the report.
   path: Text,
   has_condition: Bool,
-  machines: List<Int>,  // The positions in the fleet of those that meet the condition.
+  machines: Set<Int>,  // The positions in the fleet of those that meet the condition.
   expectation: Expectation,
 }
 

@@ -10,7 +10,7 @@ test "every part of a line is read" {
       text,
       path: "fast/dom",
       has_condition: true,
-      machines: [0, 2],
+      machines: Set.of([0, 2]),
       expectation: :skip,
     },
   ]
@@ -18,7 +18,9 @@ test "every part of a line is read" {
 
 test "an entry with no condition matches every machine" {
   entry = parse_line(each("a.html [ Pass ]", "[ ] a.html [ Pass ]", "b/1\ta.html\t[Pass]"))
-  expect entry.path == "a.html" and entry.machines == [0, 1, 2, 3] and not entry.has_condition
+  expect entry.path == "a.html"
+    and entry.machines == Set.of([0, 1, 2, 3])
+    and not entry.has_condition
 }
 
 expect parse_line("[Win] a.html?x=[1] [Skip]").path == "a.html?x=[1]"

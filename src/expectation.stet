@@ -14,6 +14,18 @@ pub type Expectation = skip | run(Outcomes)
 // What's expected of a test that no entry applies to.
 pub const passes: Expectation = :run(Outcomes { pass: true })
 
+pub Expectation is Shown {
+  fn text(self) -> Text {
+    :run(outcomes) = self else return "[ Skip ]"
+    var words = "["
+    if outcomes.pass { words.add(" Pass") }
+    if outcomes.failure { words.add(" Failure") }
+    if outcomes.timeout { words.add(" Timeout") }
+    if outcomes.crash { words.add(" Crash") }
+    words + " ]"
+  }
+}
+
 pub fn parse(words: [Str]) -> Expectation {
   if words.is_empty() { fail Invalid { reason: "the list of results is empty" } }
   if words.all(word => word == "Skip") { return :skip }
@@ -37,4 +49,5 @@ expect parse(["Pass"]) == passes
 expect parse(["Skip"]) == :skip
 expect parse(["Timeout", "Failure", "Timeout"]) == :run(Outcomes { failure: true, timeout: true })
 expect parse(["Crash"]) == :run(Outcomes { crash: true })
+expect parse(["Crash", "Timeout", "Failure", "Pass"]).text() == "[ Pass Failure Timeout Crash ]"
 expect parse(["Failure", "Skip"]) fails Invalid { .. }

@@ -26,12 +26,12 @@ pub fn parse(text: Str) -> Fleet {
   fleet
 }
 
-// Returns the positions of the machines that meet a condition, in order.
-pub fn Fleet.matching(self, condition: [Str]) -> List<Int> {
+// Returns the positions of the machines that meet a condition.
+pub fn Fleet.matching(self, condition: [Str]) -> Set<Int> {
   terms = condition.map(word => copy @term(word))
-  var found = List<Int>()
+  var found = Set<Int>()
   for at, machine in @machines {
-    if machine.meets(terms) { found.push(at) }
+    if machine.meets(terms) { found.add(at) }
   }
 
   found

@@ -26,7 +26,7 @@ test "a sound list exits with 0" with scenarios {
 
 test "any finding makes the exit code 1" with scenarios {
   with_tool(() => {
-    write_file("list", "gone.html [ Failure ]")
+    write_file("list", each("gone.html [ Failure ]", "a.html [ Crash ]\na.html [ Skip ]"))
     result = run_command(command)
     expect result.exit_code == 1 and result.stdout.lines().size == 2 and result.stderr == ""
   })

@@ -34,6 +34,8 @@ pub fn PathIndex.new(entries: [Entry]) -> PathIndex {
   index
 }
 
+pub fn PathIndex.with_path(self, path: Str) -> [Int] { @by_path.get(path) else [] }
+
 pub fn PathIndex.covering(self, entries: [Entry], test: Str) -> List<Int> {
   proved require @is_of(entries)
   claim lists_covering(result, entries, test)
@@ -45,9 +47,7 @@ pub fn PathIndex.covering(self, entries: [Entry], test: Str) -> List<Int> {
       if entry.path.size < end and covers(entry.path, test) { found.has(at) }
     }
 
-    if is_path_end(test, end) and @by_path.get(test[..end]) is some(positions) {
-      found.extend(positions)
-    }
+    if is_path_end(test, end) { found.extend(@with_path(test[..end])) }
   }
 
   found

@@ -1,12 +1,29 @@
 // Words the findings, one to a line, in the FILE:LINE: form that editors follow.
 import ./audit { Findings }
+import ./conflicts { Conflict }
 import ./suite { Suite }
 
 // `file` is the name of the expectations file. The last line is a summary.
 pub fn lines(file: Str, suite: Suite, findings: Findings) -> List<Text> {
   var notes = List<Text>()
+  for conflict in findings.conflicts { notes.push(conflict_note(suite, conflict)) }
   for at in findings.vanished { notes.push(vanished_note(suite, at)) }
   notes.map(note => "{file}:{note}") + [summary(suite, findings)]
+}
+
+fn conflict_note(suite: Suite, conflict: Conflict) -> Text {
+  earlier = suite.entries[conflict.earlier]
+  later = suite.entries[conflict.later]
+  machine = suite.machines[conflict.machines[0]]
+  others = conflict.machines.size - 1
+  var note = "{later.line}: conflict: {shown_path(later.path)} is {later.expectation} here"
+  note.add(" but {earlier.expectation} on line {earlier.line},")
+  note.add(" and both match {machine.name} ({machine.configuration.join(" ")})")
+  if others > 0 {
+    note.add(" and {others.with_noun("other machine", "other machines")}")
+  }
+
+  note
 }
 
 fn vanished_note(suite: Suite, at: Int) -> Text {
@@ -18,7 +35,10 @@ fn summary(suite: Suite, findings: Findings) -> Text {
   entries = suite.entries.size.with_noun("entry", "entries")
   tests = suite.tests.size.with_noun("test", "tests")
   machines = suite.machines.size.with_noun("machine", "machines")
-  counts = ["{findings.vanished.size.with_commas()} vanished"]
+  counts = [
+    findings.conflicts.size.with_noun("conflict", "conflicts"),
+    "{findings.vanished.size.with_commas()} vanished",
+  ]
   verdict = if findings.is_empty() { "no problems" } else { counts.join(", ") }
   "Checked {entries}, {tests} and {machines}: {verdict}."
 }

@@ -32,3 +32,29 @@ test "a variant is a test of its own, and its slashes don't make folders" {
       "list:2: vanished: no test is at or under é.html?type=video",
     ]
 }
+
+test "a conflict names a machine that matches both entries" {
+  expect notes("a.html", ["[ Mac ] a.html [ Failure ]", "[ Debug ] a.html [ Timeout ]"]) == [
+    "list:2: conflict: a.html is [ Timeout ] here but [ Failure ] on line 1, "
+      + "and both match mac-dbg (Mac14 Debug)",
+  ]
+  expect notes("fast/a.html", ["fast/* [ Skip ]", "[ Posix ] fast [ Pass ]"]) == [
+    "list:2: conflict: fast is [ Pass ] here but [ Skip ] on line 1, "
+      + "and both match mac-rel (Mac13 Release) and 2 other machines",
+  ]
+}
+
+test "conditions that overlap only on a machine that doesn't exist don't conflict" {
+  expect notes("a.html", ["[ Win ] a.html [ Failure ]", "[ Debug ] a.html [ Timeout ]"]) == []
+}
+
+test "a more specific path takes precedence, and doesn't conflict" {
+  expect notes("fast/a.html fast/b.html", ["fast/a.html [ Pass ]", "fast/ [ Failure ]"]) == []
+}
+
+test "vanished entries are reported only as vanished" {
+  expect notes("a.html", ["b.html [ Pass ]", "b.html [ Failure ]"]) == [
+    "list:1: vanished: no test is at or under b.html",
+    "list:2: vanished: no test is at or under b.html",
+  ]
+}

@@ -53,9 +53,8 @@ pub fn Suite.new(
   Suite { entries, tests, machines, cohorts }
 }
 
-// The position of every entry.
-pub fn Suite.positions(self) -> List<Int> {
-  claim every at: Int { result.has(at) == (0 <= at < @entries.size) }
+pub fn positions_in<T>(items: [T]) -> List<Int> {
+  claim every at: Int { result.has(at) == (0 <= at < items.size) }
 
-  List.filled_by(@entries.size, at => at)
+  List.filled_by(items.size, at => at)
 }

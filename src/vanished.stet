@@ -1,6 +1,6 @@
 // Finds the entries whose tests no longer exist.
 import ./path_index { lists_covering }
-import ./suite { Suite }
+import ./suite { Suite, positions_in }
 import ./test_paths { covers }
 
 pub spec fn has_vanished(suite: Suite, path: Str) -> Bool {
@@ -22,5 +22,5 @@ pub fn find(suite: Suite) -> List<Int> {
   }
 
   covering = Set.of(suite.cohorts.flat_map(cohort => cohort.entries))
-  suite.positions().filter(at => not covering.has(at))
+  positions_in(suite.entries).filter(at => not covering.has(at))
 }
