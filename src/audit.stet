@@ -1,12 +1,15 @@
 // Runs every check on a suite. The claims on `run` are the checker's promises.
 import ./conflicts { Conflict, lists_clashes_of }
+import ./never_run { NeverRun, never_runs }
 import ./suite { Suite, positions_in }
 import ./vanished { has_vanished }
 
 // Entries and machines are given by their positions in the suite.
-pub data Findings { conflicts: List<Conflict>, vanished: List<Int> }
+pub data Findings { conflicts: List<Conflict>, vanished: List<Int>, never_run: List<NeverRun> }
 
-pub fn Findings.is_empty(self) -> Bool { @conflicts.is_empty() and @vanished.is_empty() }
+pub fn Findings.is_clean(self) -> Bool {
+  @conflicts.is_empty() and @vanished.is_empty() and @never_run.all(found => found.is_deliberate)
+}
 
 pub fn run(suite: Suite) -> Findings {
   claim every at, entry in suite.entries {
@@ -21,9 +24,17 @@ pub fn run(suite: Suite) -> Findings {
     result.vanished.has(at) or lists_clashes_of(result.conflicts, suite, at)
   }
 
+  claim every test in suite.tests {
+    never_runs(suite, test) == any found in result.never_run { found.tests.has(test) }
+  }
+
   gone = vanished.find(suite)
   current = without(positions_in(suite.entries), gone)
-  Findings { conflicts: conflicts.find(suite, current), vanished: gone }
+  Findings {
+    conflicts: conflicts.find(suite, current),
+    vanished: gone,
+    never_run: never_run.find(suite),
+  }
 }
 
 fn without(positions: [Int], unwanted: [Int]) -> List<Int> {

@@ -15,6 +15,7 @@ data Options {
   expectations: cli.File,  // the list of known failures and skips
   tests: cli.File,         // the test inventory, with one path on each line
   machines: cli.File,      // the platform tags, their groups and the build machines
+  all_skips: Bool,         // also list the tests that a skip with no condition disables
 }
 
 Options is cli.Cli {
@@ -47,11 +48,11 @@ fn run(options: Options) -> Exit {
   entries = load(options.expectations, text => entry.parse_all(text, builders))
   checked = Suite(entries, tests, builders.machines)
   findings = audit.run(checked)
-  for line in report.lines(options.expectations.text(), checked, findings) {
+  for line in report.lines(options.expectations.text(), checked, findings, options.all_skips) {
     Console.print(printf.replace_control_chars(line))
   }
 
-  if findings.is_empty() { :clean } else { :has_findings }
+  if findings.is_clean() { :clean } else { :has_findings }
 }
 
 fn main() -> u8 {

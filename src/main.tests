@@ -26,9 +26,26 @@ test "a sound list exits with 0" with scenarios {
 
 test "any finding makes the exit code 1" with scenarios {
   with_tool(() => {
-    write_file("list", each("gone.html [ Failure ]", "a.html [ Crash ]\na.html [ Skip ]"))
+    write_file(
+      "list",
+      each(
+        "gone.html [ Failure ]",
+        "a.html [ Crash ]\na.html [ Skip ]",
+        "[ Posix ] a.html [ Skip ]\n[ Win ] a.html [ Skip ]",
+      ),
+    )
     result = run_command(command)
     expect result.exit_code == 1 and result.stdout.lines().size == 2 and result.stderr == ""
+  })
+}
+
+test "deliberate skips are listed on request, and aren't problems" with scenarios {
+  with_tool(() => {
+    write_file("list", "a.html [ Skip ]")
+    expect run_command("{command} --all-skips") == CommandResult {
+      stdout: "list:1: skipped: a.html is skipped on every machine, by line 1\n"
+        + "Checked 1 entry, 2 tests and 4 machines: no problems.\n",
+    }
   })
 }
 

@@ -1,13 +1,18 @@
 // Words the findings, one to a line, in the FILE:LINE: form that editors follow.
 import ./audit { Findings }
 import ./conflicts { Conflict }
+import ./never_run { NeverRun }
 import ./suite { Suite }
 
 // `file` is the name of the expectations file. The last line is a summary.
-pub fn lines(file: Str, suite: Suite, findings: Findings) -> List<Text> {
+pub fn lines(file: Str, suite: Suite, findings: Findings, all_skips: Bool = false) -> List<Text> {
   var notes = List<Text>()
   for conflict in findings.conflicts { notes.push(conflict_note(suite, conflict)) }
   for at in findings.vanished { notes.push(vanished_note(suite, at)) }
+  for found in findings.never_run {
+    if all_skips or not found.is_deliberate { notes.append(never_run_notes(suite, found)) }
+  }
+
   notes.map(note => "{file}:{note}") + [summary(suite, findings)]
 }
 
@@ -31,15 +36,33 @@ fn vanished_note(suite: Suite, at: Int) -> Text {
   "{entry.line}: vanished: no test is at or under {shown_path(entry.path)}"
 }
 
+fn never_run_notes(suite: Suite, found: NeverRun) -> List<Text> {
+  last = found.skips.last() else panic("a fleet has a machine, and some entry skips the test on it")
+  kind = if found.is_deliberate { "skipped" } else { "never run" }
+  skips = line_list(suite, found.skips)
+  found.tests.map(
+    test => "{suite.entries[last].line}: {kind}: {test} is skipped on every machine, by {skips}"
+  )
+}
+
+// For example, "line 4" or "lines 4, 7 and 9".
+fn line_list(suite: Suite, positions: [Int]) -> Text {
+  numbers = positions.map(at => "{suite.entries[at].line}")
+  if numbers is [only] { return "line {only}" }
+  "lines {numbers[..numbers.size - 1].join(", ")} and {numbers[numbers.size - 1]}"
+}
+
 fn summary(suite: Suite, findings: Findings) -> Text {
   entries = suite.entries.size.with_noun("entry", "entries")
   tests = suite.tests.size.with_noun("test", "tests")
   machines = suite.machines.size.with_noun("machine", "machines")
+  disabled = findings.never_run.sum(found => if found.is_deliberate { 0 } else { found.tests.size })
   counts = [
     findings.conflicts.size.with_noun("conflict", "conflicts"),
     "{findings.vanished.size.with_commas()} vanished",
+    "{disabled.with_commas()} never run",
   ]
-  verdict = if findings.is_empty() { "no problems" } else { counts.join(", ") }
+  verdict = if findings.is_clean() { "no problems" } else { counts.join(", ") }
   "Checked {entries}, {tests} and {machines}: {verdict}."
 }
 

@@ -58,3 +58,34 @@ test "vanished entries are reported only as vanished" {
     "list:2: vanished: no test is at or under b.html",
   ]
 }
+
+test "separate skips of a test and its folder disable it everywhere" {
+  expect notes("fast/a.html fast/b.html", [
+    "[ Mac ] fast/a.html [ Skip ]",
+    "[ Win ] fast/ [ Skip ]",
+    "[ Linux Debug ] fast/a.html [ Skip ]",
+  ]) == ["list:3: never run: fast/a.html is skipped on every machine, by lines 1, 2 and 3"]
+}
+
+test "a skip whose condition has come to match every machine is reported" {
+  expect notes("a.html", ["[ Posix Win11 ] a.html [ Skip ]"])
+    == ["list:1: never run: a.html is skipped on every machine, by line 1"]
+}
+
+test "a test still runs if a more specific entry turns it back on somewhere" {
+  expect notes("fast/a.html", [
+    "[ Posix ] fast/ [ Skip ]",
+    "[ Win ] fast/ [ Skip ]",
+    "[ Linux ] fast/a.html [ Pass ]",
+  ]) == []
+}
+
+test "a skip with no condition is deliberate, unless it was overridden" {
+  expect notes("fast/a.html", ["fast/ [ Skip ]"]) == []
+  expect notes("slow.html fast/a.html fast/b.html", [
+    "* [ Skip ]",
+    "fast/ [ Pass ]",
+    "[ Debug ] fast/a.html [ Skip ]",
+    "[ Release ] fast/a.html [ Skip ]",
+  ]) == ["list:4: never run: fast/a.html is skipped on every machine, by lines 3 and 4"]
+}

@@ -1,0 +1,85 @@
+// Which entries decide a test's expectation on a machine.
+//
+// The spec functions say what a list means, once the entries at the positions `removed` are gone.
+// They try every entry, and share nothing with the code but `covers`.
+import ./expectation { Expectation, passes }
+import ./suite { Cohort, Suite }
+import ./test_paths { covers }
+
+pub spec fn applies(suite: Suite, at: Int, test: Str, machine: Int) -> Bool {
+  0 <= at < suite.entries.size
+    and covers(suite.entries[at].path, test)
+    and suite.entries[at].machines.has(machine)
+}
+
+// Whether the entry applies, and none that applies has a longer path.
+pub spec fn decides(suite: Suite, removed: [Int], at: Int, test: Str, machine: Int) -> Bool {
+  applies(suite, at, test, machine)
+    and not removed.has(at)
+    and every other in 0..suite.entries.size {
+      if applies(suite, other, test, machine) and not removed.has(other) {
+        suite.entries[other].path.size <= suite.entries[at].path.size
+      }
+    }
+}
+
+// Whether the list expects this of the test. It expects several things where entries conflict.
+pub spec fn expects(
+  suite: Suite,
+  removed: [Int],
+  test: Str,
+  machine: Int,
+  expected: Expectation,
+) -> Bool {
+  if any at in 0..suite.entries.size { applies(suite, at, test, machine) and not removed.has(at) } {
+    any at, entry in suite.entries {
+      decides(suite, removed, at, test, machine) and entry.expectation == expected
+    }
+  } else {
+    expected == passes
+  }
+}
+
+// Whether `positions` are those of exactly the entries that apply.
+pub spec fn lists_applying(positions: [Int], suite: Suite, test: Str, machine: Int) -> Bool {
+  every at: Int { positions.has(at) == applies(suite, at, test, machine) }
+}
+
+// Returns the entries that apply to a cohort's tests on a machine.
+pub fn applying(suite: Suite, cohort: Cohort, machine: Int) -> List<Int> {
+  proved require suite.cohorts.has(cohort)
+  claim every test in cohort.tests { lists_applying(result, suite, test, machine) }
+
+  cohort.entries.filter(at => suite.entries[at].machines.has(machine))
+}
+
+// Returns the entries that decide the expectation of a cohort's tests on a machine.
+pub fn deciding(suite: Suite, cohort: Cohort, machine: Int) -> List<Int> {
+  proved require suite.cohorts.has(cohort)
+  claim every test in cohort.tests {
+    every at: Int { result.has(at) == decides(suite, [], at, test, machine) }
+  }
+
+  claim every test in cohort.tests {
+    every at in 0..suite.entries.size {
+      if applies(suite, at, test, machine) { result.size > 0 }
+    }
+  }
+
+  most_specific(suite, applying(suite, cohort, machine))
+}
+
+// Of two paths that cover the same test, the longer is inside the other.
+pub fn specificity(suite: Suite, at: Int) -> Int { suite.entries[at].path.size }
+
+pub fn most_specific(suite: Suite, positions: [Int]) -> List<Int> {
+  claim result.is_empty() == positions.is_empty()
+  claim every at: Int {
+    result.has(at)
+      == (positions.has(at)
+        and every other in positions { specificity(suite, other) <= specificity(suite, at) })
+  }
+
+  winner = positions.max_by(at => specificity(suite, at)) else return []
+  positions.filter(at => specificity(suite, at) == specificity(suite, winner))
+}
