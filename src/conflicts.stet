@@ -15,6 +15,14 @@ pub spec fn clash_on(suite: Suite, earlier: Int, later: Int, machine: Int) -> Bo
     and suite.entries[later].machines.has(machine)
 }
 
+pub spec fn is_in_conflict(suite: Suite, at: Int) -> Bool {
+  any other in 0..suite.entries.size {
+    any machine in 0..suite.machines.size {
+      clash_on(suite, at, other, machine) or clash_on(suite, other, at, machine)
+    }
+  }
+}
+
 pub spec fn Conflict.is_real(self, suite: Suite) -> Bool {
   @machines.size > 0 and every machine in @machines { clash_on(suite, @earlier, @later, machine) }
 }

@@ -30,6 +30,7 @@ test "any finding makes the exit code 1" with scenarios {
       "list",
       each(
         "gone.html [ Failure ]",
+        "a.html [ Pass ]",
         "a.html [ Crash ]\na.html [ Skip ]",
         "[ Posix ] a.html [ Skip ]\n[ Win ] a.html [ Skip ]",
       ),

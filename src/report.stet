@@ -9,6 +9,7 @@ pub fn lines(file: Str, suite: Suite, findings: Findings, all_skips: Bool = fals
   var notes = List<Text>()
   for conflict in findings.conflicts { notes.push(conflict_note(suite, conflict)) }
   for at in findings.vanished { notes.push(vanished_note(suite, at)) }
+  for at in findings.redundant { notes.push(redundant_note(suite, at)) }
   for found in findings.never_run {
     if all_skips or not found.is_deliberate { notes.append(never_run_notes(suite, found)) }
   }
@@ -36,6 +37,11 @@ fn vanished_note(suite: Suite, at: Int) -> Text {
   "{entry.line}: vanished: no test is at or under {shown_path(entry.path)}"
 }
 
+fn redundant_note(suite: Suite, at: Int) -> Text {
+  entry = suite.entries[at]
+  "{entry.line}: redundant: {shown_path(entry.path)} {entry.expectation} changes nothing"
+}
+
 fn never_run_notes(suite: Suite, found: NeverRun) -> List<Text> {
   last = found.skips.last() else panic("a fleet has a machine, and some entry skips the test on it")
   kind = if found.is_deliberate { "skipped" } else { "never run" }
@@ -60,6 +66,7 @@ fn summary(suite: Suite, findings: Findings) -> Text {
   counts = [
     findings.conflicts.size.with_noun("conflict", "conflicts"),
     "{findings.vanished.size.with_commas()} vanished",
+    "{findings.redundant.size.with_commas()} redundant",
     "{disabled.with_commas()} never run",
   ]
   verdict = if findings.is_clean() { "no problems" } else { counts.join(", ") }

@@ -1,0 +1,147 @@
+// Why keeping one anchor of each test on each machine is enough.
+part of redundancy
+
+spec fn is_anchor(suite: Suite, at: Int, test: Str, machine: Int) -> Bool {
+  applies(suite, at, test, machine) and every other, entry in suite.entries {
+    if applies(suite, other, test, machine) and entry.path.size >= suite.entries[at].path.size {
+      entry.expectation == suite.entries[at].expectation
+    }
+  }
+}
+
+spec fn only_passes(suite: Suite, test: Str, machine: Int) -> Bool {
+  every at, entry in suite.entries {
+    if applies(suite, at, test, machine) { entry.expectation == passes }
+  }
+}
+
+spec fn is_disputed(suite: Suite, test: Str, machine: Int) -> Bool {
+  any at in 0..suite.entries.size {
+    any other in 0..suite.entries.size { dispute(suite, at, other, test, machine) }
+  }
+}
+
+spec fn dispute(suite: Suite, at: Int, other: Int, test: Str, machine: Int) -> Bool {
+  decides(suite, [], at, test, machine)
+    and decides(suite, [], other, test, machine)
+    and suite.entries[at].expectation != suite.entries[other].expectation
+}
+
+spec fn are_anchors(group: [Int], suite: Suite, test: Str, machine: Int) -> Bool {
+  opaque
+  (every at in group { is_anchor(suite, at, test, machine) })
+    and (group.size > 0 or only_passes(suite, test, machine) or is_disputed(suite, test, machine))
+}
+
+// Whether `groups` has the test's anchors on each of the first machines.
+spec fn is_anchored(groups: [List<Int>], suite: Suite, test: Str, machine_count: Int) -> Bool {
+  every machine in 0..machine_count {
+    any group in groups { are_anchors(group, suite, test, machine) }
+  }
+}
+
+spec fn are_anchored(groups: [List<Int>], suite: Suite, cohorts: [Cohort]) -> Bool {
+  every cohort in cohorts {
+    every test in cohort.tests { is_anchored(groups, suite, test, suite.machines.size) }
+  }
+}
+
+proof fn removal_is_safe(suite: Suite, groups: [List<Int>], spare: Set<Int>, removed: [Int]) {
+  require every test in suite.tests { is_anchored(groups, suite, test, suite.machines.size) }
+  require every group in groups { thinning.has_survivor(group, spare) }
+  require every at in removed { spare.has(at) and not is_in_conflict(suite, at) }
+  claim changes_nothing(suite, removed)
+
+  prove every test in suite.tests {
+    every machine in 0..suite.machines.size {
+      every group in groups {
+        if are_anchors(group, suite, test, machine) { is_unchanged(suite, removed, test, machine) }
+      }
+    }
+  } by {
+    if group.first_where(at => not spare.has(at)) is some(anchor) {
+      an_anchor_holds(suite, removed, anchor, test, machine)
+    } else if only_passes(suite, test, machine) {
+      the_default_holds(suite, removed, test, machine)
+    } else {
+      a_dispute_remains(suite, removed, test, machine)
+    }
+  }
+}
+
+proof fn some_entry_decides(suite: Suite, removed: [Int], test: Str, machine: Int) {
+  claim if any at in 0..suite.entries.size {
+    applies(suite, at, test, machine) and not removed.has(at)
+  } {
+    any at in 0..suite.entries.size { decides(suite, removed, at, test, machine) }
+  }
+
+  if best_before(suite, removed, test, machine, suite.entries.size) is some(winner) {
+    prove decides(suite, removed, winner, test, machine)
+  }
+}
+
+// The most specific of the entries before `end` that apply and remain.
+spec fn best_before(suite: Suite, removed: [Int], test: Str, machine: Int, end: Int) -> Int? {
+  decreases end
+  claim if result is some(best) {
+    applies(suite, best, test, machine) and not removed.has(best)
+  }
+
+  claim every at in 0..end {
+    if applies(suite, at, test, machine) and not removed.has(at) {
+      result is some(best) and suite.entries[at].path.size <= suite.entries[best].path.size
+    }
+  }
+
+  if end <= 0 { return none }
+  last = end - 1
+  earlier = best_before(suite, removed, test, machine, last)
+  if not applies(suite, last, test, machine) or removed.has(last) { return earlier }
+  if earlier is some(rival) and suite.entries[rival].path.size > suite.entries[last].path.size {
+    return earlier
+  }
+
+  last
+}
+
+proof fn an_anchor_holds(suite: Suite, removed: [Int], anchor: Int, test: Str, machine: Int) {
+  require is_anchor(suite, anchor, test, machine), not removed.has(anchor)
+  claim is_unchanged(suite, removed, test, machine)
+
+  some_entry_decides(suite, removed, test, machine)
+  some_entry_decides(suite, [], test, machine)
+}
+
+proof fn the_default_holds(suite: Suite, removed: [Int], test: Str, machine: Int) {
+  require only_passes(suite, test, machine)
+  claim is_unchanged(suite, removed, test, machine)
+
+  some_entry_decides(suite, removed, test, machine)
+  some_entry_decides(suite, [], test, machine)
+}
+
+// Each deciding entry disagrees with one of the two, so it's in a conflict, and stays.
+proof fn a_dispute_remains(suite: Suite, removed: [Int], test: Str, machine: Int) {
+  require 0 <= machine < suite.machines.size, is_disputed(suite, test, machine)
+  require every at in removed { not is_in_conflict(suite, at) }
+  claim is_unchanged(suite, removed, test, machine)
+
+  prove every at in 0..suite.entries.size {
+    every other in 0..suite.entries.size {
+      if dispute(suite, at, other, test, machine) { is_in_conflict(suite, at) }
+    }
+  } by {
+    prove suite.entries[at].path == suite.entries[other].path
+    prove conflicts.clash_on(suite, at, other, machine)
+      or conflicts.clash_on(suite, other, at, machine)
+  }
+
+  prove every at in 0..suite.entries.size {
+    if decides(suite, [], at, test, machine) { not removed.has(at) }
+  }
+
+  prove every at in 0..suite.entries.size {
+    decides(suite, removed, at, test, machine) == decides(suite, [], at, test, machine)
+  }
+}

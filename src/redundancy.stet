@@ -1,0 +1,99 @@
+// Finds lines that can be removed, in any combination, without changing an expectation.
+//
+// It isn't enough that each line could go alone: of two duplicates, one has to stay. So this lists
+// the *anchors* of each test on each machine. Those are the entries that apply, and that nothing as
+// specific contradicts. While any one of them stays, the expectation holds, whatever else goes.
+import ./conflicts { is_in_conflict }
+import ./expectation { Expectation, passes }
+import ./precedence { applies, applying, decides, expects, specificity }
+import ./suite { Cohort, Suite }
+import ./thinning
+
+part proofs/redundancy
+
+// Whether removing these entries leaves every test's expectation unchanged on every machine.
+pub spec fn changes_nothing(suite: Suite, removed: [Int]) -> Bool {
+  every test in suite.tests {
+    every machine in 0..suite.machines.size { is_unchanged(suite, removed, test, machine) }
+  }
+}
+
+spec fn is_unchanged(suite: Suite, removed: [Int], test: Str, machine: Int) -> Bool {
+  every expected: Expectation {
+    expects(suite, removed, test, machine, expected) == expects(suite, [], test, machine, expected)
+  }
+}
+
+// Returns the positions of the candidates that are redundant, in their given order.
+pub fn find(suite: Suite, candidates: [Int]) -> List<Int> {
+  proved require every at in candidates { not is_in_conflict(suite, at) }
+  claim every at in result { candidates.has(at) }
+  claim every removed: List<Int> {
+    if every at in removed { result.has(at) } { changes_nothing(suite, removed) }
+  }
+
+  groups = all_anchors(suite)
+  spare = thinning.thin(groups, candidates.sorted_by(at => removal_order(suite, at)))
+  prove every removed: List<Int> {
+    if every at in removed { spare.has(at) } { changes_nothing(suite, removed) }
+  } by {
+    removal_is_safe(suite, groups, spare, removed)
+  }
+
+  candidates.filter(at => spare.has(at))
+}
+
+// Where lines repeat each other, the most general one stays, or else the first.
+fn removal_order(suite: Suite, at: Int) -> (Int, Int, Bool, Int) {
+  entry = suite.entries[at]
+  (-specificity(suite, at), entry.machines.size, not entry.has_condition, -at)
+}
+
+// Returns the anchors of each test on each machine, without repeating a group.
+fn all_anchors(suite: Suite) -> List<List<Int>> {
+  claim every test in suite.tests { is_anchored(result, suite, test, suite.machines.size) }
+
+  var groups = Set<List<Int>>()
+  for done, cohort in suite.cohorts {
+    invariant are_anchored(groups.keys(), suite, suite.cohorts[..done])
+
+    for machine in 0..suite.machines.size {
+      invariant are_anchored(groups.keys(), suite, suite.cohorts[..done])
+      invariant every test in cohort.tests { is_anchored(groups.keys(), suite, test, machine) }
+
+      groups.put(anchors(suite, cohort, machine))
+    }
+  }
+
+  groups.keys()
+}
+
+// This is empty where no anchor has to be kept: if every entry only repeats the default, or if the
+// deciding ones conflict, since those are never candidates.
+fn anchors(suite: Suite, cohort: Cohort, machine: Int) -> List<Int> {
+  proved require suite.cohorts.has(cohort)
+  claim every test in cohort.tests { are_anchors(result, suite, test, machine) }
+
+  positions = applying(suite, cohort, machine)
+  winner = positions.max_by(at => specificity(suite, at)) else return []
+  expected = suite.entries[winner].expectation
+  dissenters = positions.filter(at => suite.entries[at].expectation != expected)
+  dissenter = dissenters.max_by(at => specificity(suite, at)) else {
+    return if expected == passes { [] } else { positions }
+  }
+
+  prove every test in cohort.tests {
+    specificity(suite, winner) > specificity(suite, dissenter)
+      or dispute(suite, winner, dissenter, test, machine)
+  }
+
+  prove every test in cohort.tests {
+    every at in positions {
+      if specificity(suite, at) > specificity(suite, dissenter) {
+        is_anchor(suite, at, test, machine)
+      }
+    }
+  }
+
+  positions.filter(at => specificity(suite, at) > specificity(suite, dissenter))
+}
