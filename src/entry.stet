@@ -6,7 +6,6 @@ import ./test_paths
 
 pub data Entry {
   line: Int,
-  text: Text,  // The line without its comment, for the report.
   path: Text,
   has_condition: Bool,
   machines: Set<Int>,  // The positions in the fleet of those that meet the condition.
@@ -36,7 +35,6 @@ fn parse(line: Int, text: Str, builders: Fleet) -> Entry {
 
   Entry {
     line,
-    text,
     path: test_paths.parse_test_or_folder(path),
     has_condition: not condition.is_empty(),
     machines: builders.matching(condition),

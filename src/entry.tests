@@ -7,7 +7,6 @@ test "every part of a line is read" {
   expect samples.entries("# top\n\n{text}  # why\n") == [
     Entry {
       line: 3,
-      text,
       path: "fast/dom",
       has_condition: true,
       machines: Set.of([0, 2]),

@@ -2,6 +2,7 @@
 import ./audit { Findings }
 import ./conflicts { Conflict }
 import ./never_run { NeverRun }
+import ./reasons { Reason }
 import ./suite { Suite }
 
 // `file` is the name of the expectations file. The last line is a summary.
@@ -9,7 +10,10 @@ pub fn lines(file: Str, suite: Suite, findings: Findings, all_skips: Bool = fals
   var notes = List<Text>()
   for conflict in findings.conflicts { notes.push(conflict_note(suite, conflict)) }
   for at in findings.vanished { notes.push(vanished_note(suite, at)) }
-  for at in findings.redundant { notes.push(redundant_note(suite, at)) }
+  for at, reason in reasons.explain(suite, findings.redundant) {
+    notes.push(redundant_note(suite, at, reason))
+  }
+
   for found in findings.never_run {
     if all_skips or not found.is_deliberate { notes.append(never_run_notes(suite, found)) }
   }
@@ -37,9 +41,20 @@ fn vanished_note(suite: Suite, at: Int) -> Text {
   "{entry.line}: vanished: no test is at or under {shown_path(entry.path)}"
 }
 
-fn redundant_note(suite: Suite, at: Int) -> Text {
+fn redundant_note(suite: Suite, at: Int, reason: Reason) -> Text {
+  var causes = List<Text>()
+  if reason.repeats_default { causes.push("repeats the default") }
+  if reason.repeats.size > 0 {
+    causes.push("repeats {line_list(suite, reason.repeats.keys())}")
+  }
+
+  if reason.overridden_by.size > 0 {
+    causes.push("is overridden by {line_list(suite, reason.overridden_by.keys())}")
+  }
+
+  why = if causes.is_empty() { "matches no machine" } else { causes.join(", and elsewhere ") }
   entry = suite.entries[at]
-  "{entry.line}: redundant: {shown_path(entry.path)} {entry.expectation} changes nothing"
+  "{entry.line}: redundant: {shown_path(entry.path)} {entry.expectation} {why}"
 }
 
 fn never_run_notes(suite: Suite, found: NeverRun) -> List<Text> {
@@ -53,7 +68,7 @@ fn never_run_notes(suite: Suite, found: NeverRun) -> List<Text> {
 
 // For example, "line 4" or "lines 4, 7 and 9".
 fn line_list(suite: Suite, positions: [Int]) -> Text {
-  numbers = positions.map(at => "{suite.entries[at].line}")
+  numbers = positions.sorted().map(at => "{suite.entries[at].line}")
   if numbers is [only] { return "line {only}" }
   "lines {numbers[..numbers.size - 1].join(", ")} and {numbers[numbers.size - 1]}"
 }

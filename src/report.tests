@@ -89,3 +89,20 @@ test "a skip with no condition is deliberate, unless it was overridden" {
     "[ Release ] fast/a.html [ Skip ]",
   ]) == ["list:4: never run: fast/a.html is skipped on every machine, by lines 3 and 4"]
 }
+
+test "a redundant line comes with its reason" {
+  expect notes("a", ["[ Win7 ] a [ Crash ]"])
+    == ["list:1: redundant: a [ Crash ] matches no machine"]
+  expect notes("a", ["[ Mac ] a [ Pass ]"]) == ["list:1: redundant: a [ Pass ] repeats the default"]
+  expect notes("f/a f/b", ["f/ [ Crash ]", "f/b [ Failure ]", "f/a [ Timeout ]"])
+    == ["list:1: redundant: f [ Crash ] is overridden by lines 2 and 3"]
+  expect notes("f/a f/b", ["* [ Crash ]", "f/ [ Crash ]", "f/a [ Pass ]"])
+    == ["list:2: redundant: f [ Crash ] repeats line 1, and elsewhere is overridden by line 3"]
+}
+
+test "a reason cites only lines that stay" {
+  expect notes("f/a", ["* [ Skip ]", "f/ [ Skip ]", "[ Mac ] f/a [ Skip ]"]) == [
+    "list:2: redundant: f [ Skip ] repeats line 1",
+    "list:3: redundant: f/a [ Skip ] repeats line 1",
+  ]
+}
