@@ -1,0 +1,128 @@
+// Compares the audit with a slow model on small generated lists. The model is written from
+// README.md and calls none of the program's code, which gets each list as text.
+import ./samples
+
+// The machines are the four of `samples.machines`, worked out by hand.
+table Condition | text: Str       | machines: Str {
+  always        | ""              | "0123"
+  mac           | "[ Mac ]"       | "01"
+  not_mac       | "[ Win Linux ]" | "23"
+  debug         | "[ Debug ]"     | "13"
+  release       | "[ Release ]"   | "02"
+  mac_debug     | "[ Debug Mac ]" | "1"
+  nowhere       | "[ Win Debug ]" | ""
+  everywhere    | "[ Posix Win ]" | "0123"
+}
+
+const tests: List<Text> = ["f/g/a", "f/g/b", "f/gh", "top"]
+
+table Place | text: Str | depth: Int | tests: Str {
+  root      | "*"       | 0          | "0123"
+  outer     | "f/"      | 1          | "012"
+  inner     | "f/g/*"   | 2          | "01"
+  first     | "f/g/a"   | 3          | "0"
+  second    | "f/g/b"   | 3          | "1"
+  gone      | "f/g/c"   | 3          | ""
+}
+
+table Verdict | text: Str {
+  skip        | "Skip"
+  pass        | "Pass"
+  flaky       | "Failure Pass"
+}
+
+data Line { condition: Condition, place: Place, verdict: Verdict }
+type Lines = List<Line> where it.size <= 8
+
+fn Line.matches(self, machine: Int) -> Bool { @condition.machines.contains("{machine}") }
+
+fn verdicts(lines: [Line], test: Int, machine: Int) -> Set<Verdict> {
+  for depth in reverse 0..4 {
+    found = lines.filter(
+      line => line.place.depth == depth
+        and line.place.tests.contains("{test}")
+        and line.matches(machine)
+    )
+    if found.size > 0 { return Set.of(found.map(line => line.verdict)) }
+  }
+
+  Set.of([Verdict.pass])
+}
+
+// What's expected of every test on every machine, without the lines at `removed`.
+fn meaning(lines: [Line], removed: [Int]) -> List<Set<Verdict>> {
+  var kept = List<Line>()
+  for at, line in lines {
+    if not removed.has(at) { kept.push(line) }
+  }
+
+  List.filled_by(16, cell => verdicts(kept, cell / 4, cell % 4))
+}
+
+fn is_disabled(lines: [Line], test: Int) -> Bool {
+  [0, 1, 2, 3].all(machine => verdicts(lines, test, machine) == Set.of([Verdict.skip]))
+}
+
+fn model_conflicts(lines: [Line]) -> List<Conflict> {
+  var found = List<Conflict>()
+  for later, line in lines {
+    for earlier, other in lines[..later] {
+      if line.place != other.place or line.place == :gone or line.verdict == other.verdict {
+        continue
+      }
+
+      machines = [0, 1, 2, 3].filter(machine => line.matches(machine) and other.matches(machine))
+      if machines.size > 0 { found.push(Conflict { earlier, later, machines }) }
+    }
+  }
+
+  found
+}
+
+// Tries every combination of `optional` along with `removed`.
+fn is_safe(lines: [Line], removed: List<Int>, optional: [Int]) -> Bool {
+  next = optional.first() else return meaning(lines, removed) == meaning(lines, [])
+  is_safe(lines, removed, optional[1..]) and is_safe(lines, removed + [next], optional[1..])
+}
+
+fn compare_with_model(lines: [Line]) {
+  written = lines.map(line => "{line.condition.text} {line.place.text} [ {line.verdict.text} ]")
+  findings = run(samples.suite_of(tests.join(" "), written.map(line => line[..])))
+
+  clashes = model_conflicts(lines)
+  expect findings.conflicts == clashes
+
+  // The redundant lines are safe to remove, and no unreported line could join them.
+  expect is_safe(lines, [], findings.redundant)
+  for at, line in lines {
+    expect findings.vanished.has(at) == (line.place == :gone)
+    if line.place == :gone or clashes.any(clash => at == clash.earlier or at == clash.later) {
+      expect not findings.redundant.has(at)
+    } else {
+      expect findings.redundant.has(at) or not is_safe(lines, [at], findings.redundant)
+    }
+  }
+
+  without_conditional_skips =
+    lines.filter(line => line.verdict != :skip or line.condition == :always)
+  for test, name in tests {
+    reported = findings.never_run.filter(found => found.tests.has(name))
+    expect reported.size == if is_disabled(lines, test) { 1 } else { 0 }
+    for found in reported {
+      expect found.is_deliberate == is_disabled(without_conditional_skips, test)
+    }
+  }
+}
+
+test "the audit agrees with the model" (lines: Lines) { compare_with_model(lines) }
+
+// Random lists seldom disable a test everywhere, so these begin by doing that.
+test "the audit agrees with the model where separate skips meet" (
+  places: (Place, Place),
+  lines: Lines,
+) {
+  var all = copy lines.first_items(4)
+  all.push(Line { condition: :debug, place: places.0, verdict: :skip })
+  all.push(Line { condition: :release, place: places.1, verdict: :skip })
+  compare_with_model(all)
+}
