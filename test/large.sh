@@ -1,0 +1,44 @@
+#!/bin/sh
+# Runs the built program, $PROGRAM, on a list the size of a large browser's. Each of its 2,000
+# folders has one finding of each kind, and the reported lines are then deleted.
+set -eu
+
+awk 'BEGIN {
+  for (v = 0; v < 15; v++) { mac = mac " Mac" v; win = win " Win" v }
+  print "dimension os =" mac win
+  print "dimension build = Release Debug"
+  print "group Mac =" mac
+  print "group Win =" win
+  count = split(mac win, systems, " ")
+  for (s = 1; s <= count; s++) {
+    print "machine rel-" s " = " systems[s] " Release"
+    print "machine dbg-" s " = " systems[s] " Debug"
+  }
+}' > machines
+
+awk 'BEGIN {
+  for (f = 0; f < 2000; f++) {
+    folder = "external/wpt/area" f % 40 "/feature" f "/"
+    for (t = 0; t < 100; t++) print folder t ".html" > "tests"
+    print "[ Mac ] " folder " [ Skip ]"
+    print "[ Win ] " folder "0.html [ Skip ]"
+    print "[ Mac3 ] " folder "1.html [ Skip ]"
+    print "[ Win ] " folder "2.html [ Failure ]"
+    print "[ Debug ] " folder "2.html [ Timeout ]"
+    print folder "gone.html [ Crash ]"
+    for (t = 3; t < 7; t++) print "crbug.com/" f " " folder t ".html [ Failure Pass ]"
+  }
+}' > list
+
+expect_summary() {
+  code=0
+  "$PROGRAM" "$1" --tests tests --machines machines > out || code=$?
+  [ "$code" = 1 ] || { echo "expected exit code 1, but got $code"; exit 1; }
+  echo "Checked $2 entries, 200,000 tests and 60 machines: $3." > expected
+  tail -n 1 out | diff expected -
+}
+
+expect_summary list 20,000 '2,000 conflicts, 2,000 vanished, 2,000 redundant, 2,000 never run'
+
+awk -F: 'NR == FNR { if ($3 ~ /redundant|vanished/) drop[$2]; next } !(FNR in drop)' out list > tidy
+expect_summary tidy 16,000 '2,000 conflicts, 0 vanished, 0 redundant, 2,000 never run'
