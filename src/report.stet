@@ -45,11 +45,11 @@ fn redundant_note(suite: Suite, at: Int, reason: Reason) -> Text {
   var causes = List<Text>()
   if reason.repeats_default { causes.push("repeats the default") }
   if reason.repeats.size > 0 {
-    causes.push("repeats {line_list(suite, reason.repeats.keys())}")
+    causes.push("repeats {short_line_list(suite, reason.repeats)}")
   }
 
   if reason.overridden_by.size > 0 {
-    causes.push("is overridden by {line_list(suite, reason.overridden_by.keys())}")
+    causes.push("is overridden by {short_line_list(suite, reason.overridden_by)}")
   }
 
   why = if causes.is_empty() { "matches no machine" } else { causes.join(", and elsewhere ") }
@@ -64,6 +64,14 @@ fn never_run_notes(suite: Suite, found: NeverRun) -> List<Text> {
   found.tests.map(
     test => "{suite.entries[last].line}: {kind}: {test} is skipped on every machine, by {skips}"
   )
+}
+
+// A folder's entry may be overridden by thousands of lines.
+fn short_line_list(suite: Suite, positions: Set<Int>) -> Text {
+  shown = 5
+  if positions.size <= shown { return line_list(suite, positions.keys()) }
+  numbers = positions.keys().sorted().first_items(shown).map(at => "{suite.entries[at].line}")
+  "lines {numbers.join(", ")} and {(positions.size - shown).with_commas()} more"
 }
 
 // For example, "line 4" or "lines 4, 7 and 9".

@@ -106,3 +106,10 @@ test "a reason cites only lines that stay" {
     "list:3: redundant: f/a [ Skip ] repeats line 1",
   ]
 }
+
+test "a long reason is cut short" {
+  tests = "a b c d e f g"
+  entries = tests.words().map(test => "{test} [ Failure ]") + ["* [ Crash ]"]
+  expect notes(tests, entries.map(entry => entry[..]))
+    == ["list:8: redundant: * [ Crash ] is overridden by lines 1, 2, 3, 4, 5 and 2 more"]
+}
