@@ -26,6 +26,7 @@ table Exit     | code: u8 {
   clean        | 0
   has_findings | 1
   bad_input    | 2
+  output_lost  | 3
 }
 
 data BadInput { messages: List<Text> }
@@ -48,8 +49,12 @@ fn run(options: Options) -> Exit {
   entries = load(options.expectations, text => entry.parse_all(text, builders))
   checked = Suite(entries, tests, builders.machines)
   findings = audit.run(checked)
-  for line in report.lines(options.expectations.text(), checked, findings, options.all_skips) {
-    Console.print(printf.replace_control_chars(line))
+  output = report.lines(options.expectations.text(), checked, findings, options.all_skips)
+  io.with_stdout(add => {
+    for line in output { add("{printf.replace_control_chars(line)}\n") }
+  }) catch e {
+    io.print_error("the report is incomplete: {e.unquoted()}")
+    return :output_lost
   }
 
   if findings.is_clean() { :clean } else { :has_findings }
