@@ -24,3 +24,21 @@
 5. A mistyped line is refused, with its place. It's never passed over, or called redundant.
 
 ## Other rules that a user would notice
+- An entry gets at most one kind of finding: vanished, or else conflict, or else redundant.
+- Results that only overlap, such as `[ Failure ]` and `[ Failure Pass ]`, still conflict.
+- Two entries for a folder conflict even if longer paths override them for all of today's tests.
+- A conflict names the first machine in the machines file that matches both, and counts the rest.
+- Of lines that repeat each other, the one that stays has the shortest path, then the most machines,
+  then no condition, and then comes first.
+- A line isn't redundant if removing it would leave a test to a conflict.
+- Redundancy is judged on today's tests and machines, and not on any that may be added.
+- What follows a `?` in a path is a variant. Each variant is a test of its own, which `a.html` doesn't
+  cover, and its slashes don't make folders.
+- A wildcard that isn't a whole folder, such as `dom/fo*`, is refused.
+- A leading `./` is dropped. A path that's absolute, or has `..`, `//` or a backslash, is refused.
+- A test with a space in its path can be covered only through a folder. One that's listed twice counts
+  once.
+- Paths, tags and results are case-sensitive.
+- A machines file with no machine is refused. An empty inventory isn't, and every entry has vanished.
+- The files are read in the order inventory, machines, expectations. All the mistakes in the first
+  bad one are shown, and nothing is audited.
