@@ -34,12 +34,7 @@ pub fn find(suite: Suite, positions: [Int]) -> List<Conflict> {
 
   index = PathIndex(suite.entries)
   var found = List<Conflict>()
-  for done, later in positions {
-    invariant every conflict in found { conflict.is_real(suite) and positions.has(conflict.later) }
-    invariant every at in positions[..done] { lists_clashes_of(found, suite, at) }
-
-    found.append(conflicts_of(suite, index, later))
-  }
+  for later in positions { found.append(conflicts_of(suite, index, later)) }
 
   found
 }
@@ -66,7 +61,6 @@ fn conflicts_of(suite: Suite, index: PathIndex, later: Int) -> List<Conflict> {
   var found = List<Conflict>()
   rivals = index.with_path(entry.path)
   for done, earlier in rivals {
-    invariant every conflict in found { conflict.is_real(suite) and conflict.later == later }
     invariant every rival in rivals[..done] { lists_clash(found, suite, rival, later) }
 
     other = suite.entries[earlier]

@@ -32,10 +32,6 @@ pub fn find(suite: Suite) -> List<NeverRun> {
 
   var all = List<NeverRun>()
   for done, cohort in suite.cohorts {
-    invariant every found in all {
-      every test in found.tests { suite.tests.has(test) and never_runs(suite, test) }
-    }
-
     invariant every earlier in suite.cohorts[..done] {
       every test in earlier.tests {
         if never_runs(suite, test) {

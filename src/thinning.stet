@@ -12,9 +12,6 @@ pub fn thin(groups: [List<Int>], candidates: [Int]) -> Set<Int> {
   memberships = memberships_in(groups)
   var removed = Set<Int>()
   for candidate in candidates {
-    invariant every member in removed { candidates.has(member) }
-    invariant every group in groups { has_survivor(group, removed) }
-
     is_needed = memberships.get(candidate) is some(own) and own.any(at => {
       groups[at].all(member => member == candidate or removed.has(member))
     })

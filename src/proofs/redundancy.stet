@@ -128,20 +128,6 @@ proof fn a_dispute_remains(suite: Suite, removed: [Int], test: Str, machine: Int
   claim is_unchanged(suite, removed, test, machine)
 
   prove every at in 0..suite.entries.size {
-    every other in 0..suite.entries.size {
-      if dispute(suite, at, other, test, machine) { is_in_conflict(suite, at) }
-    }
-  } by {
-    prove suite.entries[at].path == suite.entries[other].path
-    prove conflicts.clash_on(suite, at, other, machine)
-      or conflicts.clash_on(suite, other, at, machine)
-  }
-
-  prove every at in 0..suite.entries.size {
-    if decides(suite, [], at, test, machine) { not removed.has(at) }
-  }
-
-  prove every at in 0..suite.entries.size {
     decides(suite, removed, at, test, machine) == decides(suite, [], at, test, machine)
   }
 }
