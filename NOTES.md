@@ -38,6 +38,8 @@
 - A leading `./` is dropped. A path that's absolute, or has `..`, `//` or a backslash, is refused.
 - A test with a space in its path can be covered only through a folder. One that's listed twice counts
   once.
+- A lone CR, U+0085, U+2028 or U+2029 is refused in any of the files, even in a comment. Programs
+  disagree on whether those end a line, and lines are deleted by the report's numbers.
 - Paths, tags and results are case-sensitive.
 - A machines file with no machine is refused. An empty inventory isn't, and every entry has vanished.
 - The files are read in the order inventory, machines, expectations. All the mistakes in the first

@@ -28,7 +28,8 @@ wrong, and 3 if the report couldn't be written. 20,000 entries, 200,000 tests an
 about a quarter of a second and 80 MB.
 
 ## The files
-All three are UTF-8. Blank lines are ignored, and a word that begins with `#` begins a comment.
+All three are UTF-8, with lines that end in LF or CR LF. Blank lines are ignored, and a word that
+begins with `#` begins a comment.
 
 **The inventory** has one test's path on each line, such as `dom/focus.html`.
 

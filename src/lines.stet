@@ -12,6 +12,11 @@ pub data InvalidFile { mistakes: List<Mistake> }
 pub fn parse_each(text: Str, parse: fn(Int, Str) fails Invalid) {
   var mistakes = List<Mistake>()
   for index, line in text.lines() {
+    if has_stray_break(line) {
+      mistakes.push(Mistake { line: index + 1, reason: stray_break_reason })
+      continue
+    }
+
     content = without_comment(line).trim()
     if content.is_empty() { continue }
     parse(index + 1, content) catch e {
@@ -20,6 +25,17 @@ pub fn parse_each(text: Str, parse: fn(Int, Str) fails Invalid) {
   }
 
   if not mistakes.is_empty() { fail InvalidFile { mistakes } }
+}
+
+const stray_break_reason = "a line has to end with LF or CR LF, but this has another line break"
+
+// Some programs end a line at these and others don't. So a comment could hide the lines after one,
+// and if they were taken as line endings, `sed` would delete the wrong lines by our numbers.
+fn has_stray_break(line: Str) -> Bool {
+  line.has('\r')
+    or line.contains("\u{85}")
+    or line.contains("\u{2028}")
+    or line.contains("\u{2029}")
 }
 
 // Only a # that begins a word begins a comment, since a test's name may have one in it.
@@ -39,5 +55,13 @@ test "every refused line is reported, and blank lines and comments are counted" 
     if line != "good" { fail Invalid { reason: line } }
   }) fails InvalidFile {
     mistakes: [Mistake { line: 2, reason: "bad" }, Mistake { line: 5, reason: "bad" }],
+  }
+}
+
+test "a line break other than LF or CR LF is refused, even in a comment" {
+  stray = each("\r", "\u{85}", "\u{2028}", "\u{2029}")
+  line = each("# c{stray}a", "a # c{stray}b", "a{stray}b", "{stray}a", "a{stray}", stray)
+  expect parse_each("good\r\n{line}\r\ngood\n", (_, _) => {}) fails InvalidFile {
+    mistakes: [Mistake { line: 2, .. }],
   }
 }

@@ -72,3 +72,19 @@ test "input that can't be used is refused, with its place" with scenarios {
     }
   })
 }
+
+test "a comment can't hide the lines after a lone carriage return" with scenarios {
+  with_tool(() => {
+    (file, text, line) = each(
+      ("list", "# c\rdom/a.html [ Failure ]\rdom/a.html [ Crash ]\r", 1),
+      ("tests", "a.html\n# c\rb.html\n", 2),
+      ("machines", "{samples.machines} # c\rmachine old = Win7 Debug\n", 9),
+    )
+    write_file(file, text)
+    expect run_command(command) == CommandResult {
+      exit_code: 2,
+      stderr: "{file}:{line}: a line has to end with LF or CR LF, "
+        + "but this has another line break\n",
+    }
+  })
+}
