@@ -1,7 +1,7 @@
 // The lines of the expectations file: `BUG... [ TAG... ] PATH [ RESULT... ]`.
 import ./expectation { Expectation }
 import ./fleet { Fleet }
-import ./lines { Invalid }
+import ./lines { Invalid, InvalidFile, content_of, has_stray_break, says_nothing }
 import ./test_paths
 
 pub data Entry {
@@ -13,13 +13,54 @@ pub data Entry {
 }
 
 pub fn parse_all(text: Str, builders: Fleet) -> List<Entry> {
-  var entries = List<Entry>()
-  lines.parse_each(text, (line, content) => entries.push(parse(line, content, builders)))
-  entries
+  spec written = text.lines()
+
+  // No line is passed over: each is blank or a comment, or has an entry with that line's number.
+  claim if succeeds {
+    every index, line in written {
+      not has_stray_break(line)
+        and (says_nothing(line) or any entry in result { entry.line == index + 1 })
+    }
+  }
+
+  // Each entry is what the line with its number says, and no two have the same number.
+  claim if succeeds {
+    every entry in result {
+      1 <= entry.line <= written.size
+        and parse(entry.line, content_of(written[entry.line - 1]), builders) returns read
+        and identical(read, entry)
+    }
+  }
+
+  claim if succeeds {
+    every later, entry in result {
+      every earlier in 0..later { result[earlier].line < entry.line }
+    }
+  }
+
+  // A file is refused only for its bad lines, and exactly those are named.
+  claim if fails InvalidFile { mistakes } {
+    mistakes.size > 0
+      and (every mistake in mistakes {
+        mistake.line is some(number) and 1 <= number <= written.size
+      })
+  }
+
+  claim if fails InvalidFile { mistakes } {
+    every index, line in written {
+      (any mistake in mistakes { mistake.line == index + 1 })
+        == (has_stray_break(line)
+          or (not says_nothing(line) and parse(index + 1, content_of(line), builders) fails _))
+    }
+  }
+
+  lines.parse_each(text, (line, content) => parse(line, content, builders))
 }
 
 // This reads from the right, because a path may have brackets in it.
 fn parse(line: Int, text: Str, builders: Fleet) -> Entry {
+  claim if succeeds { result.line == line }
+
   (subject, results) = cut_last_list(text) else fail malformed()
   path = subject.words().last() else fail malformed()
   if path.starts_with("[") { fail malformed() }

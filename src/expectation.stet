@@ -27,6 +27,23 @@ pub Expectation is Shown {
 }
 
 pub fn parse(words: [Str]) -> Expectation {
+  claim succeeds
+    == (words.size > 0
+      and ((every word in words { word == "Skip" })
+        or every word in words { word is "Pass" | "Failure" | "Timeout" | "Crash" }))
+  claim if succeeds {
+    match result {
+      :skip => words.has("Skip")
+      :run(allowed) => not words.has("Skip")
+        and allowed == Outcomes {
+          pass: words.has("Pass"),
+          failure: words.has("Failure"),
+          timeout: words.has("Timeout"),
+          crash: words.has("Crash"),
+        }
+    }
+  }
+
   if words.is_empty() { fail Invalid { reason: "the list of results is empty" } }
   if words.all(word => word == "Skip") { return :skip }
 

@@ -18,7 +18,7 @@ pub fn parse(text: Str) -> Fleet {
   claim if succeeds { result.machines.size > 0 }
 
   var fleet = Fleet {}
-  lines.parse_each(text, (_, line) => fleet.declare(line))
+  _ = lines.parse_each(text, (_, line) => fleet.declare(line))
   if fleet.machines.is_empty() {
     fail InvalidFile { mistakes: [Mistake { line: none, reason: "no machine is declared" }] }
   }

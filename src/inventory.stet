@@ -4,11 +4,38 @@ import ./test_paths
 
 // Returns the tests in order of their paths, each once.
 pub fn parse(text: Str) -> List<Text> {
-  var tests = List<Text>()
-  lines.parse_each(text, (_, line) => tests.push(test_paths.parse_test(line)))
+  claim if succeeds {
+    every test: Text { result.has(test) == paths_in(text).has(test) }
+  }
+
+  claim if succeeds {
+    every at in 1..result.size { result[at - 1] < result[at] }
+  }
+
+  var tests = paths_in(text)
   tests.sort()
   tests.dedup()
   tests
+}
+
+fn paths_in(text: Str) -> List<Text> {
+  claim if succeeds {
+    every line in text.lines() {
+      not lines.has_stray_break(line)
+        and (lines.says_nothing(line)
+          or (test_paths.parse_test(lines.content_of(line)) returns path and result.has(path)))
+    }
+  }
+
+  claim if succeeds {
+    every test in result {
+      any line in text.lines() {
+        test_paths.parse_test(lines.content_of(line)) returns path and path == test
+      }
+    }
+  }
+
+  lines.parse_each(text, (_, line) => test_paths.parse_test(line))
 }
 
 expect parse("") == []

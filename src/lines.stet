@@ -7,39 +7,107 @@ pub data Invalid { reason: Text }
 pub data Mistake { line: Int?, reason: Text }
 pub data InvalidFile { mistakes: List<Mistake> }
 
-// Passes each line that says something to `parse`, with its number. It goes on after a line is
-// refused, so that one run shows all of a file's mistakes.
-pub fn parse_each(text: Str, parse: fn(Int, Str) fails Invalid) {
-  var mistakes = List<Mistake>()
-  for index, line in text.lines() {
+// Whether the line is blank, or has only a comment.
+pub spec fn says_nothing(line: Str) -> Bool {
+  every at, byte in line.bytes {
+    byte.is_space() or any start in 0..at + 1 { begins_comment(line, start) }
+  }
+}
+
+// Only a # that begins a word begins a comment, since a test's name may have one in it.
+spec fn begins_comment(line: Str, at: Int) -> Bool {
+  0 <= at < line.size and line[at] == '#' and (at == 0 or line[at - 1].is_space())
+}
+
+spec fn is_refused<T: Exact>(
+  number: Int,
+  line: Str,
+  parse: fn(Int, Str) -> T fails Invalid,
+) -> Bool {
+  has_stray_break(line) or (not says_nothing(line) and parse(number, content_of(line)) fails _)
+}
+
+// The positions, in order, of those of the first `count` lines that say something.
+spec fn with_content(all: [Str], count: Int) -> [Int] {
+  require 0 <= count <= all.size
+  claim every at: Int {
+    result.has(at) == (0 <= at < count and not says_nothing(all[at]))
+  }
+
+  claim every at in result { 0 <= at < count }
+  claim every later in 0..result.size {
+    every earlier in 0..later { result[earlier] < result[later] }
+  }
+
+  if count == 0 { return [] }
+  with_content(all, count - 1) + if says_nothing(all[count - 1]) { [] } else { [count - 1] }
+}
+
+// Passes each line that says something to `parse`, with its number, and returns the results. It
+// goes on after a line is refused, so that one run shows all of a file's mistakes.
+pub fn parse_each<T: Owned>(text: Str, parse: fn(Int, Str) -> T fails Invalid) -> List<T> {
+  var items = List<T>(), mistakes = List<Mistake>()
+  all = text.lines()
+  for index, line in all {
+    invariant every mistake in mistakes {
+      mistake.line is some(number)
+        and 1 <= number <= index
+        and is_refused(number, all[number - 1], parse)
+    }
+
+    invariant every done in 0..index {
+      if is_refused(done + 1, all[done], parse) {
+        any mistake in mistakes { mistake.line == done + 1 }
+      }
+    }
+
+    invariant if mistakes.is_empty() { items.size == with_content(all, index).size }
+    invariant if mistakes.is_empty() {
+      every at, done in with_content(all, index) {
+        parse(done + 1, content_of(all[done])) returns item and identical(item, items[at])
+      }
+    }
+
     if has_stray_break(line) {
       mistakes.push(Mistake { line: index + 1, reason: stray_break_reason })
       continue
     }
 
-    content = without_comment(line).trim()
+    content = content_of(line)
     if content.is_empty() { continue }
-    parse(index + 1, content) catch e {
+    item = parse(index + 1, content) catch e {
       mistakes.push(Mistake { line: index + 1, reason: e.reason })
+      continue
     }
+
+    items.push(item)
   }
 
   if not mistakes.is_empty() { fail InvalidFile { mistakes } }
+  items
 }
 
 const stray_break_reason = "a line has to end with LF or CR LF, but this has another line break"
 
 // Some programs end a line at these and others don't. So a comment could hide the lines after one,
 // and if they were taken as line endings, `sed` would delete the wrong lines by our numbers.
-fn has_stray_break(line: Str) -> Bool {
+pub fn has_stray_break(line: Str) -> Bool {
   line.has('\r')
     or line.contains("\u{85}")
     or line.contains("\u{2028}")
     or line.contains("\u{2029}")
 }
 
-// Only a # that begins a word begins a comment, since a test's name may have one in it.
+pub fn content_of(line: Str) -> Str {
+  claim result.is_empty() == says_nothing(line)
+
+  without_comment(line).trim()
+}
+
 fn without_comment(line: Str) -> Str {
+  claim line.starts_with(result) and (result == line or begins_comment(line, result.size))
+  claim every at in 0..result.size { not begins_comment(line, at) }
+
   for at, byte in line.bytes {
     if byte == '#' and (at == 0 or line[at - 1].is_space()) { return line[..at] }
   }
