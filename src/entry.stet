@@ -57,10 +57,33 @@ pub fn parse_all(text: Str, builders: Fleet) -> List<Entry> {
   lines.parse_each(text, (line, content) => parse(line, content, builders))
 }
 
-// This reads from the right, because a path may have brackets in it.
 fn parse(line: Int, text: Str, builders: Fleet) -> Entry {
   claim if succeeds { result.line == line }
+  claim if succeeds {
+    parts_of(text) returns parts
+      and result.has_condition == (parts.condition.size > 0)
+      and (every word in parts.condition { builders.knows(word) })
+      and (every at: Int {
+        result.machines.has(at) == builders.is_met_by(parts.condition, at)
+      })
+      and result.path == test_paths.parse_test_or_folder(parts.path)
+      and result.expectation == expectation.parse(parts.results)
+  }
 
+  parts = parts_of(text)
+  Entry {
+    line,
+    path: test_paths.parse_test_or_folder(parts.path),
+    has_condition: not parts.condition.is_empty(),
+    machines: builders.matching(parts.condition),
+    expectation: expectation.parse(parts.results),
+  }
+}
+
+data Parts { condition: List<Str>, path: Str, results: List<Str> }
+
+// This reads from the right, because a path may have brackets in it.
+fn parts_of(text: Str) -> Parts {
   (subject, results) = cut_last_list(text) else fail malformed()
   path = subject.words().last() else fail malformed()
   if path.starts_with("[") { fail malformed() }
@@ -74,13 +97,7 @@ fn parse(line: Int, text: Str, builders: Fleet) -> Entry {
     }
   }
 
-  Entry {
-    line,
-    path: test_paths.parse_test_or_folder(path),
-    has_condition: not condition.is_empty(),
-    machines: builders.matching(condition),
-    expectation: expectation.parse(results),
-  }
+  Parts { condition, path, results }
 }
 
 fn malformed() -> Invalid {

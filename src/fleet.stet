@@ -12,6 +12,61 @@ pub type Fleet {
   dimensions: List<Text> = [],
   terms: Map<Text, Term> = Map(),
 }
+  // A name stands only for real tags, all of its own dimension.
+  claim every _, term in @terms {
+    @dimensions.has(term.dimension)
+      and every tag in term.tags { is_tag_of(@terms, tag, term.dimension) }
+  }
+  claim every machine in @machines { is_configuration(machine.configuration, @terms, @dimensions) }
+  // No later declaration changes what a name means.
+  claim every method {
+    every name, term in old @terms { @terms.get(name) is some(now) and identical(now, term) }
+  }
+
+spec fn stands_for(terms: Map<Text, Term>, name: Str, tag: Str) -> Bool {
+  terms.get(name) is some(term) and term.tags.has(tag)
+}
+
+spec fn is_tag_of(terms: Map<Text, Term>, tag: Str, dimension: Str) -> Bool {
+  terms.get(tag) is some(term) and term.dimension == dimension and term.tags.has(tag)
+}
+
+// Whether these are one tag of each dimension, and nothing else.
+spec fn is_configuration(tags: [Text], terms: Map<Text, Term>, dimensions: [Text]) -> Bool {
+  (every tag in tags { stands_for(terms, tag, tag) })
+    and (every dimension in dimensions {
+      any tag in tags { is_tag_of(terms, tag, dimension) }
+    })
+    and every tag in tags {
+      every other in tags {
+        if are_alike(terms, tag, other) { tag == other }
+      }
+    }
+}
+
+spec fn has_one_of(tags: [Str], terms: Map<Text, Term>, dimension: Str) -> Bool {
+  (any tag in tags { is_tag_of(terms, tag, dimension) }) and every tag in tags {
+    every other in tags {
+      if is_tag_of(terms, tag, dimension) and is_tag_of(terms, other, dimension) { tag == other }
+    }
+  }
+}
+
+// Whether two names are of the same dimension.
+spec fn are_alike(terms: Map<Text, Term>, name: Str, other: Str) -> Bool {
+  terms.get(name) is some(one) and terms.get(other) is some(two) and one.dimension == two.dimension
+}
+
+// A machine meets a condition if each of its tags is named there, itself or through a group, or
+// else is of a dimension that the condition doesn't mention.
+pub spec fn Fleet.is_met_by(self, condition: [Str], at: Int) -> Bool {
+  0 <= at < @machines.size and every tag in @machines[at].configuration {
+    (any word in condition { stands_for(@terms, word, tag) })
+      or every word in condition { not are_alike(@terms, word, tag) }
+  }
+}
+
+pub spec fn Fleet.knows(self, word: Str) -> Bool { @terms.has(word) }
 
 pub fn parse(text: Str) -> Fleet {
   // With no machines, every line would look redundant and every test disabled.
@@ -28,10 +83,34 @@ pub fn parse(text: Str) -> Fleet {
 
 // Returns the positions of the machines that meet a condition.
 pub fn Fleet.matching(self, condition: [Str]) -> Set<Int> {
+  claim succeeds == every word in condition { @knows(word) }
+  claim if succeeds {
+    every at: Int { result.has(at) == @is_met_by(condition, at) }
+  }
+
   terms = condition.map(word => copy @term(word))
+  prove terms.size == condition.size and every at, word in condition {
+    @terms.get(word) is some(term) and identical(term, terms[at])
+  }
+
   var found = Set<Int>()
   for at, machine in @machines {
-    if machine.meets(terms) { found.add(at) }
+    invariant every done: Int {
+      found.has(done) == (done < at and @is_met_by(condition, done))
+    }
+
+    is_met = machine.meets(terms)
+    prove if is_met { @is_met_by(condition, at) }
+    prove if @is_met_by(condition, at) {
+      every term in terms {
+        any other in terms {
+          other.dimension == term.dimension
+            and any tag in machine.configuration { other.tags.has(tag) }
+        }
+      }
+    }
+
+    if is_met { found.add(at) }
   }
 
   found
@@ -60,6 +139,17 @@ fn Fleet.declare(edit self, line: Str) {
 }
 
 fn Fleet.add_dimension(edit self, name: Str, tags: [Str]) {
+  // Each tag is of this dimension, and stands only for itself.
+  claim if succeeds {
+    every tag in tags {
+      is_tag_of(@terms, tag, name)
+        and every other: Text { stands_for(@terms, tag, other) == (other == tag) }
+    }
+  }
+
+  claim every word, _ in @terms { (old @terms).has(word) or tags.has(word) }
+  claim @machines == old @machines
+
   if @machines.size > 0 {
     fail Invalid { reason: "dimensions have to come before machines" }
   }
@@ -70,7 +160,7 @@ fn Fleet.add_dimension(edit self, name: Str, tags: [Str]) {
 
   @dimensions.push(name)
   for tag in tags {
-    @add_term(tag, Term { dimension: name, tags: Set<Text>.of([tag]) })
+    add_term(edit @terms, tag, Term { dimension: name, tags: Set<Text>.of([tag]) })
   }
 }
 
@@ -78,9 +168,31 @@ fn Fleet.add_dimension(edit self, name: Str, tags: [Str]) {
 fn Fleet.add_group(edit self, name: Str, members: [Str]) {
   require members.size > 0
 
+  // A group stands for exactly the tags that its members do, however deeply they nest.
+  claim if succeeds {
+    every tag: Text {
+      stands_for(@terms, name, tag) == any member in members { stands_for(old @terms, member, tag) }
+    }
+  }
+
+  claim if succeeds {
+    every member in members { are_alike(@terms, name, member) }
+  }
+
+  claim every word, _ in @terms { (old @terms).has(word) or word == name }
+  claim @machines == old @machines
+
   var group = copy @term(members[0])
-  for member in members[1..] {
-    term = @term(member)
+  for at in 1..members.size {
+    invariant every tag: Text {
+      group.tags.has(tag) == any member in members[..at] { stands_for(@terms, member, tag) }
+    }
+
+    invariant every member in members[..at] {
+      @terms.get(member) is some(term) and term.dimension == group.dimension
+    }
+
+    term = @term(members[at])
     if term.dimension != group.dimension {
       fail Invalid { reason: "group '{name}' mixes {group.dimension} with {term.dimension}" }
     }
@@ -88,22 +200,28 @@ fn Fleet.add_group(edit self, name: Str, members: [Str]) {
     group.tags.add_all(term.tags)
   }
 
-  @add_term(name, group)
+  add_term(edit @terms, name, group)
 }
 
-fn Fleet.add_term(edit self, name: Str, take term: Term) {
+fn add_term(edit terms: Map<Text, Term>, name: Str, take term: Term) {
   if name.bytes.any(byte => byte is '[' | ']' | '=' | ',') {
     fail Invalid { reason: "'{name}' can't be a name, since it has one of [ ] = ," }
   }
 
-  if @terms.has(name) {
+  if terms.has(name) {
     fail Invalid { reason: "tag or group '{name}' is declared twice" }
   }
 
-  @terms[name] = term
+  terms[name] = term
 }
 
 fn Fleet.add_machine(edit self, name: Str, tags: [Str]) {
+  claim if succeeds {
+    @machines == old @machines + [Machine { name, configuration: tags.map(tag => "{tag}") }]
+  }
+
+  claim identical(@terms, old @terms)
+
   if @machines.any(machine => machine.name == name) {
     fail Invalid { reason: "machine '{name}' is declared twice" }
   }
@@ -112,9 +230,17 @@ fn Fleet.add_machine(edit self, name: Str, tags: [Str]) {
     if not @term(tag).tags.has(tag) { fail Invalid { reason: "'{tag}' is a group, not a tag" } }
   }
 
-  for dimension in @dimensions {
-    if tags.count(tag => @term(tag).dimension == dimension) != 1 {
+  for done, dimension in @dimensions {
+    invariant every checked in @dimensions[..done] { has_one_of(tags, @terms, checked) }
+
+    own = tags.filter(tag => @term(tag).dimension == dimension)
+    if own.size != 1 {
       fail Invalid { reason: "machine '{name}' needs exactly one tag of {dimension}" }
+    }
+
+    prove tags.has(own[0]) and is_tag_of(@terms, own[0], dimension)
+    prove every tag in tags {
+      if is_tag_of(@terms, tag, dimension) { own.has(tag) }
     }
   }
 
