@@ -1,3 +1,4 @@
+import ./drawn_fleets { DrawnFleet, Pick, Picks }
 import ./samples
 
 fn names_matching(condition: Str) -> Text {
@@ -22,6 +23,18 @@ test "tags of one dimension are alternatives, and those of different ones must a
   expect names_matching("Mac Release Win") == "mac-rel win-rel"
   expect names_matching("Win Debug") == ""
   expect names_matching("Win7") == ""
+}
+
+test "conditions agree with the model on any fleet" (drawn: DrawnFleet, mixed: (Picks, Picks)) {
+  fleet = parse(drawn.text())
+  expect fleet.machines.map(machine => "{machine.name} {machine.configuration.join(" ")}")
+    == List.filled_by(drawn.machines.size, at => "m{at} {drawn.configuration(at)}")
+
+  // Each name alone, and then a mix of them.
+  for picks in List<List<Pick>>.filled_by(14, at => [Pick(at)]) + [mixed.0 + mixed.1] {
+    condition = drawn.condition(picks)
+    expect fleet.matching(condition.map(name => name.text[..])) == Set.of(drawn.matching(condition))
+  }
 }
 
 expect names_matching("mac") fails Invalid { reason: "unknown tag or group 'mac'" }
