@@ -1,4 +1,5 @@
 // What the three input files have in common: comments, blank lines, and how mistakes are reported.
+import ./positions { is_rising }
 
 // Why one line was refused.
 pub data Invalid { reason: Text }
@@ -35,9 +36,7 @@ spec fn with_content(all: [Str], count: Int) -> [Int] {
   }
 
   claim every at in result { 0 <= at < count }
-  claim every later in 0..result.size {
-    every earlier in 0..later { result[earlier] < result[later] }
-  }
+  claim is_rising(result)
 
   if count == 0 { return [] }
   with_content(all, count - 1) + if says_nothing(all[count - 1]) { [] } else { [count - 1] }

@@ -1,7 +1,7 @@
 // Finds the tests that every machine skips.
 import ./expectation { Expectation, passes }
 import ./precedence { deciding, expects, specificity }
-import ./suite { Cohort, Suite, positions_in }
+import ./suite { Cohort, Suite }
 
 pub data NeverRun {
   tests: List<Text>,

@@ -1,5 +1,6 @@
 // Finds the entries that cover a test by looking up its folders, rather than trying every entry.
 import ./entry { Entry }
+import ./positions { is_rising }
 import ./test_paths { covers, is_path_end }
 
 // Whether `positions` are those of exactly the entries that cover the test.
@@ -14,7 +15,8 @@ pub type PathIndex { by_path: Map<Text, List<Int>> }
 
 pub spec fn PathIndex.is_of(self, entries: [Entry]) -> Bool {
   (every path, positions in @by_path {
-    every at in positions { 0 <= at < entries.size and entries[at].path == path }
+    is_rising(positions)
+      and every at in positions { 0 <= at < entries.size and entries[at].path == path }
   })
     and every at, entry in entries {
       @by_path.get(entry.path) is some(positions) and positions.has(at)

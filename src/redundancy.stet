@@ -5,6 +5,7 @@
 // specific contradicts. While any one of them stays, the expectation holds, whatever else goes.
 import ./conflicts { is_in_conflict }
 import ./expectation { Expectation, passes }
+import ./positions { is_rising }
 import ./precedence { applies, applying, decides, expects, specificity }
 import ./suite { Cohort, Suite }
 import ./thinning
@@ -28,6 +29,7 @@ spec fn is_unchanged(suite: Suite, removed: [Int], test: Str, machine: Int) -> B
 pub fn find(suite: Suite, candidates: [Int]) -> List<Int> {
   proved require every at in candidates { not is_in_conflict(suite, at) }
   claim every at in result { candidates.has(at) }
+  claim if is_rising(candidates) { is_rising(result) }
   claim every removed: List<Int> {
     if every at in removed { result.has(at) } { changes_nothing(suite, removed) }
   }

@@ -52,9 +52,3 @@ pub fn Suite.new(
   cohorts = groups.entry_list().map(group => Cohort { entries: group.key, tests: group.value })
   Suite { entries, tests, machines, cohorts }
 }
-
-pub fn positions_in<T>(items: [T]) -> List<Int> {
-  claim every at: Int { result.has(at) == (0 <= at < items.size) }
-
-  List.filled_by(items.size, at => at)
-}

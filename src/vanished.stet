@@ -1,6 +1,7 @@
 // Finds the entries whose tests no longer exist.
 import ./path_index { lists_covering }
-import ./suite { Suite, positions_in }
+import ./positions { is_rising, positions_in }
+import ./suite { Suite }
 import ./test_paths { covers }
 
 pub spec fn has_vanished(suite: Suite, path: Str) -> Bool {
@@ -9,6 +10,7 @@ pub spec fn has_vanished(suite: Suite, path: Str) -> Bool {
 
 // Returns their positions, in order.
 pub fn find(suite: Suite) -> List<Int> {
+  claim is_rising(result)
   claim every at in result { 0 <= at < suite.entries.size }
   claim every at, entry in suite.entries { result.has(at) == has_vanished(suite, entry.path) }
 

@@ -1,0 +1,15 @@
+// Lists of positions, by which findings refer to a suite's entries and machines.
+
+// Whether they're in order, with none repeated.
+pub spec fn is_rising(positions: [Int]) -> Bool {
+  every later in 0..positions.size {
+    every earlier in 0..later { positions[earlier] < positions[later] }
+  }
+}
+
+pub fn positions_in<T>(items: [T]) -> List<Int> {
+  claim every at: Int { result.has(at) == (0 <= at < items.size) }
+  claim is_rising(result)
+
+  List.filled_by(items.size, at => at)
+}
