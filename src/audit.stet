@@ -38,6 +38,8 @@ pub fn run(suite: Suite) -> Findings {
     never_runs(suite, test) == any found in result.never_run { found.tests.has(test) }
   }
 
+  claim every found in result.never_run { found.is_real(suite) }
+
   claim every removed: List<Int> {
     if every at in removed { result.redundant.has(at) } {
       redundancy.changes_nothing(suite, removed)

@@ -12,6 +12,12 @@ pub data Entry {
   expectation: Expectation,
 }
 
+// Whether it matches only real machines, and all of them if it has no condition.
+pub spec fn Entry.fits(self, machine_count: Int) -> Bool {
+  (every at in @machines { 0 <= at < machine_count })
+    and (@has_condition or every at in 0..machine_count { @machines.has(at) })
+}
+
 pub fn parse_all(text: Str, builders: Fleet) -> List<Entry> {
   spec written = text.lines()
 
@@ -38,6 +44,10 @@ pub fn parse_all(text: Str, builders: Fleet) -> List<Entry> {
     }
   }
 
+  claim if succeeds {
+    every entry in result { entry.fits(builders.machines.size) }
+  }
+
   // A file is refused only for its bad lines, and exactly those are named.
   claim if fails InvalidFile { mistakes } {
     mistakes.size > 0
@@ -58,7 +68,7 @@ pub fn parse_all(text: Str, builders: Fleet) -> List<Entry> {
 }
 
 fn parse(line: Int, text: Str, builders: Fleet) -> Entry {
-  claim if succeeds { result.line == line }
+  claim if succeeds { result.line == line and result.fits(builders.machines.size) }
   claim if succeeds {
     parts_of(text) returns parts
       and result.has_condition == (parts.condition.size > 0)

@@ -1,7 +1,11 @@
 // Finds the tests that every machine skips.
 import ./expectation { Expectation, passes }
-import ./precedence { deciding, expects, specificity }
+import ./positions { is_rising }
+import ./precedence { applies, decides, deciding, expects, some_entry_decides, specificity }
 import ./suite { Cohort, Suite }
+import ./test_paths { covers }
+
+part proofs/never_run
 
 pub data NeverRun {
   tests: List<Text>,
@@ -9,21 +13,60 @@ pub data NeverRun {
   is_deliberate: Bool,  // A skip with no condition would do it alone.
 }
 
-pub spec fn never_runs(suite: Suite, test: Str) -> Bool {
-  every machine in 0..suite.machines.size { is_skipped(suite, test, machine) }
+pub spec fn never_runs(suite: Suite, test: Str) -> Bool { is_disabled(suite, [], test) }
+
+// Whether no machine would run the test even if every skip that has a condition were removed. If
+// that's false of a test that never runs, then separate skips have disabled it.
+pub spec fn is_skipped_deliberately(suite: Suite, test: Str) -> Bool {
+  is_disabled(suite, conditional_skips(suite), test)
 }
 
-spec fn is_skipped(suite: Suite, test: Str, machine: Int) -> Bool {
-  every expected: Expectation {
-    expects(suite, [], test, machine, expected) == (expected == :skip)
+spec fn conditional_skips(suite: Suite) -> [Int] {
+  claim every at: Int {
+    result.has(at)
+      == (0 <= at < suite.entries.size
+        and suite.entries[at].has_condition
+        and suite.entries[at].expectation == :skip)
   }
+
+  range_list(0, suite.entries.size)
+    .filter(at => suite.entries[at].has_condition and suite.entries[at].expectation == :skip)
+}
+
+spec fn is_disabled(suite: Suite, removed: [Int], test: Str) -> Bool {
+  every machine in 0..suite.machines.size { is_skipped(suite, removed, test, machine) }
+}
+
+spec fn is_skipped(suite: Suite, removed: [Int], test: Str, machine: Int) -> Bool {
+  every expected: Expectation {
+    expects(suite, removed, test, machine, expected) == (expected == :skip)
+  }
+}
+
+// Whether `skips` are exactly the entries that decide the test on some machine.
+spec fn lists_deciding(skips: [Int], suite: Suite, test: Str) -> Bool {
+  every at: Int {
+    skips.has(at) == any machine in 0..suite.machines.size { decides(suite, [], at, test, machine) }
+  }
+}
+
+pub spec fn NeverRun.is_real(self, suite: Suite) -> Bool {
+  @tests.size > 0
+    and @skips.size > 0
+    and is_rising(@skips)
+    and (every at in @skips {
+      0 <= at < suite.entries.size and suite.entries[at].expectation == :skip
+    })
+    and every test in @tests {
+      suite.tests.has(test)
+        and never_runs(suite, test)
+        and lists_deciding(@skips, suite, test)
+        and @is_deliberate == is_skipped_deliberately(suite, test)
+    }
 }
 
 pub fn find(suite: Suite) -> List<NeverRun> {
-  claim every found in result {
-    every test in found.tests { suite.tests.has(test) and never_runs(suite, test) }
-  }
-
+  claim every found in result { found.is_real(suite) }
   claim every test in suite.tests {
     if never_runs(suite, test) {
       any found in result { found.tests.has(test) }
@@ -41,14 +84,20 @@ pub fn find(suite: Suite) -> List<NeverRun> {
     }
 
     if not is_skipped_everywhere(suite, cohort) { continue }
-    all.push(NeverRun {
-      tests: cohort.tests,
-      skips: deciding_anywhere(suite, cohort),
-      is_deliberate: cohort.entries.any(at => skips_alone(suite, cohort, at)),
-    })
+    all.push(describe(suite, cohort))
   }
 
   all
+}
+
+fn describe(suite: Suite, cohort: Cohort) -> NeverRun {
+  proved require suite.cohorts.has(cohort)
+  proved require every test in cohort.tests { never_runs(suite, test) }
+  claim result.tests == cohort.tests and result.is_real(suite)
+
+  skips = deciding_anywhere(suite, cohort)
+  proof only_skips_decide(suite, skips, cohort.tests[0])
+  NeverRun { tests: cohort.tests, skips, is_deliberate: is_deliberate(suite, cohort) }
 }
 
 fn is_skipped_everywhere(suite: Suite, cohort: Cohort) -> Bool {
@@ -64,7 +113,7 @@ fn is_skipped_everywhere(suite: Suite, cohort: Cohort) -> Bool {
 
 fn is_skipped_on(suite: Suite, cohort: Cohort, machine: Int) -> Bool {
   proved require suite.cohorts.has(cohort)
-  claim every test in cohort.tests { result == is_skipped(suite, test, machine) }
+  claim every test in cohort.tests { result == is_skipped(suite, [], test, machine) }
 
   winners = deciding(suite, cohort, machine)
   prove every test in cohort.tests {
@@ -82,15 +131,51 @@ fn is_skipped_on(suite: Suite, cohort: Cohort, machine: Int) -> Bool {
 
 fn deciding_anywhere(suite: Suite, cohort: Cohort) -> List<Int> {
   proved require suite.cohorts.has(cohort)
+  claim is_rising(result)
+  claim every test in cohort.tests { lists_deciding(result, suite, test) }
 
   var winners = Set<Int>()
-  for machine in 0..suite.machines.size { winners.extend(deciding(suite, cohort, machine)) }
+  for machine in 0..suite.machines.size {
+    invariant every test in cohort.tests {
+      every at: Int {
+        winners.has(at) == any done in 0..machine { decides(suite, [], at, test, done) }
+      }
+    }
+
+    winners.extend(deciding(suite, cohort, machine))
+  }
 
   winners.keys().sorted()
 }
 
+fn is_deliberate(suite: Suite, cohort: Cohort) -> Bool {
+  proved require suite.cohorts.has(cohort)
+  claim every test in cohort.tests { result == is_skipped_deliberately(suite, test) }
+
+  prove every test in cohort.tests {
+    every at in cohort.entries {
+      if skips_alone(suite, cohort, at) { is_skipped_deliberately(suite, test) }
+    }
+  } by {
+    one_skip_suffices(suite, at, test)
+  }
+
+  prove every test in cohort.tests {
+    if is_skipped_deliberately(suite, test) {
+      any at in cohort.entries { is_sole_skip(suite, at, test) }
+    }
+  } by {
+    some_skip_suffices(suite, test)
+  }
+
+  cohort.entries.any(at => skips_alone(suite, cohort, at))
+}
+
 // A folder's skip doesn't count if a line further in turns the tests back on, for others to skip.
 fn skips_alone(suite: Suite, cohort: Cohort, at: Int) -> Bool {
+  proved require suite.cohorts.has(cohort) and cohort.entries.has(at)
+  claim every test in cohort.tests { result == is_sole_skip(suite, at, test) }
+
   entry = suite.entries[at]
   entry.expectation == :skip and not entry.has_condition and cohort.entries.all(other => {
     rival = suite.entries[other]

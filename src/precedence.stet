@@ -6,6 +6,8 @@ import ./expectation { Expectation, passes }
 import ./suite { Cohort, Suite }
 import ./test_paths { covers }
 
+part proofs/precedence
+
 pub spec fn applies(suite: Suite, at: Int, test: Str, machine: Int) -> Bool {
   0 <= at < suite.entries.size
     and covers(suite.entries[at].path, test)

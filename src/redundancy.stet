@@ -6,7 +6,7 @@
 import ./conflicts { is_in_conflict }
 import ./expectation { Expectation, passes }
 import ./positions { is_rising }
-import ./precedence { applies, applying, decides, expects, specificity }
+import ./precedence { applies, applying, decides, expects, some_entry_decides, specificity }
 import ./suite { Cohort, Suite }
 import ./thinning
 

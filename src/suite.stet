@@ -13,6 +13,8 @@ pub type Suite {
   pub readonly machines: List<Machine>,
   pub readonly cohorts: List<Cohort>,
 }
+  claim @machines.size > 0
+  claim every entry in @entries { entry.fits(@machines.size) }
   claim every test in @tests {
     any cohort in @cohorts { cohort.tests.has(test) }
   }
@@ -28,6 +30,8 @@ pub fn Suite.new(
   take tests: List<Text>,
   take machines: List<Machine>,
 ) -> Suite {
+  proved require machines.size > 0
+  proved require every entry in entries { entry.fits(machines.size) }
   claim result.entries == old entries
     and result.tests == old tests
     and result.machines == old machines
