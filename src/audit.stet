@@ -46,6 +46,14 @@ pub fn run(suite: Suite) -> Findings {
     }
   }
 
+  // A line that isn't reported at all is needed, so no other line could be called redundant too.
+  claim every at in 0..suite.entries.size {
+    result.vanished.has(at)
+      or is_in_conflict(suite, at)
+      or result.redundant.has(at)
+      or redundancy.is_needed(suite, result.redundant, at)
+  }
+
   // Nothing is listed twice, and an entry has at most one kind of finding.
   claim are_in_order(result.conflicts)
     and is_rising(result.vanished)

@@ -25,6 +25,15 @@ spec fn is_unchanged(suite: Suite, removed: [Int], test: Str, machine: Int) -> B
   }
 }
 
+// Whether removing the entry, alone or along with some of the `redundant` ones, changes something.
+pub spec fn is_needed(suite: Suite, redundant: [Int], at: Int) -> Bool {
+  any removed: List<Int> {
+    removed.has(at)
+      and (every other in removed { other == at or redundant.has(other) })
+      and not changes_nothing(suite, removed)
+  }
+}
+
 // Returns the positions of the candidates that are redundant, in their given order.
 pub fn find(suite: Suite, candidates: [Int]) -> List<Int> {
   proved require every at in candidates { not is_in_conflict(suite, at) }
@@ -34,6 +43,8 @@ pub fn find(suite: Suite, candidates: [Int]) -> List<Int> {
     if every at in removed { result.has(at) } { changes_nothing(suite, removed) }
   }
 
+  claim every at in candidates { result.has(at) or is_needed(suite, result, at) }
+
   groups = all_anchors(suite)
   spare = thinning.thin(groups, candidates.sorted_by(at => removal_order(suite, at)))
   prove every removed: List<Int> {
@@ -42,7 +53,15 @@ pub fn find(suite: Suite, candidates: [Int]) -> List<Int> {
     removal_is_safe(suite, groups, spare, removed)
   }
 
-  candidates.filter(at => spare.has(at))
+  redundant = candidates.filter(at => spare.has(at))
+  prove every at in spare { redundant.has(at) }
+  prove every at in candidates {
+    every group in groups {
+      if thinning.is_sole_survivor(group, spare, at) { is_needed(suite, redundant, at) }
+    }
+  }
+
+  redundant
 }
 
 // Where lines repeat each other, the most general one stays, or else the first.
@@ -54,12 +73,15 @@ fn removal_order(suite: Suite, at: Int) -> (Int, Int, Bool, Int) {
 // Returns the anchors of each test on each machine, without repeating a group.
 fn all_anchors(suite: Suite) -> List<List<Int>> {
   claim every test in suite.tests { is_anchored(result, suite, test, suite.machines.size) }
+  claim are_essential(result, suite)
 
   var groups = Set<List<Int>>()
   for done, cohort in suite.cohorts {
     invariant are_anchored(groups.keys(), suite, suite.cohorts[..done])
+    invariant are_essential(groups.keys(), suite)
 
     for machine in 0..suite.machines.size {
+      invariant are_essential(groups.keys(), suite)
       invariant are_anchored(groups.keys(), suite, suite.cohorts[..done])
       invariant every test in cohort.tests { is_anchored(groups.keys(), suite, test, machine) }
 
@@ -73,15 +95,18 @@ fn all_anchors(suite: Suite) -> List<List<Int>> {
 // This is empty where no anchor has to be kept: if every entry only repeats the default, or if the
 // deciding ones conflict, since those are never candidates.
 fn anchors(suite: Suite, cohort: Cohort, machine: Int) -> List<Int> {
-  proved require suite.cohorts.has(cohort)
+  proved require suite.cohorts.has(cohort) and 0 <= machine < suite.machines.size
   claim every test in cohort.tests { are_anchors(result, suite, test, machine) }
+  claim result.is_empty() or not changes_nothing(suite, result)
 
   positions = applying(suite, cohort, machine)
   winner = positions.max_by(at => specificity(suite, at)) else return []
   expected = suite.entries[winner].expectation
   dissenters = positions.filter(at => suite.entries[at].expectation != expected)
   dissenter = dissenters.max_by(at => specificity(suite, at)) else {
-    return if expected == passes { [] } else { positions }
+    if expected == passes { return [] }
+    proof the_default_takes_over(suite, positions, cohort.tests[0], machine)
+    return positions
   }
 
   prove every test in cohort.tests {
@@ -97,5 +122,10 @@ fn anchors(suite: Suite, cohort: Cohort, machine: Int) -> List<Int> {
     }
   }
 
-  positions.filter(at => specificity(suite, at) > specificity(suite, dissenter))
+  group = positions.filter(at => specificity(suite, at) > specificity(suite, dissenter))
+  prove if not group.is_empty() { not changes_nothing(suite, group) } by {
+    a_dissenter_takes_over(suite, group, dissenter, cohort.tests[0], machine)
+  }
+
+  group
 }

@@ -4,14 +4,27 @@ pub spec fn has_survivor(group: [Int], removed: Set<Int>) -> Bool {
   group.is_empty() or any member in group { not removed.has(member) }
 }
 
+pub spec fn is_sole_survivor(group: [Int], removed: Set<Int>, survivor: Int) -> Bool {
+  group.has(survivor) and every member in group { member == survivor or removed.has(member) }
+}
+
 // Tries each candidate in turn, and returns those that could go.
 pub fn thin(groups: [List<Int>], candidates: [Int]) -> Set<Int> {
   claim every member in result { candidates.has(member) }
   claim every group in groups { has_survivor(group, result) }
+  claim every candidate in candidates {
+    result.has(candidate) or any group in groups { is_sole_survivor(group, result, candidate) }
+  }
 
   memberships = memberships_in(groups)
   var removed = Set<Int>()
-  for candidate in candidates {
+  for done, candidate in candidates {
+    invariant every member in removed { candidates.has(member) }
+    invariant every group in groups { has_survivor(group, removed) }
+    invariant every tried in candidates[..done] {
+      removed.has(tried) or any group in groups { is_sole_survivor(group, removed, tried) }
+    }
+
     is_needed = memberships.get(candidate) is some(own) and own.any(at => {
       groups[at].all(member => member == candidate or removed.has(member))
     })
@@ -26,11 +39,19 @@ spec fn is_listed(memberships: Map<Int, List<Int>>, member: Int, at: Int) -> Boo
   memberships.get(member) is some(own) and own.has(at)
 }
 
+spec fn lists_only_members(memberships: Map<Int, List<Int>>, groups: [List<Int>]) -> Bool {
+  every member, own in memberships {
+    every at in own { 0 <= at < groups.size and groups[at].has(member) }
+  }
+}
+
 // Returns the positions of each member's groups.
 fn memberships_in(groups: [List<Int>]) -> Map<Int, List<Int>> {
   claim every at, group in groups {
     every member in group { is_listed(result, member, at) }
   }
+
+  claim lists_only_members(result, groups)
 
   var memberships = Map<Int, List<Int>>()
   for at, group in groups {
@@ -38,7 +59,10 @@ fn memberships_in(groups: [List<Int>]) -> Map<Int, List<Int>> {
       every member in groups[done] { is_listed(memberships, member, done) }
     }
 
+    invariant lists_only_members(memberships, groups)
+
     for next, added in group {
+      invariant lists_only_members(memberships, groups)
       invariant every done in 0..at {
         every member in groups[done] { is_listed(memberships, member, done) }
       }

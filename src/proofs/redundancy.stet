@@ -1,4 +1,4 @@
-// Why keeping one anchor of each test on each machine is enough.
+// Why keeping one anchor of each test on each machine is enough, and is needed.
 part of redundancy
 
 spec fn is_anchor(suite: Suite, at: Int, test: Str, machine: Int) -> Bool {
@@ -44,6 +44,11 @@ spec fn are_anchored(groups: [List<Int>], suite: Suite, cohorts: [Cohort]) -> Bo
   every cohort in cohorts {
     every test in cohort.tests { is_anchored(groups, suite, test, suite.machines.size) }
   }
+}
+
+// Whether each group, if it has anyone in it, can't be removed whole.
+spec fn are_essential(groups: [List<Int>], suite: Suite) -> Bool {
+  every group in groups { group.is_empty() or not changes_nothing(suite, group) }
 }
 
 proof fn removal_is_safe(suite: Suite, groups: [List<Int>], spare: Set<Int>, removed: [Int]) {
@@ -94,4 +99,44 @@ proof fn a_dispute_remains(suite: Suite, removed: [Int], test: Str, machine: Int
   prove every at in 0..suite.entries.size {
     decides(suite, removed, at, test, machine) == decides(suite, [], at, test, machine)
   }
+}
+
+proof fn the_default_takes_over(suite: Suite, group: [Int], test: Str, machine: Int) {
+  require suite.tests.has(test), 0 <= machine < suite.machines.size, group.size > 0
+  require precedence.lists_applying(group, suite, test, machine)
+  require every at in group { suite.entries[at].expectation != passes }
+  claim not changes_nothing(suite, group)
+
+  prove applies(suite, group[0], test, machine)
+  prove expects(suite, group, test, machine, passes)
+    and not expects(suite, [], test, machine, passes)
+  prove not is_unchanged(suite, group, test, machine)
+}
+
+proof fn a_dissenter_takes_over(
+  suite: Suite,
+  group: [Int],
+  dissenter: Int,
+  test: Str,
+  machine: Int,
+) {
+  require suite.tests.has(test), 0 <= machine < suite.machines.size, group.size > 0
+  require applies(suite, dissenter, test, machine)
+  require every at: Int {
+    group.has(at)
+      == (applies(suite, at, test, machine)
+        and suite.entries[at].path.size > suite.entries[dissenter].path.size)
+  }
+
+  require every at in group {
+    suite.entries[at].expectation != suite.entries[dissenter].expectation
+  }
+
+  claim not changes_nothing(suite, group)
+
+  dissent = suite.entries[dissenter].expectation
+  prove group.has(group[0]) and decides(suite, group, dissenter, test, machine)
+  prove expects(suite, group, test, machine, dissent)
+    and not expects(suite, [], test, machine, dissent)
+  prove not is_unchanged(suite, group, test, machine)
 }
