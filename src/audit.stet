@@ -14,13 +14,6 @@ pub data Findings {
   never_run: List<NeverRun>,
 }
 
-pub fn Findings.is_clean(self) -> Bool {
-  @conflicts.is_empty()
-    and @vanished.is_empty()
-    and @redundant.is_empty()
-    and @never_run.all(found => found.is_deliberate)
-}
-
 pub fn run(suite: Suite) -> Findings {
   claim every at, entry in suite.entries {
     result.vanished.has(at) == has_vanished(suite, entry.path)

@@ -2,7 +2,6 @@
 import cli
 import io
 import printf
-import ./audit
 import ./entry
 import ./fleet
 import ./inventory
@@ -48,8 +47,8 @@ fn run(options: Options) -> Exit {
   builders = load(options.machines, fleet.parse)
   entries = load(options.expectations, text => entry.parse_all(text, builders))
   checked = Suite(entries, tests, builders.machines)
-  findings = audit.run(checked)
-  output = report.lines(options.expectations.text(), checked, findings, options.all_skips)
+  notes = report.notes_on(checked, options.all_skips)
+  output = report.lines(options.expectations.text(), checked, notes)
   io.with_stdout(add => {
     for line in output { add("{printf.replace_control_chars(line)}\n") }
   }) catch e {
@@ -57,7 +56,7 @@ fn run(options: Options) -> Exit {
     return :output_lost
   }
 
-  if findings.is_clean() { :clean } else { :has_findings }
+  if report.is_clean(notes) { :clean } else { :has_findings }
 }
 
 fn main() -> u8 {

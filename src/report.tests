@@ -3,7 +3,7 @@ import ./samples
 // The report on the sample machines, without its summary.
 fn notes(tests: Str, entries: [Str]) -> List<Text> {
   sample = samples.suite_of(tests, entries)
-  var all = lines("list", sample, audit.run(sample))
+  var all = lines("list", sample, notes_on(sample))
   _ = all.pop()
   all
 }
