@@ -1,8 +1,8 @@
 // Runs every check on a suite. The claims on `run` are the checker's promises.
 import ./conflicts { Conflict, are_in_order, clash_on, is_in_conflict, lists_clashes_of }
-import ./never_run { NeverRun, never_runs }
+import ./never_run { NeverRun, is_disabled_by_accident, never_runs }
 import ./positions { is_rising, positions_in }
-import ./redundancy
+import ./redundancy { is_needed }
 import ./suite { Suite }
 import ./vanished { has_vanished }
 
@@ -12,6 +12,22 @@ pub data Findings {
   vanished: List<Int>,
   redundant: List<Int>,
   never_run: List<NeverRun>,
+}
+
+// Whether every entry has a test, is in no conflict and is needed, and no test is lost by accident.
+pub spec fn is_sound(suite: Suite) -> Bool {
+  (every at, entry in suite.entries {
+    not has_vanished(suite, entry.path)
+      and not is_in_conflict(suite, at)
+      and is_needed(suite, [], at)
+  }) and every test in suite.tests { not is_disabled_by_accident(suite, test) }
+}
+
+pub spec fn Findings.is_clean(self) -> Bool {
+  @conflicts.is_empty()
+    and @vanished.is_empty()
+    and @redundant.is_empty()
+    and every found in @never_run { found.is_deliberate }
 }
 
 pub fn run(suite: Suite) -> Findings {
@@ -32,6 +48,7 @@ pub fn run(suite: Suite) -> Findings {
   }
 
   claim every found in result.never_run { found.is_real(suite) }
+  claim every test: Text { never_run.times_listed(result.never_run, test) <= 1 }
 
   claim every removed: List<Int> {
     if every at in removed { result.redundant.has(at) } {
@@ -44,7 +61,7 @@ pub fn run(suite: Suite) -> Findings {
     result.vanished.has(at)
       or is_in_conflict(suite, at)
       or result.redundant.has(at)
-      or redundancy.is_needed(suite, result.redundant, at)
+      or is_needed(suite, result.redundant, at)
   }
 
   // Nothing is listed twice, and an entry has at most one kind of finding.
@@ -56,16 +73,30 @@ pub fn run(suite: Suite) -> Findings {
     0 <= at < suite.entries.size and not result.vanished.has(at) and not is_in_conflict(suite, at)
   }
 
+  claim result.is_clean() == is_sound(suite)
+
   gone = vanished.find(suite)
   current = without(positions_in(suite.entries), gone)
   clashes = conflicts.find(suite, current)
   undisputed = undisputed_among(suite, current, clashes)
-  Findings {
-    conflicts: clashes,
-    vanished: gone,
-    redundant: redundancy.find(suite, undisputed),
-    never_run: never_run.find(suite),
+  redundant = redundancy.find(suite, undisputed)
+  disabled = never_run.find(suite)
+  prove if gone.size > 0 { gone.has(gone[0]) and not is_sound(suite) }
+  prove if clashes.size > 0 {
+    clash_on(suite, clashes[0].earlier, clashes[0].later, clashes[0].machines[0])
+      and is_in_conflict(suite, clashes[0].later)
   }
+
+  prove if redundant.size > 0 {
+    redundant.has(redundant[0]) and not is_needed(suite, [], redundant[0])
+  }
+
+  prove every found in disabled {
+    found.is_deliberate
+      or (suite.tests.has(found.tests[0]) and is_disabled_by_accident(suite, found.tests[0]))
+  }
+
+  Findings { conflicts: clashes, vanished: gone, redundant, never_run: disabled }
 }
 
 fn undisputed_among(suite: Suite, current: [Int], clashes: [Conflict]) -> List<Int> {

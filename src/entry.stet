@@ -18,6 +18,12 @@ pub spec fn Entry.fits(self, machine_count: Int) -> Bool {
     and (@has_condition or every at in 0..machine_count { @machines.has(at) })
 }
 
+pub spec fn are_in_line_order(entries: [Entry]) -> Bool {
+  every later, entry in entries {
+    every earlier in 0..later { entries[earlier].line < entry.line }
+  }
+}
+
 pub fn parse_all(text: Str, builders: Fleet) -> List<Entry> {
   spec written = text.lines()
 
@@ -38,12 +44,7 @@ pub fn parse_all(text: Str, builders: Fleet) -> List<Entry> {
     }
   }
 
-  claim if succeeds {
-    every later, entry in result {
-      every earlier in 0..later { result[earlier].line < entry.line }
-    }
-  }
-
+  claim if succeeds { are_in_line_order(result) }
   claim if succeeds {
     every entry in result { entry.fits(builders.machines.size) }
   }

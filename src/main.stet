@@ -2,6 +2,7 @@
 import cli
 import io
 import printf
+import ./audit
 import ./entry
 import ./fleet
 import ./inventory
@@ -43,20 +44,34 @@ fn load<T: Owned>(file: cli.File, parse: fn(Str) -> T fails InvalidFile) -> T {
 }
 
 fn run(options: Options) -> Exit {
+  // The exit code says whether the list is sound, and what's printed is the whole report.
+  claim if succeeds and result != :output_lost {
+    any report.notes_on(checked, all_skips) returned notes {
+      all_skips == options.all_skips
+        and result == (if audit.is_sound(checked) { Exit.clean } else { :has_findings })
+        and any print(output) returned _ {
+          output == report.lines(options.expectations.text(), checked, notes)
+        }
+    }
+  }
+
   tests = load(options.tests, inventory.parse)
   builders = load(options.machines, fleet.parse)
   entries = load(options.expectations, text => entry.parse_all(text, builders))
   checked = Suite(entries, tests, builders.machines)
   notes = report.notes_on(checked, options.all_skips)
-  output = report.lines(options.expectations.text(), checked, notes)
-  io.with_stdout(add => {
-    for line in output { add("{printf.replace_control_chars(line)}\n") }
-  }) catch e {
+  print(report.lines(options.expectations.text(), checked, notes)) catch e {
     io.print_error("the report is incomplete: {e.unquoted()}")
     return :output_lost
   }
 
   if report.is_clean(notes) { :clean } else { :has_findings }
+}
+
+fn print(output: [Text]) {
+  io.with_stdout(add => {
+    for line in output { add("{printf.replace_control_chars(line)}\n") }
+  })
 }
 
 fn main() -> u8 {

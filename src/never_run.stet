@@ -21,6 +21,10 @@ pub spec fn is_skipped_deliberately(suite: Suite, test: Str) -> Bool {
   is_disabled(suite, conditional_skips(suite), test)
 }
 
+pub spec fn is_disabled_by_accident(suite: Suite, test: Str) -> Bool {
+  never_runs(suite, test) and not is_skipped_deliberately(suite, test)
+}
+
 spec fn conditional_skips(suite: Suite) -> [Int] {
   claim every at: Int {
     result.has(at)
@@ -65,8 +69,13 @@ pub spec fn NeverRun.is_real(self, suite: Suite) -> Bool {
     }
 }
 
+pub spec fn times_listed(all: [NeverRun], test: Text) -> Int {
+  all.sum(found => found.tests.count_of(test))
+}
+
 pub fn find(suite: Suite) -> List<NeverRun> {
   claim every found in result { found.is_real(suite) }
+  claim every test: Text { times_listed(result, test) <= 1 }
   claim every test in suite.tests {
     if never_runs(suite, test) {
       any found in result { found.tests.has(test) }
@@ -81,6 +90,10 @@ pub fn find(suite: Suite) -> List<NeverRun> {
           any found in all { found.tests.has(test) }
         }
       }
+    }
+
+    invariant every test: Text {
+      times_listed(all, test) <= suite.cohorts[..done].sum(earlier => earlier.tests.count_of(test))
     }
 
     if not is_skipped_everywhere(suite, cohort) { continue }

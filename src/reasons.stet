@@ -11,6 +11,8 @@ pub data Reason {
 
 // Returns the reason for each of the redundant entries, in their order.
 pub fn explain(suite: Suite, redundant: [Int]) -> Map<Int, Reason> {
+  claim every at: Int { result.has(at) == redundant.has(at) }
+
   var reasons = Map.of(redundant, at => (at, Reason {}))
   for cohort in suite.cohorts {
     if not cohort.entries.any(at => reasons.has(at)) { continue }

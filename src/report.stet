@@ -1,9 +1,13 @@
 // Words the findings, one to a line, in the FILE:LINE: form that editors follow.
-import ./audit
-import ./conflicts { Conflict }
-import ./never_run { NeverRun }
+import ./audit { Findings }
+import ./conflicts { Conflict, clash_on }
+import ./never_run {
+  NeverRun, is_disabled_by_accident, is_skipped_deliberately, never_runs, times_listed,
+}
 import ./reasons { Reason }
+import ./redundancy { changes_nothing }
 import ./suite { Suite }
+import ./vanished { has_vanished }
 
 pub table Kind | label: Str  | is_problem: Bool {
   conflict     | "conflict"  | true
@@ -17,13 +21,107 @@ pub table Kind | label: Str  | is_problem: Bool {
 // else that of a test that no machine runs.
 pub data Note { line: Int, kind: Kind, path: Text, detail: Text = "" }
 
+spec fn has_note(notes: [Note], kind: Kind, line: Int) -> Bool {
+  any note in notes { note.kind == kind and note.line == line }
+}
+
+spec fn times_noted(notes: [Note], kind: Kind, test: Text) -> Int {
+  notes.count(note => note.kind == kind and note.path == test)
+}
+
 // Audits the suite, and returns what there is to say about it.
 pub fn notes_on(suite: Suite, all_skips: Bool = false) -> List<Note> {
+  claim every note in result {
+    any entry in suite.entries { entry.line == note.line }
+  }
+
+  // The lines that are called redundant can be deleted by their numbers, all or some.
+  claim every removed: List<Int> {
+    if every at in removed {
+      0 <= at < suite.entries.size and has_note(result, :redundant, suite.entries[at].line)
+    } {
+      changes_nothing(suite, removed)
+    }
+  }
+
+  claim every entry in suite.entries {
+    has_note(result, :vanished, entry.line) == has_vanished(suite, entry.path)
+  }
+
+  claim every later, entry in suite.entries {
+    has_note(result, :conflict, entry.line)
+      == (not has_vanished(suite, entry.path) and any earlier in 0..later {
+        any machine in 0..suite.machines.size { clash_on(suite, earlier, later, machine) }
+      })
+  }
+
+  // Each test that separate skips have disabled is shown once, and so is counted once.
+  claim every test: Text {
+    times_noted(result, :never_run, test)
+      == Int(suite.tests.has(test) and is_disabled_by_accident(suite, test))
+  }
+
+  claim every test: Text {
+    times_noted(result, :skipped, test) == Int(
+      all_skips
+        and suite.tests.has(test)
+        and never_runs(suite, test)
+        and is_skipped_deliberately(suite, test)
+    )
+  }
+
+  claim is_clean(result) == audit.is_sound(suite)
+
   findings = audit.run(suite)
+  on_entries = entry_notes(suite, findings)
+  on_tests = skip_notes(suite, findings.never_run, all_skips)
+  spec notes = on_entries + on_tests
+  prove every kind: Kind {
+    every line: Int {
+      kind is :never_run | :skipped
+        or has_note(notes, kind, line) == has_note(on_entries, kind, line)
+    }
+  }
+
+  prove every test: Text {
+    times_noted(on_entries, :never_run, test) == 0 and times_noted(on_entries, :skipped, test) == 0
+  }
+
+  prove every test: Text {
+    times_listed(findings.never_run, test) == Int(suite.tests.has(test) and never_runs(suite, test))
+  }
+
+  prove every conflict in findings.conflicts {
+    clash_on(suite, conflict.earlier, conflict.later, conflict.machines[0])
+  }
+
+  on_entries + on_tests
+}
+
+fn entry_notes(suite: Suite, findings: Findings) -> List<Note> {
+  claim every note in result {
+    note.kind is :conflict | :vanished | :redundant
+      and any entry in suite.entries { entry.line == note.line }
+  }
+
+  claim result.size == findings.conflicts.size + findings.vanished.size + findings.redundant.size
+  claim every at, entry in suite.entries {
+    has_note(result, :vanished, entry.line) == findings.vanished.has(at)
+  }
+
+  claim every at, entry in suite.entries {
+    has_note(result, :redundant, entry.line) == findings.redundant.has(at)
+  }
+
+  claim every at, entry in suite.entries {
+    has_note(result, :conflict, entry.line)
+      == any conflict in findings.conflicts { conflict.later == at }
+  }
+
+  explained = reasons.explain(suite, findings.redundant)
   findings.conflicts.map(conflict => conflict_note(suite, conflict))
     + findings.vanished.map(at => vanished_note(suite, at))
-    + redundant_notes(suite, findings.redundant)
-    + skip_notes(suite, findings.never_run, all_skips)
+    + findings.redundant.map(at => redundant_note(suite, at, explained[at]))
 }
 
 pub fn is_clean(notes: [Note]) -> Bool { notes.all(note => not note.kind.is_problem) }
@@ -40,6 +138,10 @@ fn Note.message(self) -> Text {
 }
 
 fn conflict_note(suite: Suite, conflict: Conflict) -> Note {
+  claim 0 <= conflict.later < suite.entries.size
+    and result.kind == :conflict
+    and result.line == suite.entries[conflict.later].line
+
   earlier = suite.entries[conflict.earlier]
   later = suite.entries[conflict.later]
   machine = suite.machines[conflict.machines[0]]
@@ -58,12 +160,11 @@ fn vanished_note(suite: Suite, at: Int) -> Note {
   Note { line: entry.line, kind: :vanished, path: entry.path }
 }
 
-fn redundant_notes(suite: Suite, redundant: [Int]) -> List<Note> {
-  explained = reasons.explain(suite, redundant)
-  redundant.map(at => redundant_note(suite, at, explained[at]))
-}
-
 fn redundant_note(suite: Suite, at: Int, reason: Reason) -> Note {
+  claim 0 <= at < suite.entries.size
+    and result.kind == :redundant
+    and result.line == suite.entries[at].line
+
   var causes = List<Text>()
   if reason.repeats_default { causes.push("repeats the default") }
   if reason.repeats.size > 0 {
@@ -80,15 +181,57 @@ fn redundant_note(suite: Suite, at: Int, reason: Reason) -> Note {
 }
 
 fn skip_notes(suite: Suite, never_run: [NeverRun], all_skips: Bool) -> List<Note> {
+  proved require every found in never_run { found.is_real(suite) }
+  claim every note in result {
+    note.kind is :never_run | :skipped and any entry in suite.entries { entry.line == note.line }
+  }
+
+  claim is_clean(result) == every found in never_run { found.is_deliberate }
+  claim notes_skips(result, suite, never_run, all_skips)
+
   var notes = List<Note>()
-  for found in never_run {
+  for done, found in never_run {
+    invariant every note in notes {
+      note.kind is :never_run | :skipped and any entry in suite.entries { entry.line == note.line }
+    }
+
+    invariant (every note in notes { note.kind == :skipped })
+      == every earlier in never_run[..done] { earlier.is_deliberate }
+    invariant notes_skips(notes, suite, never_run[..done], all_skips)
+
     if all_skips or not found.is_deliberate { notes.append(never_run_notes(suite, found)) }
   }
 
   notes
 }
 
+spec fn notes_skips(notes: [Note], suite: Suite, never_run: [NeverRun], all_skips: Bool) -> Bool {
+  every test: Text {
+    is_deliberate = is_skipped_deliberately(suite, test)
+    times = times_listed(never_run, test)
+    times_noted(notes, :never_run, test) == (if is_deliberate { 0 } else { times })
+      and times_noted(notes, :skipped, test)
+        == (if is_deliberate and all_skips { times } else { 0 })
+  }
+}
+
 fn never_run_notes(suite: Suite, found: NeverRun) -> List<Note> {
+  claim result.size == found.tests.size
+  claim every note in result {
+    note.kind == (if found.is_deliberate { Kind.skipped } else { :never_run })
+      and any entry in suite.entries { entry.line == note.line }
+  }
+
+  claim every test: Text {
+    times_noted(result, :never_run, test)
+      == if found.is_deliberate { 0 } else { found.tests.count_of(test) }
+  }
+
+  claim every test: Text {
+    times_noted(result, :skipped, test)
+      == if found.is_deliberate { found.tests.count_of(test) } else { 0 }
+  }
+
   last = found.skips.last() else panic("a fleet has a machine, and some entry skips the test on it")
   kind: Kind = if found.is_deliberate { :skipped } else { :never_run }
   detail = "is skipped on every machine, by {line_list(suite, found.skips)}"

@@ -1,5 +1,5 @@
 // The three inputs together, with each entry's path expanded to its tests.
-import ./entry { Entry }
+import ./entry { Entry, are_in_line_order }
 import ./fleet { Machine }
 import ./path_index { PathIndex, lists_covering }
 
@@ -15,6 +15,9 @@ pub type Suite {
 }
   claim @machines.size > 0
   claim every entry in @entries { entry.fits(@machines.size) }
+  claim are_in_line_order(@entries)
+  // No test is in two cohorts, or in one twice.
+  claim every test: Text { @cohorts.sum(cohort => cohort.tests.count_of(test)) <= 1 }
   claim every test in @tests {
     any cohort in @cohorts { cohort.tests.has(test) }
   }
@@ -32,6 +35,8 @@ pub fn Suite.new(
 ) -> Suite {
   proved require machines.size > 0
   proved require every entry in entries { entry.fits(machines.size) }
+  proved require are_in_line_order(entries)
+  proved require every at in 1..tests.size { tests[at - 1] < tests[at] }
   claim result.entries == old entries
     and result.tests == old tests
     and result.machines == old machines
@@ -44,6 +49,10 @@ pub fn Suite.new(
     }
 
     invariant every _, group in groups { group.size > 0 }
+    invariant every name: Text {
+      groups.entry_list().sum(group => group.value.count_of(name)) == tests[..at].count_of(name)
+    }
+
     invariant every covering, group in groups {
       every member in group {
         tests.has(member) and lists_covering(covering, entries, member)
@@ -54,5 +63,14 @@ pub fn Suite.new(
   }
 
   cohorts = groups.entry_list().map(group => Cohort { entries: group.key, tests: group.value })
+  prove every name: Text { tests.count_of(name) <= 1 } by { none_repeats(tests, name) }
   Suite { entries, tests, machines, cohorts }
+}
+
+proof fn none_repeats(tests: [Text], name: Text) {
+  require every at in 1..tests.size { tests[at - 1] < tests[at] }
+  claim tests.count_of(name) <= 1
+  claim if tests.count_of(name) > 0 { name <= tests[tests.size - 1] }
+
+  if tests.size > 0 { none_repeats(tests[..tests.size - 1], name) }
 }
