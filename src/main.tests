@@ -1,5 +1,7 @@
 // These tests run the real main on a simulated machine.
 import server/scenarios { CommandResult, run_command, write_file }
+import ./drawn_fleets { DrawnFleet, Pick }
+import ./drawn_lists { DrawnEntries, DrawnEntry, Listing, Place, listing, tests }
 import ./samples
 
 const command = "list --tests tests --machines machines"
@@ -87,4 +89,146 @@ test "a comment can't hide the lines after a lone carriage return" with scenario
         + "but this has another line break\n",
     }
   })
+}
+
+fn run_on(fleet: DrawnFleet, list: Listing, options: Str = "") -> CommandResult {
+  write_file("tests", "# All tests\n\n{tests.reversed().join("\r\n")}\n./top\n")
+  write_file("machines", fleet.text())
+  write_file("list", list.text.map(line => "{line}\n").join(""))
+  run_command(command + options)
+}
+
+// The numbers that begin the report's lines of one kind.
+fn numbers_called(kind: Str, output: Str) -> List<Int> {
+  output.lines()
+    .filter(line => line.contains(": {kind}: "))
+    .filter_map(line => line.split(':').get(1)?.to_int())
+}
+
+fn subsets_of(numbers: [Int]) -> List<List<Int>> {
+  first = numbers.first() else return [[]]
+  subsets_of(numbers[1..]).flat_map(rest => [rest, rest + [first]])
+}
+
+// What the model would print, but for the redundant lines and the summary.
+fn model_notes(fleet: DrawnFleet, list: Listing, all_skips: Bool) -> List<Text> {
+  var notes = List<Text>()
+  for at, line in list.entries {
+    if line.place == :gone {
+      notes.push("list:{line.number}: vanished: no test is at or under {line.place.shown}")
+    }
+
+    for other in list.entries[..at] {
+      machines = line.clashes_with(other)
+      first = machines.first() else continue
+      rest = match machines.size {
+        1 => ""
+        2 => " and 1 other machine"
+        else => " and {machines.size - 1} other machines"
+      }
+
+      notes.push(
+        "list:{line.number}: conflict: {line.place.shown} is {line.verdict.shown} here but "
+          + "{other.verdict.shown} on line {other.number}, and both match m{first} "
+          + "({fleet.configuration(first)}){rest}"
+      )
+    }
+  }
+
+  conditional_skips = list.entries
+    .filter(line => line.has_condition and line.verdict == :skip)
+    .map(line => line.number)
+  for test, name in tests {
+    is_deliberate = list.without(conditional_skips).is_disabled(test)
+    if not list.is_disabled(test) or (is_deliberate and not all_skips) { continue }
+    deciding = List.filled_by(list.machine_count, machine => list.deciding(test, machine)).join([])
+    var numbers =
+      Set.of(deciding.map(line => line.number)).keys().sorted().map(number => "{number}")
+    last = numbers.pop() else panic("some line skips it")
+    cited = if numbers.is_empty() { "line {last}" } else { "lines {numbers.join(", ")} and {last}" }
+    kind = if is_deliberate { "skipped" } else { "never run" }
+    notes.push("list:{last}: {kind}: {name} is skipped on every machine, by {cited}")
+  }
+
+  notes
+}
+
+fn check_redundant_lines(list: Listing, output: Str) {
+  redundant = numbers_called("redundant", output)
+  expect redundant == list.entries.map(line => line.number).filter(number => redundant.has(number))
+
+  meaning = list.meaning()
+  choices = subsets_of(redundant)
+  for deleted in choices { expect list.without(deleted).meaning() == meaning }
+
+  for line in list.entries {
+    is_reported =
+      line.place == :gone or list.entries.any(other => line.clashes_with(other).size > 0)
+    is_spare = choices.all(deleted => list.without(deleted + [line.number]).meaning() == meaning)
+    expect redundant.has(line.number) == (is_spare and not is_reported)
+    if not redundant.has(line.number) { continue }
+
+    // The note quotes its own line, and cites only entries that stay.
+    start = "list:{line.number}: redundant: {line.place.shown} {line.verdict.shown} "
+    reason = output.lines().filter_map(note => note.strip_prefix(start))[0]
+    expect (reason == "matches no machine") == line.machines.is_empty()
+    for cited in reason.replace(",", "").words().filter_map(word => word.to_int()) {
+      expect reason.contains(" more")
+        or (list.entries.any(other => other.number == cited) and not redundant.has(cited))
+    }
+  }
+}
+
+fn check_report(fleet: DrawnFleet, list: Listing, all_skips: Bool) -> Text {
+  result = run_on(fleet, list, if all_skips { " --all-skips" } else { "" })
+  var notes = result.stdout.lines().map(line => "{line}")
+  summary = notes.pop() else ""
+  notes.retain(note => not note.contains(": redundant: "))
+  expect notes.sorted() == model_notes(fleet, list, all_skips).sorted()
+  check_redundant_lines(list, result.stdout)
+
+  counts = ["conflict", "vanished", "redundant", "never run"].map(
+    kind => numbers_called(kind, result.stdout).size
+  )
+  sizes = [list.entries.size, tests.size, list.machine_count]
+  is_sound = counts.sum() == 0
+  expect summary.words().filter_map(word => word.to_int())
+    == if is_sound { copy sizes[..] } else { sizes + counts }
+  expect result.exit_code == (if is_sound { 0 } else { 1 }) and result.stderr == ""
+  result.stdout
+}
+
+// Does what a user would: deletes the lines that the report names, and runs it again.
+fn check_tidying(fleet: DrawnFleet, drawn: [DrawnEntry], all_skips: Bool) {
+  list = listing(fleet, drawn)
+  output = check_report(fleet, list, all_skips)
+  tidied = list.without(numbers_called("redundant", output) + numbers_called("vanished", output))
+  expect tidied.meaning() == list.meaning()
+  _ = check_report(fleet, tidied, all_skips)
+}
+
+test "the printed report agrees with the model, before and after its lines are deleted" (
+  fleet: DrawnFleet,
+  drawn: DrawnEntries,
+  all_skips: Bool,
+) with scenarios {
+  with_tool(() => check_tidying(fleet, drawn, all_skips))
+}
+
+// Random lists seldom disable a test everywhere, so these skip on each tag of a dimension in turn.
+test "the printed report agrees with the model where separate skips meet" (
+  fleet: DrawnFleet,
+  drawn: DrawnEntries,
+  places: [Place; 3],
+  all_skips: Bool,
+) with scenarios {
+  skips = List.filled_by(3, at => DrawnEntry {
+    above: [],
+    condition: [Pick(fleet.groups.size + at)],
+    place: places[at],
+    verdict: :skip,
+    style: :plain,
+  })
+
+  with_tool(() => check_tidying(fleet, drawn.first_items(4) + skips, all_skips))
 }
