@@ -54,3 +54,30 @@ test "a mistyped word is refused" {
 
   expect parse_line("a.html [ ]") fails Invalid { reason: "the list of results is empty" }
 }
+
+// A slip in the path may leave another path, which is then reported as vanished.
+test "no slip of one character changes a line's machines or results, or hides it" {
+  builders = fleet.parse(samples.machines)
+  text = each(
+    "crbug.com/12 [ Mac Debug ] dom/a.html [ Failure Timeout ]",
+    "https://bugs.example/3 [ Win ] dom/* [ Skip ]",
+    "Bug(ann) [Linux] a.html?x=[1] [Pass Crash]",
+    "dom/a.html [ Crash ]",
+  )
+  meant = parse(1, text, builders)
+  for at in 0..=text.size {
+    for typed in ["", " ", "\t", "\r", "\u{a0}", "[", "]", "#", "/", "*", ",", "x", "1"] {
+      for rest in [text[at..], text[min(at + 1, text.size)..]] {
+        slipped = "{text[..at]}{typed}{rest}"
+        entries = parse_all("# top\n{slipped}\n", builders) catch e {
+          expect e.mistakes is [lines.Mistake { line: 2, .. }]
+          continue
+        }
+
+        if slipped.starts_with("#") { continue }
+        expect entries.map(entry => (slipped, entry.machines, entry.expectation))
+          == [(slipped, meant.machines, meant.expectation)]
+      }
+    }
+  }
+}

@@ -43,6 +43,7 @@ expect mistakes_in("dimension os = A") == [Mistake { line: none, reason: "no mac
 test "a bad declaration is refused" {
   for (added, reason) in [
     ("host m = A X", "expected dimension, group or machine, and then NAME = TAG..."),
+    ("machine m A X", "expected dimension, group or machine, and then NAME = TAG..."),
     ("group G =", "expected dimension, group or machine, and then NAME = TAG..."),
     ("dimension os = C", "dimension 'os' is declared twice"),
     ("dimension cpu = A", "tag or group 'A' is declared twice"),

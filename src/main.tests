@@ -232,3 +232,37 @@ test "the printed report agrees with the model where separate skips meet" (
 
   with_tool(() => check_tidying(fleet, drawn.first_items(4) + skips, all_skips))
 }
+
+// Each of these replaces a part that every entry has.
+table Typo      | was: Str | now: Str {
+  lost_opening  | "["      | ""
+  lost_closing  | "]"      | ""
+  unknown_word  | "["      | "[ Fail "
+  extra_list    | "]"      | "] [ Skip ]"
+  stray_word    | "]"      | "] oops"
+  early_comment | "]"      | " # ]"
+  lone_return   | "]"      | "] # why\r"
+  hidden_entry  | "]"      | "] # why\u{2028}"
+}
+
+type Typos = List<Typo?> where it.size <= 7
+
+test "exactly the mistyped lines are named, and nothing is audited" (
+  fleet: DrawnFleet,
+  drawn: DrawnEntries,
+  typos: Typos,
+) with scenarios {
+  var list = listing(fleet, drawn), mistyped = List<Text>()
+  for at, line in copy list.entries {
+    some(some(typo)) = typos.get(at) else continue
+    list.text[line.number - 1] = list.text[line.number - 1].replace(typo.was, typo.now) + " "
+    mistyped.push("list:{line.number}")
+  }
+
+  if mistyped.is_empty() { return }
+  with_tool(() => {
+    result = run_on(fleet, list)
+    expect result.exit_code == 2 and result.stdout == ""
+    expect result.stderr.lines().map(line => "{line.cut_text(": ").0}") == mistyped
+  })
+}
