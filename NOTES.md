@@ -12,6 +12,9 @@
   listed only on request. Every other test that no machine runs is reported.
 - **Is a line redundant if it would change nothing only after another was removed?** Taken as no,
   since someone may remove just some of the reported lines. The next run reports it.
+- **What about a typo that leaves a well-formed line?** It can't be told from what was meant, so
+  rule 5 doesn't cover it. A mistyped path is reported as vanished, and the first path in
+  `css/2 a.html [ Pass ]` is taken for a bug.
 
 ## Rules that must always hold
 1. Removing the lines reported as redundant, all together or just some, leaves every test's
@@ -31,6 +34,8 @@
 - Of lines that repeat each other, the one that stays has the shortest path, then the most machines,
   then no condition, and then comes first.
 - A line isn't redundant if removing it would leave a test to a conflict.
+- A skip with no condition is redundant if separate skips of its folder disable the test anyway. Once
+  it's deleted, the test is reported as never run.
 - Redundancy is judged on today's tests and machines, and not on any that may be added.
 - What follows a `?` in a path is a variant. Each variant is a test of its own, which `a.html` doesn't
   cover, and its slashes don't make folders.

@@ -56,17 +56,53 @@ Of the entries that cover a test and match a machine, those with the longest pat
 are none, the test is expected to pass. The order of the lines doesn't matter.
 
 ## What's proved, and what's tested
-For any entries, tests and machines, once they've been read, it's proved that:
+The proofs hold for any input, on runs that finish. They don't rule out a panic or a lack of memory.
+
+**Reading.** It's proved that:
+- No line of the expectations or the inventory is passed over. Each is blank or a comment, or is
+  read, or else the file is refused. Each entry has its own line's number, and a refused list of
+  expectations names exactly the lines that couldn't be read.
+- An unknown tag, group or result is refused, and an entry has just the results that it lists.
+- A group stands for exactly the tags that its members do, and no later line changes that. Every
+  machine has one tag of each dimension.
+- A condition matches exactly the machines that meet it, as described above.
+
+These stop at the words. Cutting a line into its bugs, condition, path and results, or into a
+declaration, is only tested. So are the spellings of a path, which line breaks are refused, and that
+a well-formed line is accepted.
+
+**Auditing.** For the entries, tests and machines that were read, it's proved that:
 - Removing the lines found redundant, all or some, changes no test's expectation on any machine.
-- Every conflict found is between entries with the same path and different results, and comes with a
-  real machine that matches both. Every such pair is found, unless its path has vanished.
+- None is missed. A line that's neither vanished, in a conflict nor redundant would change an
+  expectation if it were removed, alone or along with some of the redundant ones.
+- Two entries conflict exactly when they have the same path, which still has a test, and different
+  results, and a real machine matches both. Each pair is found once, with exactly those machines, in
+  the order of the machines file.
 - An entry is found vanished exactly when it covers no test.
-- The tests found to be skipped on every machine are exactly those that are.
+- An entry gets at most one of those three kinds of finding.
+- The tests found to be skipped on every machine are exactly those that are, each with exactly the
+  skips that decide it on some machine. One counts as deliberate exactly when it would stay disabled
+  without the skips that have a condition.
 
-These are only tested, by examples, and the last three also against a slow model on generated lists:
-- Reading the files and refusing mistakes, the report's words and reasons, and the exit codes.
-- Which machines a condition matches.
-- That no redundant line is missed.
-- Which skips count as deliberate.
+**Reporting.** The report is a list of notes, each with a line number and a kind. It's proved that:
+- The line numbers that it calls redundant can be deleted, all or some, and those that it calls
+  vanished or conflicting are exactly the ones that are. A conflict goes by its later line.
+- Each test that separate skips have disabled has exactly one "never run" note, and no other test
+  has one. Deliberate skips have notes only with `--all-skips`.
+- Once the input is read and the report written, the run counts as clean exactly when no entry is
+  vanished, conflicting or redundant, and no test is disabled other than deliberately.
 
-The claims are in src/audit.stet, and src/precedence.stet defines a test's expectation for them.
+These stop at the notes. Turning them into text is only tested, including the machine and the lines
+that a note names, the reason for a redundant line, and the summary's counts. So are opening the
+three files, printing, and the exit codes' numbers.
+
+**The tests** have examples of all of those. Besides that, they:
+- Run the whole command on generated machines and lists, with comments and blank lines, and compare
+  what it prints with a slow model. They then delete the printed line numbers, in every combination,
+  and compare the expectations.
+- Mistype generated lists, and try slips of one character at each place in a few entries.
+- Run the built program on 20,000 entries and 200,000 tests.
+
+The main claims are on `parse_all` in src/entry.stet, `Fleet` in src/fleet.stet, `run` in
+src/audit.stet, `notes_on` in src/report.stet and `run` in src/main.stet. src/precedence.stet defines
+a test's expectation for them.
