@@ -98,8 +98,8 @@ three files, printing, and the exit codes' numbers.
 
 **The tests** have examples of all of those. Besides that, they:
 - Run the whole command on generated machines and lists, with comments and blank lines, and compare
-  what it prints with a slow model. They then delete the printed line numbers, in every combination,
-  and compare the expectations.
+  what it prints with a slow model. They then delete the lines that it calls redundant, by their
+  printed numbers and in every combination, and compare the expectations.
 - Mistype generated lists, and try slips of one character at each place in a few entries.
 - Run the built program on 20,000 entries and 200,000 tests.
 

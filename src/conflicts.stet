@@ -49,12 +49,7 @@ pub fn find(suite: Suite, positions: [Int]) -> List<Conflict> {
 
   index = PathIndex(suite.entries)
   var found = List<Conflict>()
-  for done, later in positions {
-    invariant are_in_order(found)
-    invariant every conflict in found { positions[..done].has(conflict.later) }
-
-    found.append(conflicts_of(suite, index, later))
-  }
+  for later in positions { found.append(conflicts_of(suite, index, later)) }
 
   found
 }

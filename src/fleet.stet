@@ -95,10 +95,6 @@ pub fn Fleet.matching(self, condition: [Str]) -> Set<Int> {
 
   var found = Set<Int>()
   for at, machine in @machines {
-    invariant every done: Int {
-      found.has(done) == (done < at and @is_met_by(condition, done))
-    }
-
     is_met = machine.meets(terms)
     prove if is_met { @is_met_by(condition, at) }
     prove if @is_met_by(condition, at) {

@@ -19,8 +19,6 @@ pub fn thin(groups: [List<Int>], candidates: [Int]) -> Set<Int> {
   memberships = memberships_in(groups)
   var removed = Set<Int>()
   for done, candidate in candidates {
-    invariant every member in removed { candidates.has(member) }
-    invariant every group in groups { has_survivor(group, removed) }
     invariant every tried in candidates[..done] {
       removed.has(tried) or any group in groups { is_sole_survivor(group, removed, tried) }
     }

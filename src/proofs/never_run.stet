@@ -22,7 +22,6 @@ proof fn one_skip_suffices(suite: Suite, at: Int, test: Str) {
   prove every machine in 0..suite.machines.size {
     is_skipped(suite, conditional_skips(suite), test, machine)
   } by {
-    prove applies(suite, at, test, machine)
     some_entry_decides(suite, conditional_skips(suite), test, machine)
   }
 }
@@ -59,13 +58,6 @@ proof fn rival_is_less_specific(suite: Suite, at: Int, rival: Int, test: Str, ma
 
   removed = conditional_skips(suite)
   prove is_skipped(suite, removed, test, machine) and expects(suite, removed, test, machine, :skip)
-  prove not expects(suite, removed, test, machine, suite.entries[rival].expectation)
-  prove not decides(suite, removed, rival, test, machine)
-  prove every winner, entry in suite.entries {
-    if decides(suite, removed, winner, test, machine) and entry.expectation == :skip {
-      applies(suite, winner, test, 0)
-    }
-  }
 }
 
 proof fn only_skips_decide(suite: Suite, skips: [Int], test: Str) {
@@ -80,8 +72,5 @@ proof fn only_skips_decide(suite: Suite, skips: [Int], test: Str) {
     every machine in 0..suite.machines.size {
       if decides(suite, [], at, test, machine) { entry.expectation == :skip and skips.has(at) }
     }
-  } by {
-    prove is_skipped(suite, [], test, machine)
-      and expects(suite, [], test, machine, entry.expectation)
   }
 }

@@ -107,10 +107,8 @@ proof fn the_default_takes_over(suite: Suite, group: [Int], test: Str, machine: 
   require every at in group { suite.entries[at].expectation != passes }
   claim not changes_nothing(suite, group)
 
-  prove applies(suite, group[0], test, machine)
   prove expects(suite, group, test, machine, passes)
     and not expects(suite, [], test, machine, passes)
-  prove not is_unchanged(suite, group, test, machine)
 }
 
 proof fn a_dissenter_takes_over(
@@ -134,9 +132,9 @@ proof fn a_dissenter_takes_over(
 
   claim not changes_nothing(suite, group)
 
-  dissent = suite.entries[dissenter].expectation
   prove group.has(group[0]) and decides(suite, group, dissenter, test, machine)
-  prove expects(suite, group, test, machine, dissent)
-    and not expects(suite, [], test, machine, dissent)
-  prove not is_unchanged(suite, group, test, machine)
+
+  // What the dissenter expects is the change, since the group overrode it before.
+  prove expects(suite, group, test, machine, suite.entries[dissenter].expectation)
+    and not expects(suite, [], test, machine, suite.entries[dissenter].expectation)
 }
