@@ -107,8 +107,11 @@ proof fn the_default_takes_over(suite: Suite, group: [Int], test: Str, machine: 
   require every at in group { suite.entries[at].expectation != passes }
   claim not changes_nothing(suite, group)
 
+  // The first and last steps only make the search much shorter.
+  prove applies(suite, group[0], test, machine)
   prove expects(suite, group, test, machine, passes)
     and not expects(suite, [], test, machine, passes)
+  prove not is_unchanged(suite, group, test, machine)
 }
 
 proof fn a_dissenter_takes_over(
@@ -137,4 +140,7 @@ proof fn a_dissenter_takes_over(
   // What the dissenter expects is the change, since the group overrode it before.
   prove expects(suite, group, test, machine, suite.entries[dissenter].expectation)
     and not expects(suite, [], test, machine, suite.entries[dissenter].expectation)
+
+  // This only makes the search much shorter.
+  prove not is_unchanged(suite, group, test, machine)
 }
