@@ -103,15 +103,15 @@ proof fn a_dispute_remains(suite: Suite, removed: [Int], test: Str, machine: Int
 
 proof fn the_default_takes_over(suite: Suite, group: [Int], test: Str, machine: Int) {
   require suite.tests.has(test), 0 <= machine < suite.machines.size, group.size > 0
-  require precedence.lists_applying(group, suite, test, machine)
-  require every at in group { suite.entries[at].expectation != passes }
+  require every at in group { applies(suite, at, test, machine) }
+  require every at, entry in suite.entries {
+    if applies(suite, at, test, machine) { group.has(at) and entry.expectation != passes }
+  }
+
   claim not changes_nothing(suite, group)
 
-  // The first and last steps only make the search much shorter.
-  prove applies(suite, group[0], test, machine)
   prove expects(suite, group, test, machine, passes)
     and not expects(suite, [], test, machine, passes)
-  prove not is_unchanged(suite, group, test, machine)
 }
 
 proof fn a_dissenter_takes_over(
@@ -123,24 +123,22 @@ proof fn a_dissenter_takes_over(
 ) {
   require suite.tests.has(test), 0 <= machine < suite.machines.size, group.size > 0
   require applies(suite, dissenter, test, machine)
-  require every at: Int {
-    group.has(at)
-      == (applies(suite, at, test, machine)
-        and suite.entries[at].path.size > suite.entries[dissenter].path.size)
+  require every at in group {
+    applies(suite, at, test, machine)
+      and suite.entries[at].path.size > suite.entries[dissenter].path.size
   }
 
-  require every at in group {
-    suite.entries[at].expectation != suite.entries[dissenter].expectation
+  require every at, entry in suite.entries {
+    if applies(suite, at, test, machine) and entry.path.size > suite.entries[dissenter].path.size {
+      group.has(at) and entry.expectation != suite.entries[dissenter].expectation
+    }
   }
 
   claim not changes_nothing(suite, group)
 
-  prove group.has(group[0]) and decides(suite, group, dissenter, test, machine)
+  prove applies(suite, group[0], test, machine) and decides(suite, group, dissenter, test, machine)
 
   // What the dissenter expects is the change, since the group overrode it before.
   prove expects(suite, group, test, machine, suite.entries[dissenter].expectation)
     and not expects(suite, [], test, machine, suite.entries[dissenter].expectation)
-
-  // This only makes the search much shorter.
-  prove not is_unchanged(suite, group, test, machine)
 }
