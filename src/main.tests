@@ -91,6 +91,23 @@ test "a comment can't hide the lines after a lone carriage return" with scenario
   })
 }
 
+test "a character that can't be seen doesn't make a path into another" with scenarios {
+  with_tool(() => {
+    (file, text, code) = each(
+      ("tests", "b.html\n\u{feff}a.html\n", "FEFF"),  // Two files were joined by cat.
+      ("tests", "# From find -print0\nb.html\u{0}a.html\u{0}", "0000"),
+      ("tests", "b.html\na.html\treftest\n", "0009"),
+      ("list", "b.html [ Crash ]\na.html\u{a0}[ Failure ]\n", "00A0"),
+      ("list", "b.html [ Crash ]\na.\u{200b}html [ Failure ]\n", "200B"),
+    )
+    write_file(file, text)
+    expect run_command(command) == CommandResult {
+      exit_code: 2,
+      stderr: "{file}:2: the path has a character that can't be seen, U+{code}\n",
+    }
+  })
+}
+
 fn run_on(fleet: DrawnFleet, list: Listing, options: Str = "") -> CommandResult {
   write_file("tests", "# All tests\n\n{tests.reversed().join("\r\n")}\n./top\n")
   write_file("machines", fleet.text())
