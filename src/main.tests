@@ -1,5 +1,5 @@
 // These tests run the real main on a simulated machine.
-import server/scenarios { CommandResult, run_command, write_file }
+import server/scenarios { CommandResult, read_file, run_command, write_file }
 import ./drawn_fleets { DrawnFleet, Pick }
 import ./drawn_lists { DrawnEntries, DrawnEntry, Listing, Place, listing, tests }
 import ./samples
@@ -281,5 +281,33 @@ test "exactly the mistyped lines are named, and nothing is audited" (
     result = run_on(fleet, list)
     expect result.exit_code == 2 and result.stdout == ""
     expect result.stderr.lines().map(line => "{line.cut_text(": ").0}") == mistyped
+  })
+}
+
+// Controls, spaces other than ASCII's, and marks that take no room.
+const hidden_chars = "\u{0}\u{8}\u{1b}\u{1f}\u{7f}\u{9b}\u{a0}\u{ad}\u{2003}\u{200b}\u{200e}"
+  + "\u{202e}\u{202f}\u{2060}\u{3000}\u{feff}\u{e0001}"
+
+test "a hidden character anywhere in a file changes nothing, or its line is refused" (
+  fleet: DrawnFleet,
+  drawn: DrawnEntries,
+  is_in_inventory: Bool,
+  char_pick: Pick,
+  place_pick: u16,
+) with scenarios {
+  choices = hidden_chars.char_list()
+  hidden = choices[Int(char_pick) % choices.size]
+  file = if is_in_inventory { "tests" } else { "list" }
+  with_tool(() => {
+    meant = run_on(fleet, listing(fleet, drawn))
+    text = read_file(file) else panic("it was just written")
+    at = Int(place_pick) % (text.size + 1)
+    write_file(file, "{text[..at]}{hidden}{text[at..]}")
+
+    result = run_command(command)
+    if result == meant { return }
+    expect result.exit_code == 2 and result.stdout == ""
+    expect result.stderr.lines().map(line => "{line.cut_text(": ").0}")
+      == ["{file}:{text[..at].count("\n") + 1}"]
   })
 }
