@@ -41,6 +41,9 @@
   cover, and its slashes don't make folders.
 - A wildcard that isn't a whole folder, such as `dom/fo*`, is refused.
 - A leading `./` is dropped. A path that's absolute, or has `..`, `//` or a backslash, is refused.
+- A path with a character that can't be seen is refused: a tab or another control, a no-break space,
+  a zero-width space, or a byte-order mark that isn't at the start of the file. Unassigned and
+  private-use characters are refused too. Joiners and variation selectors are allowed.
 - A test with a space in its path can be covered only through a folder. One that's listed twice counts
   once.
 - A lone CR, U+0085, U+2028 or U+2029 is refused in any of the files, even in a comment. Programs

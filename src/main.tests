@@ -67,10 +67,20 @@ test "input that can't be used is refused, with its place" with scenarios {
     expect run_command(command)
       == CommandResult { exit_code: 2, stderr: "machines: no machine is declared\n" }
 
+    write_file("machines", "group G = \u{1b}Mac\n")
+    expect run_command(command)
+      == CommandResult { exit_code: 2, stderr: "machines:1: unknown tag or group '\u{fffd}Mac'\n" }
+
+    write_file("tests", "a.html\n/b.html\n")
+    expect run_command(command) == CommandResult {
+      exit_code: 2,
+      stderr: "tests:2: '/b.html' isn't a plain relative path, such as fast/dom/a.html\n",
+    }
+
     write_file("tests", "a.html\n/\u{1b}b.html\n")
     expect run_command(command) == CommandResult {
       exit_code: 2,
-      stderr: "tests:2: '/\u{fffd}b.html' isn't a plain relative path, such as fast/dom/a.html\n",
+      stderr: "tests:2: the path has a character that can't be seen, U+001B\n",
     }
   })
 }

@@ -1,6 +1,7 @@
 // The paths of tests and of their folders. Each has one spelling, so that they compare as text.
 //
 // What follows a ? is a test's variant, as in `play.html?type=video/mp4`, and is taken literally.
+import unicode
 import ./lines { Invalid }
 
 // Whether `path` names the test itself, or a folder that it's in. `a/b` doesn't cover `a/bc.html`.
@@ -19,6 +20,13 @@ pub fn is_path_end(test: Str, end: Size) -> Bool {
 }
 
 pub fn parse_test(written: Str) -> Text {
+  for char in written.chars {
+    if is_hidden(char) {
+      code = Int(char).hex(4).upper_ascii()
+      fail Invalid { reason: "the path has a character that can't be seen, U+{code}" }
+    }
+  }
+
   path = written.trim_prefix("./")
   (file, _) = path.cut('?')
   if file.has('\\') or file.split('/').any(name => name is "" | "." | "..") {
@@ -26,6 +34,12 @@ pub fn parse_test(written: Str) -> Text {
   }
 
   path
+}
+
+// With one of these, a path would look like a test's and not match it. The two joiners are allowed,
+// because Persian words and emoji are spelled with them.
+fn is_hidden(char: Char) -> Bool {
+  not unicode.is_printable(char) and char is not '\u{200c}' | '\u{200d}'
 }
 
 // A folder may be written as `a/b`, `a/b/` or `a/b/*`. The top one is `*`, and its path is empty.
@@ -53,4 +67,9 @@ test "a path with another spelling is refused" {
   expect parse_test(each("/a", "a/", "a//b", "a/./b", "../a", "a\\b", "./", "?x")) fails Invalid {
     ..,
   }
+}
+
+test "a name in any script is kept as it's written" {
+  path = each("é/e\u{301}.html", "字/a b.html", "می\u{200c}روم.html", "a?❤\u{fe0f}\u{200d}🔥")
+  expect parse_test(path) == path
 }
