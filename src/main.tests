@@ -118,6 +118,17 @@ test "a character that can't be seen doesn't make a path into another" with scen
   })
 }
 
+test "the start of a test's path isn't taken for a bug" with scenarios {
+  with_tool(() => {
+    write_file("tests", "a.html\ncss/2 a.html\ncss/b.html\n")
+    write_file("list", "css/ [ Failure ]\ncss/2 a.html [ Pass ]\n")
+    expect run_command(command) == CommandResult {
+      exit_code: 2,
+      stderr: "list:2: 'css/2' can't be a bug, since a test's path begins with it\n",
+    }
+  })
+}
+
 fn run_on(fleet: DrawnFleet, list: Listing, options: Str = "") -> CommandResult {
   write_file("tests", "# All tests\n\n{tests.reversed().join("\r\n")}\n./top\n")
   write_file("machines", fleet.text())
