@@ -332,3 +332,44 @@ test "a hidden character anywhere in a file changes nothing, or its line is refu
       == ["{file}:{text[..at].count("\n") + 1}"]
   })
 }
+
+// Each is a path if the inventory has it, and otherwise a bug.
+const bug_like: List<Text> = ["css/2", "css/20", "css/2/1", "b/1", "Bug(x)", "u?at=http://x"]
+
+// What may follow one of those in a test's path, and whether it's still a word or a folder there.
+table Ending | text: Str | keeps_it_whole: Bool {
+  nothing    | ""        | true
+  folder     | "/x"      | true
+  space      | " a.html" | true
+  extension  | ".html"   | false
+  dash       | "-1/x"    | false
+  variant    | "?v"      | false
+}
+
+type Named = List<(Pick, Ending)> where it.size <= 5
+
+test "a word before the path is refused exactly when it names tests, or begins one's name" (
+  drawn: Named,
+  word_pick: Pick,
+) with scenarios {
+  word = bug_like[Int(word_pick) % bug_like.size]
+  named = drawn.map(((pick, ending)) => (bug_like[Int(pick) % bug_like.size], ending))
+  is_path = named.any(((start, ending)) => {
+    if start != word { return word == "css/2" and start == "css/2/1" }
+
+    // A variant's slashes don't make folders.
+    ending.keeps_it_whole and not (ending == :folder and word.has('?'))
+  })
+
+  paths = named.map(((start, ending)) => "{start}{ending.text}\n")
+  with_tool(() => {
+    write_file("tests", "a.html\n{paths.join("")}")
+    for before in [word, "./{word}", "crbug.com/1 {word}", "{word} crbug.com/1 [ Mac ]"] {
+      if before == "./Bug(x)" { continue }  // This is never a bug.
+      write_file("list", "{before} a.html [ Failure ]\n")
+      result = run_command(command)
+      expect result.exit_code == if is_path { 2 } else { 0 }
+      expect result.stderr.starts_with("list:1: ") == is_path
+    }
+  })
+}
