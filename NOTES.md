@@ -13,8 +13,7 @@
 - **Is a line redundant if it would change nothing only after another was removed?** Taken as no,
   since someone may remove just some of the reported lines. The next run reports it.
 - **What about a typo that leaves a well-formed line?** It can't be told from what was meant, so
-  rule 5 doesn't cover it. A mistyped path is reported as vanished, and the first path in
-  `css/2 a.html [ Pass ]` is taken for a bug.
+  rule 5 doesn't cover it. A mistyped path is reported as vanished.
 
 ## Rules that must always hold
 1. Removing the lines reported as redundant, all together or just some, leaves every test's
@@ -44,8 +43,8 @@
 - A path with a character that can't be seen is refused: a tab or another control, a no-break space,
   a zero-width space, or a byte-order mark that isn't at the start of the file. Unassigned and
   private-use characters are refused too. Joiners and variation selectors are allowed.
-- A test with a space in its path can be covered only through a folder. One that's listed twice counts
-  once.
+- A test with a space in its path can be covered only through a folder. An entry that spells it out
+  is refused. A test that's listed twice counts once.
 - A lone CR, U+0085, U+2028 or U+2029 is refused in any of the files, even in a comment. Programs
   disagree on whether those end a line, and lines are deleted by the report's numbers.
 - Paths, tags and results are case-sensitive.

@@ -46,7 +46,8 @@ retired platform's tag in its dimension for as long as entries mention it.
 
     crbug.com/101 [ Mac Win11 Debug ] dom/focus.html [ Failure Timeout ]
 
-- A bug is a URL, `Bug(name)`, or a word that ends in a slash and a number.
+- A bug is a URL, `Bug(name)`, or a word that ends in a slash and a number. If the inventory has a
+  test or a folder of that name, the line is refused. Write such a bug as `Bug(css/2)`.
 - In a condition, tags of one dimension are alternatives, and different dimensions must all be met.
   The one above means a debug build on any Mac or on Win11.
 - A path is a test, a folder (`dom`, `dom/` or `dom/*`), or `*` for every test.

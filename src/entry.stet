@@ -1,6 +1,7 @@
 // The lines of the expectations file: `BUG... [ TAG... ] PATH [ RESULT... ]`.
 import ./expectation { Expectation }
 import ./fleet { Fleet }
+import ./inventory { Inventory }
 import ./lines { Invalid, InvalidFile, content_of, has_stray_break, says_nothing }
 import ./test_paths
 
@@ -24,7 +25,7 @@ pub spec fn are_in_line_order(entries: [Entry]) -> Bool {
   }
 }
 
-pub fn parse_all(text: Str, builders: Fleet) -> List<Entry> {
+pub fn parse_all(text: Str, builders: Fleet, tests: Inventory) -> List<Entry> {
   spec written = text.lines()
 
   // No line is passed over: each is blank or a comment, or has an entry with that line's number.
@@ -39,7 +40,7 @@ pub fn parse_all(text: Str, builders: Fleet) -> List<Entry> {
   claim if succeeds {
     every entry in result {
       1 <= entry.line <= written.size
-        and parse(entry.line, content_of(written[entry.line - 1]), builders) returns read
+        and parse(entry.line, content_of(written[entry.line - 1]), builders, tests) returns read
         and identical(read, entry)
     }
   }
@@ -61,14 +62,15 @@ pub fn parse_all(text: Str, builders: Fleet) -> List<Entry> {
     every index, line in written {
       (any mistake in mistakes { mistake.line == index + 1 })
         == (has_stray_break(line)
-          or (not says_nothing(line) and parse(index + 1, content_of(line), builders) fails _))
+          or (not says_nothing(line)
+            and parse(index + 1, content_of(line), builders, tests) fails _))
     }
   }
 
-  lines.parse_each(text, (line, content) => parse(line, content, builders))
+  lines.parse_each(text, (line, content) => parse(line, content, builders, tests))
 }
 
-fn parse(line: Int, text: Str, builders: Fleet) -> Entry {
+fn parse(line: Int, text: Str, builders: Fleet, tests: Inventory) -> Entry {
   claim if succeeds { result.line == line and result.fits(builders.machines.size) }
   claim if succeeds {
     parts_of(text) returns parts
@@ -82,6 +84,12 @@ fn parse(line: Int, text: Str, builders: Fleet) -> Entry {
   }
 
   parts = parts_of(text)
+
+  // A path such as css/2 looks like a bug. Taken for one, its tests would silently lose the entry.
+  if parts.bugs.first_where(bug => inventory.begins_a_path(tests, bug)) is some(word) {
+    fail Invalid { reason: "'{word}' can't be a bug, since a test's path begins with it" }
+  }
+
   Entry {
     line,
     path: test_paths.parse_test_or_folder(parts.path),
@@ -91,7 +99,7 @@ fn parse(line: Int, text: Str, builders: Fleet) -> Entry {
   }
 }
 
-data Parts { condition: List<Str>, path: Str, results: List<Str> }
+data Parts { bugs: List<Str>, condition: List<Str>, path: Str, results: List<Str> }
 
 // This reads from the right, because a path may have brackets in it.
 fn parts_of(text: Str) -> Parts {
@@ -108,7 +116,7 @@ fn parts_of(text: Str) -> Parts {
     }
   }
 
-  Parts { condition, path, results }
+  Parts { bugs: bugs.words().list(), condition, path, results }
 }
 
 fn malformed() -> Invalid {

@@ -1,6 +1,6 @@
 import ./samples
 
-fn parse_line(text: Str) -> Entry { parse(1, text, fleet.parse(samples.machines)) }
+fn parse_line(text: Str) -> Entry { parse(1, text, fleet.parse(samples.machines), []) }
 
 test "every part of a line is read" {
   text = "crbug.com/12 Bug(ann) https://bugs.example/?id=3 [ Mac Win Release ] fast/dom/ [ Skip ]"
@@ -64,12 +64,12 @@ test "no slip of one character changes a line's machines or results, or hides it
     "Bug(ann) [Linux] a.html?x=[1] [Pass Crash]",
     "dom/a.html [ Crash ]",
   )
-  meant = parse(1, text, builders)
+  meant = parse(1, text, builders, [])
   for at in 0..=text.size {
     for typed in ["", " ", "\t", "\r", "\u{a0}", "[", "]", "#", "/", "*", ",", "x", "1"] {
       for rest in [text[at..], text[min(at + 1, text.size)..]] {
         slipped = "{text[..at]}{typed}{rest}"
-        entries = parse_all("# top\n{slipped}\n", builders) catch e {
+        entries = parse_all("# top\n{slipped}\n", builders, []) catch e {
           expect e.mistakes is [lines.Mistake { line: 2, .. }]
           continue
         }

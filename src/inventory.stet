@@ -2,8 +2,10 @@
 import ./lines { InvalidFile, Mistake }
 import ./test_paths
 
+pub type Inventory = List<Text> where it.is_sorted()
+
 // Returns the tests in order of their paths, each once.
-pub fn parse(text: Str) -> List<Text> {
+pub fn parse(text: Str) -> Inventory {
   claim if succeeds {
     every test: Text { result.has(test) == paths_in(text).has(test) }
   }
@@ -16,6 +18,19 @@ pub fn parse(text: Str) -> List<Text> {
   tests.sort()
   tests.dedup()
   tests
+}
+
+// Whether `word` is a test, a folder with a test in it, or the first word of a test's path.
+pub fn begins_a_path(tests: Inventory, word: Str) -> Bool {
+  path = word.trim_prefix("./")
+  first_from(tests, path) == path
+    or test_paths.covers(path, first_from(tests, "{path}/"))
+    or first_from(tests, "{path} ").starts_with("{path} ")
+}
+
+// The first test that doesn't sort before `start`, or "" if there's none.
+fn first_from(tests: Inventory, start: Str) -> Str {
+  tests.get(tests.partition_point(test => test < start)) else ""
 }
 
 fn paths_in(text: Str) -> List<Text> {

@@ -57,7 +57,7 @@ fn run(options: Options) -> Exit {
 
   tests = load(options.tests, inventory.parse)
   builders = load(options.machines, fleet.parse)
-  entries = load(options.expectations, text => entry.parse_all(text, builders))
+  entries = load(options.expectations, text => entry.parse_all(text, builders, tests))
   checked = Suite(entries, tests, builders.machines)
   notes = report.notes_on(checked, options.all_skips)
   print(report.lines(options.expectations.text(), checked, notes)) catch e {

@@ -17,7 +17,7 @@ pub const machines = """
   machine linux-dbg = Linux Debug
   """
 
-pub fn entries(text: Str) -> List<Entry> { entry.parse_all(text, fleet.parse(machines)) }
+pub fn entries(text: Str) -> List<Entry> { entry.parse_all(text, fleet.parse(machines), []) }
 
 // `tests` are separated by spaces.
 pub fn suite_of(tests: Str, lines: [Str]) -> Suite {
