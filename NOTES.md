@@ -13,7 +13,20 @@
 - **Is a line redundant if it would change nothing only after another was removed?** Taken as no,
   since someone may remove just some of the reported lines. The next run reports it.
 - **What about a typo that leaves a well-formed line?** It can't be told from what was meant, so
-  rule 5 doesn't cover it. A mistyped path is reported as vanished.
+  rule 5 doesn't cover it. A mistyped path is reported as vanished, and so is one that only looks
+  like a test's, as when an accent is encoded another way.
+- **Should a deliberate skip ever be called redundant?** Taken as yes, since it changes no
+  expectation. With `[ Mac ] f/ [ Skip ]` and `[ Win ] f/ [ Skip ]` on a fleet of Mac and Win,
+  `f/a [ Skip ]` is redundant. But without it `f/a` is reported as never run, so neither list is
+  clean until the folder's lines are rewritten. The alternative is to keep such a skip.
+- **Should `a.html` cover its variants, such as `a.html?x=1`?** Taken as no. If the inventory has only
+  the variants, the entry is reported as vanished. Where the test runner does apply it to them,
+  deleting it would be wrong.
+- **Can a path be both a test and a folder?** Taken as yes. So if the inventory lists folders, as
+  `find` does without `-type f`, each counts as a test. It can be reported as never run, and can hide
+  that its entry is vanished or redundant. The alternative is to refuse such an inventory.
+- **Should the inventory have comments after a path?** Taken as yes, as in the other files. So a test
+  named `f/bug #12.html` is read as `f/bug`, and is counted as one with `f/bug #13.html`.
 
 ## Rules that must always hold
 1. Removing the lines reported as redundant, all together or just some, leaves every test's
@@ -33,11 +46,9 @@
 - Of lines that repeat each other, the one that stays has the shortest path, then the most machines,
   then no condition, and then comes first.
 - A line isn't redundant if removing it would leave a test to a conflict.
-- A skip with no condition is redundant if separate skips of its folder disable the test anyway. Once
-  it's deleted, the test is reported as never run.
 - Redundancy is judged on today's tests and machines, and not on any that may be added.
-- What follows a `?` in a path is a variant. Each variant is a test of its own, which `a.html` doesn't
-  cover, and its slashes don't make folders.
+- What follows a `?` in a path is a variant. Each variant is a test of its own, and its slashes don't
+  make folders. So a folder with a `?` in its name can't have an entry.
 - A wildcard that isn't a whole folder, such as `dom/fo*`, is refused.
 - A leading `./` is dropped. A path that's absolute, or has `..`, `//` or a backslash, is refused.
 - A path with a character that can't be seen is refused: a tab or another control, a no-break space,
@@ -50,4 +61,5 @@
 - Paths, tags and results are case-sensitive.
 - A machines file with no machine is refused. An empty inventory isn't, and every entry has vanished.
 - The files are read in the order inventory, machines, expectations. All the mistakes in the first
-  bad one are shown, and nothing is audited.
+  bad one are shown, and nothing is audited. A file that isn't UTF-8 is refused without a line.
+- If the report's reader goes away, as `head` does, the run ends quietly with 141.
