@@ -69,8 +69,9 @@ The proofs hold for any input, on runs that finish. They don't rule out a panic 
 - A condition matches exactly the machines that meet it, as described above.
 
 These stop at the words. Cutting a line into its bugs, condition, path and results, or into a
-declaration, is only tested. So are the spellings of a path, which line breaks are refused, and that
-a well-formed line is accepted.
+declaration, is only tested. So are the spellings of a path, telling a bug from a path, which line
+breaks and hidden characters are refused, that a well-formed line is accepted, and that no line of
+the machines file is passed over.
 
 **Auditing.** For the entries, tests and machines that were read, it's proved that:
 - Removing the lines found redundant, all or some, changes no test's expectation on any machine.
@@ -95,13 +96,15 @@ a well-formed line is accepted.
 
 These stop at the notes. Turning them into text is only tested, including the machine and the lines
 that a note names, the reason for a redundant line, and the summary's counts. So are opening the
-three files, printing, and the exit codes' numbers.
+three files, handing what was read to the audit, printing, and the exit codes' numbers.
 
 **The tests** have examples of all of those. Besides that, they:
 - Run the whole command on generated machines and lists, with comments and blank lines, and compare
   what it prints with a slow model. They then delete the lines that it calls redundant, by their
   printed numbers and in every combination, and compare the expectations.
 - Mistype generated lists, and try slips of one character at each place in a few entries.
+- Put hidden characters anywhere in generated lists and their inventory, and try words that could be
+  either a bug or a path.
 - Run the built program on 20,000 entries and 200,000 tests.
 
 The main claims are on `parse_all` in src/entry.stet, `Fleet` in src/fleet.stet, `run` in
