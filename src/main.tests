@@ -129,6 +129,87 @@ test "the start of a test's path isn't taken for a bug" with scenarios {
   })
 }
 
+const mac_and_win = "dimension os = Mac Win\nmachine mac = Mac\nmachine win = Win\n"
+
+// `paths` are the inventory's, separated by spaces.
+fn run_on_mac_and_win(paths: Str, entries: [Str], options: Str = "") -> CommandResult {
+  write_file("tests", paths.replace(" ", "\n"))
+  write_file("machines", mac_and_win)
+  write_file("list", entries.join("\n"))
+  run_command(command + options)
+}
+
+test "a skip that makes a test's disabling deliberate isn't redundant" with scenarios {
+  with_tool(() => {
+    expect run_on_mac_and_win(
+      "f/a.html f/b.html f/c.html",
+      [
+        "[ Mac ] f/ [ Skip ]",
+        "[ Win ] f/ [ Skip ]",
+        "f/a.html [ Skip ]",
+        "[ Mac ] f/b.html [ Failure ]",
+        "[ Win ] f/c.html [ Failure ]",
+      ],
+      " --all-skips",
+    )
+      == CommandResult {
+        stdout: "list:3: skipped: f/a.html is skipped on every machine, by line 3\n"
+          + "Checked 5 entries, 3 tests and 2 machines: no problems.\n",
+      }
+  })
+}
+
+test "separate skips are redundant if a deliberate one covers all their tests" with scenarios {
+  with_tool(() => {
+    expect run_on_mac_and_win("f/a.html", [
+      "[ Mac ] f/ [ Skip ]",
+      "[ Win ] f/ [ Skip ]",
+      "f/a.html [ Skip ]",
+    ])
+      == CommandResult {
+        exit_code: 1,
+        stdout: "list:1: redundant: f [ Skip ] is overridden by line 3\n"
+          + "list:2: redundant: f [ Skip ] is overridden by line 3\n"
+          + "Checked 3 entries, 1 test and 2 machines: "
+          + "0 conflicts, 0 vanished, 2 redundant, 0 never run.\n",
+      }
+  })
+}
+
+test "of several deliberate skips, the most general one stays, or else the first" with scenarios {
+  with_tool(() => {
+    expect run_on_mac_and_win("f/a.html f/b.html f/c.html g/a.html", [
+      "[ Mac ] f/ [ Skip ]",
+      "[ Win ] f/ [ Skip ]",
+      "f/a.html [ Skip ]",
+      "[ Mac ] f/b.html [ Failure ]",
+      "[ Win ] f/c.html [ Failure ]",
+      "f/a.html [ Skip ]",
+      "g/ [ Skip ]",
+      "g/a.html [ Skip ]",
+    ])
+      == CommandResult {
+        exit_code: 1,
+        stdout: "list:6: redundant: f/a.html [ Skip ] repeats line 3\n"
+          + "list:8: redundant: g/a.html [ Skip ] repeats line 7\n"
+          + "Checked 8 entries, 4 tests and 2 machines: "
+          + "0 conflicts, 0 vanished, 2 redundant, 0 never run.\n",
+      }
+  })
+}
+
+test "a folder's skip that's been overridden can't stand in for a deliberate one" with scenarios {
+  with_tool(() => {
+    expect run_on_mac_and_win("f/x.html f/g/y.html f/g/h/a.html f/g/h/b.html", [
+      "f/ [ Skip ]",
+      "[ Mac ] f/g/ [ Failure ]",
+      "[ Mac ] f/g/h/ [ Skip ]",
+      "f/g/h/a.html [ Skip ]",
+      "[ Win ] f/g/h/b.html [ Failure ]",
+    ]) == CommandResult { stdout: "Checked 5 entries, 4 tests and 2 machines: no problems.\n" }
+  })
+}
+
 fn run_on(fleet: DrawnFleet, list: Listing, options: Str = "") -> CommandResult {
   write_file("tests", "# All tests\n\n{tests.reversed().join("\r\n")}\n./top\n")
   write_file("machines", fleet.text())
