@@ -51,9 +51,7 @@ pub fn run(suite: Suite) -> Findings {
   claim every test: Text { never_run.times_listed(result.never_run, test) <= 1 }
 
   claim every removed: List<Int> {
-    if every at in removed { result.redundant.has(at) } {
-      redundancy.changes_nothing(suite, removed)
-    }
+    if every at in removed { result.redundant.has(at) } { redundancy.is_harmless(suite, removed) }
   }
 
   // A line that isn't reported at all is needed, so no other line could be called redundant too.

@@ -49,18 +49,31 @@ fn verdicts(lines: [Line], test: Int, machine: Int) -> Set<Verdict> {
   Set.of([Verdict.pass])
 }
 
-// What's expected of every test on every machine, without the lines at `removed`.
-fn meaning(lines: [Line], removed: [Int]) -> List<Set<Verdict>> {
+fn lines_without(lines: [Line], removed: [Int]) -> List<Line> {
   var kept = List<Line>()
   for at, line in lines {
     if not removed.has(at) { kept.push(line) }
   }
 
-  List.filled_by(16, cell => verdicts(kept, cell / 4, cell % 4))
+  kept
+}
+
+// What's expected of every test on every machine.
+fn meaning(lines: [Line]) -> List<Set<Verdict>> {
+  List.filled_by(16, cell => verdicts(lines, cell / 4, cell % 4))
 }
 
 fn is_disabled(lines: [Line], test: Int) -> Bool {
   [0, 1, 2, 3].all(machine => verdicts(lines, test, machine) == Set.of([Verdict.skip]))
+}
+
+fn is_deliberate(lines: [Line], test: Int) -> Bool {
+  is_disabled(lines.filter(line => line.verdict != :skip or line.condition == :always), test)
+}
+
+fn can_replace(kept: [Line], lines: [Line]) -> Bool {
+  meaning(kept) == meaning(lines)
+    and [0, 1, 2, 3].all(test => is_deliberate(kept, test) or not is_deliberate(lines, test))
 }
 
 fn model_conflicts(lines: [Line]) -> List<Conflict> {
@@ -81,7 +94,7 @@ fn model_conflicts(lines: [Line]) -> List<Conflict> {
 
 // Tries every combination of `optional` along with `removed`.
 fn is_safe(lines: [Line], removed: List<Int>, optional: [Int]) -> Bool {
-  next = optional.first() else return meaning(lines, removed) == meaning(lines, [])
+  next = optional.first() else return can_replace(lines_without(lines, removed), lines)
   is_safe(lines, removed, optional[1..]) and is_safe(lines, removed + [next], optional[1..])
 }
 
@@ -103,14 +116,10 @@ fn compare_with_model(lines: [Line]) {
     }
   }
 
-  without_conditional_skips =
-    lines.filter(line => line.verdict != :skip or line.condition == :always)
   for test, name in tests {
     reported = findings.never_run.filter(found => found.tests.has(name))
     expect reported.size == if is_disabled(lines, test) { 1 } else { 0 }
-    for found in reported {
-      expect found.is_deliberate == is_disabled(without_conditional_skips, test)
-    }
+    for found in reported { expect found.is_deliberate == is_deliberate(lines, test) }
   }
 }
 
@@ -125,4 +134,17 @@ test "the audit agrees with the model where separate skips meet" (
   all.push(Line { condition: :debug, place: places.0, verdict: :skip })
   all.push(Line { condition: :release, place: places.1, verdict: :skip })
   compare_with_model(all)
+}
+
+test "the audit agrees with the model where a deliberate skip meets separate ones" (
+  places: [Place; 3],
+  lines: Lines,
+) {
+  compare_with_model(
+    lines.first_items(4) + [
+      Line { condition: :mac, place: places[0], verdict: :skip },
+      Line { condition: :not_mac, place: places[1], verdict: :skip },
+      Line { condition: :always, place: places[2], verdict: :skip },
+    ]
+  )
 }

@@ -116,6 +116,18 @@ pub fn Listing.is_disabled(self, test: Int) -> Bool {
   every machine in 0..@machine_count { @verdicts(test, machine) == Set<Text>.of(["[ Skip ]"]) }
 }
 
+// Whether it would stay disabled without the skips that have a condition.
+pub fn Listing.is_deliberate(self, test: Int) -> Bool {
+  entries = @entries.filter(line => not line.has_condition or line.verdict != :skip)
+  Listing { text: [], entries, machine_count: @machine_count }.is_disabled(test)
+}
+
+// The tests that would be reported as never run.
+pub fn Listing.never_run(self) -> Set<Int> {
+  all = List.filled_by(tests.size, test => test)
+  Set.of(all.filter(test => @is_disabled(test) and not @is_deliberate(test)))
+}
+
 // The machines on which two entries contradict each other.
 pub fn Line.clashes_with(self, other: Line) -> List<Int> {
   if @place.shown != other.place.shown or @place == :gone or @verdict.shown == other.verdict.shown {

@@ -254,11 +254,8 @@ fn model_notes(fleet: DrawnFleet, list: Listing, all_skips: Bool) -> List<Text> 
     }
   }
 
-  conditional_skips = list.entries
-    .filter(line => line.has_condition and line.verdict == :skip)
-    .map(line => line.number)
   for test, name in tests {
-    is_deliberate = list.without(conditional_skips).is_disabled(test)
+    is_deliberate = list.is_deliberate(test)
     if not list.is_disabled(test) or (is_deliberate and not all_skips) { continue }
     deciding = List.filled_by(list.machine_count, machine => list.deciding(test, machine)).join([])
     var numbers =
@@ -272,18 +269,22 @@ fn model_notes(fleet: DrawnFleet, list: Listing, all_skips: Bool) -> List<Text> 
   notes
 }
 
+fn is_safe_to_delete(list: Listing, numbers: [Int]) -> Bool {
+  rest = list.without(numbers)
+  rest.meaning() == list.meaning() and list.never_run().has_all(rest.never_run())
+}
+
 fn check_redundant_lines(list: Listing, output: Str) {
   redundant = numbers_called("redundant", output)
   expect redundant == list.entries.map(line => line.number).filter(number => redundant.has(number))
 
-  meaning = list.meaning()
   choices = subsets_of(redundant)
-  for deleted in choices { expect list.without(deleted).meaning() == meaning }
+  for deleted in choices { expect is_safe_to_delete(list, deleted) }
 
   for line in list.entries {
     is_reported =
       line.place == :gone or list.entries.any(other => line.clashes_with(other).size > 0)
-    is_spare = choices.all(deleted => list.without(deleted + [line.number]).meaning() == meaning)
+    is_spare = choices.all(deleted => is_safe_to_delete(list, deleted + [line.number]))
     expect redundant.has(line.number) == (is_spare and not is_reported)
     if not redundant.has(line.number) { continue }
 
@@ -339,15 +340,20 @@ test "the printed report agrees with the model where separate skips meet" (
   fleet: DrawnFleet,
   drawn: DrawnEntries,
   places: [Place; 3],
+  deliberate: Place?,
   all_skips: Bool,
 ) with scenarios {
-  skips = List.filled_by(3, at => DrawnEntry {
+  var skips = List.filled_by(3, at => DrawnEntry {
     above: [],
     condition: [Pick(fleet.groups.size + at)],
     place: places[at],
     verdict: :skip,
     style: :plain,
   })
+
+  if deliberate is some(place) {
+    skips.push(DrawnEntry { above: [], condition: [], place, verdict: :skip, style: :plain })
+  }
 
   with_tool(() => check_tidying(fleet, drawn.first_items(4) + skips, all_skips))
 }

@@ -25,6 +25,19 @@ pub spec fn is_disabled_by_accident(suite: Suite, test: Str) -> Bool {
   never_runs(suite, test) and not is_skipped_deliberately(suite, test)
 }
 
+// Whether each test that would be disabled by accident without these entries already is.
+pub spec fn adds_no_accident(suite: Suite, removed: [Int]) -> Bool {
+  every test in suite.tests {
+    if is_disabled(suite, removed, test) and not stays_deliberate(suite, removed, test) {
+      is_disabled_by_accident(suite, test)
+    }
+  }
+}
+
+spec fn stays_deliberate(suite: Suite, removed: [Int], test: Str) -> Bool {
+  is_disabled(suite, removed + conditional_skips(suite), test)
+}
+
 spec fn conditional_skips(suite: Suite) -> [Int] {
   claim every at: Int {
     result.has(at)

@@ -5,12 +5,18 @@
 // specific contradicts. While any one of them stays, the expectation holds, whatever else goes.
 import ./conflicts { is_in_conflict }
 import ./expectation { Expectation, passes }
+import ./never_run { adds_no_accident }
 import ./positions { is_rising }
 import ./precedence { applies, applying, decides, expects, some_entry_decides, specificity }
 import ./suite { Cohort, Suite }
 import ./thinning
 
 part proofs/redundancy
+
+// Whether removing these entries changes no expectation, and brings no new never-run finding.
+pub spec fn is_harmless(suite: Suite, removed: [Int]) -> Bool {
+  changes_nothing(suite, removed) and adds_no_accident(suite, removed)
+}
 
 // Whether removing these entries leaves every test's expectation unchanged on every machine.
 pub spec fn changes_nothing(suite: Suite, removed: [Int]) -> Bool {
@@ -25,12 +31,12 @@ spec fn is_unchanged(suite: Suite, removed: [Int], test: Str, machine: Int) -> B
   }
 }
 
-// Whether removing the entry, alone or along with some of the `redundant` ones, changes something.
+// Whether removing the entry, alone or along with some of the `redundant` ones, does harm.
 pub spec fn is_needed(suite: Suite, redundant: [Int], at: Int) -> Bool {
   any removed: List<Int> {
     removed.has(at)
       and (every other in removed { other == at or redundant.has(other) })
-      and not changes_nothing(suite, removed)
+      and not is_harmless(suite, removed)
   }
 }
 
@@ -40,7 +46,7 @@ pub fn find(suite: Suite, candidates: [Int]) -> List<Int> {
   claim every at in result { candidates.has(at) }
   claim if is_rising(candidates) { is_rising(result) }
   claim every removed: List<Int> {
-    if every at in removed { result.has(at) } { changes_nothing(suite, removed) }
+    if every at in removed { result.has(at) } { is_harmless(suite, removed) }
   }
 
   claim every at in candidates { result.has(at) or is_needed(suite, result, at) }

@@ -5,7 +5,7 @@ import ./never_run {
   NeverRun, is_disabled_by_accident, is_skipped_deliberately, never_runs, times_listed,
 }
 import ./reasons { Reason }
-import ./redundancy { changes_nothing }
+import ./redundancy { is_harmless }
 import ./suite { Suite }
 import ./vanished { has_vanished }
 
@@ -40,7 +40,7 @@ pub fn notes_on(suite: Suite, all_skips: Bool = false) -> List<Note> {
     if every at in removed {
       0 <= at < suite.entries.size and has_note(result, :redundant, suite.entries[at].line)
     } {
-      changes_nothing(suite, removed)
+      is_harmless(suite, removed)
     }
   }
 
