@@ -15,10 +15,6 @@
 - **What about a typo that leaves a well-formed line?** It can't be told from what was meant, so
   rule 5 doesn't cover it. A mistyped path is reported as vanished, and so is one that only looks
   like a test's, as when an accent is encoded another way.
-- **Should a deliberate skip ever be called redundant?** Taken as yes, since it changes no
-  expectation. With `[ Mac ] f/ [ Skip ]` and `[ Win ] f/ [ Skip ]` on a fleet of Mac and Win,
-  `f/a [ Skip ]` is redundant. But without it `f/a` is reported as never run, so neither list is
-  clean until the folder's lines are rewritten. The alternative is to keep such a skip.
 - **Should `a.html` cover its variants, such as `a.html?x=1`?** Taken as no. If the inventory has only
   the variants, the entry is reported as vanished. Where the test runner does apply it to them,
   deleting it would be wrong.
@@ -30,7 +26,7 @@
 
 ## Rules that must always hold
 1. Removing the lines reported as redundant, all together or just some, leaves every test's
-   expectation unchanged on every machine.
+   expectation unchanged on every machine, and never brings a new never-run finding.
 2. Two entries are reported as conflicting exactly when they have the same path, which still has a
    test, expect different things and match the same real machine. That machine is named.
 3. An entry is reported as vanished exactly when no test in the inventory is at or under its path.
@@ -44,7 +40,8 @@
 - Two entries for a folder conflict even if longer paths override them for all of today's tests.
 - A conflict names the first machine in the machines file that matches both, and counts the rest.
 - Of lines that repeat each other, the one that stays has the shortest path, then the most machines,
-  then no condition, and then comes first.
+  then no condition, and then comes first. That also decides among skips that would each keep a test
+  deliberate.
 - A line isn't redundant if removing it would leave a test to a conflict.
 - Redundancy is judged on today's tests and machines, and not on any that may be added.
 - What follows a `?` in a path is a variant. Each variant is a test of its own, and its slashes don't

@@ -20,7 +20,7 @@ That prints:
 |-|-|
 | conflict | Two entries have the same path and different results, and a real machine matches both. |
 | vanished | No test in the inventory is at or under the entry's path. |
-| redundant | The line changes nothing. Delete all of these, or any of them. Another run may then find more. |
+| redundant | The line changes no expectation, and isn't needed to keep a skip deliberate. Delete all of these, or any of them. Another run may then find more. |
 | never run | Every machine skips the test. If a skip with no condition would do that alone, it's deliberate, and is listed only with `--all-skips`. |
 
 It exits with 0 if it finds nothing, 1 if it finds something, 2 if the input or the command line is
@@ -74,9 +74,10 @@ breaks and hidden characters are refused, that a well-formed line is accepted, a
 the machines file is passed over.
 
 **Auditing.** For the entries, tests and machines that were read, it's proved that:
-- Removing the lines found redundant, all or some, changes no test's expectation on any machine.
-- None is missed. A line that's neither vanished, in a conflict nor redundant would change an
-  expectation if it were removed, alone or along with some of the redundant ones.
+- Removing the lines found redundant, all or some, changes no test's expectation on any machine, and
+  brings no new never-run finding.
+- None is missed. A line that's neither vanished, in a conflict nor redundant would do one of those
+  if it were removed, alone or along with some of the redundant ones.
 - Two entries conflict exactly when they have the same path, which still has a test, and different
   results, and a real machine matches both. Each pair is found once, with exactly those machines, in
   the order of the machines file.
@@ -101,7 +102,7 @@ three files, handing what was read to the audit, printing, and the exit codes' n
 **The tests** have examples of all of those. Besides that, they:
 - Run the whole command on generated machines and lists, with comments and blank lines, and compare
   what it prints with a slow model. They then delete the lines that it calls redundant, by their
-  printed numbers and in every combination, and compare the expectations.
+  printed numbers and in every combination, and compare the expectations and the tests never run.
 - Mistype generated lists, and try slips of one character at each place in a few entries.
 - Put hidden characters anywhere in generated lists and their inventory, and try words that could be
   either a bug or a path.

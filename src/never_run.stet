@@ -1,5 +1,6 @@
 // Finds the tests that every machine skips.
 import ./expectation { Expectation, passes }
+import ./path_index { lists_covering }
 import ./positions { is_rising }
 import ./precedence { applies, decides, deciding, expects, some_entry_decides, specificity }
 import ./suite { Cohort, Suite }
@@ -34,7 +35,7 @@ pub spec fn adds_no_accident(suite: Suite, removed: [Int]) -> Bool {
   }
 }
 
-spec fn stays_deliberate(suite: Suite, removed: [Int], test: Str) -> Bool {
+pub spec fn stays_deliberate(suite: Suite, removed: [Int], test: Str) -> Bool {
   is_disabled(suite, removed + conditional_skips(suite), test)
 }
 
@@ -50,7 +51,7 @@ spec fn conditional_skips(suite: Suite) -> [Int] {
     .filter(at => suite.entries[at].has_condition and suite.entries[at].expectation == :skip)
 }
 
-spec fn is_disabled(suite: Suite, removed: [Int], test: Str) -> Bool {
+pub spec fn is_disabled(suite: Suite, removed: [Int], test: Str) -> Bool {
   every machine in 0..suite.machines.size { is_skipped(suite, removed, test, machine) }
 }
 
@@ -178,35 +179,42 @@ fn is_deliberate(suite: Suite, cohort: Cohort) -> Bool {
   proved require suite.cohorts.has(cohort)
   claim every test in cohort.tests { result == is_skipped_deliberately(suite, test) }
 
-  prove every test in cohort.tests {
-    every at in cohort.entries {
-      if skips_alone(suite, cohort, at) { is_skipped_deliberately(suite, test) }
-    }
-  } by {
-    one_skip_suffices(suite, at, test)
+  skips = sole_skips(suite, cohort)
+  prove every test in cohort.tests { skips.is_empty() != is_skipped_deliberately(suite, test) } by {
+    deliberate_needs_a_sole_skip(suite, skips, test)
   }
 
-  prove every test in cohort.tests {
-    if is_skipped_deliberately(suite, test) {
-      any at in cohort.entries { is_sole_skip(suite, at, test) }
-    }
-  } by {
-    some_skip_suffices(suite, test)
-  }
-
-  cohort.entries.any(at => skips_alone(suite, cohort, at))
+  not skips.is_empty()
 }
 
-// A folder's skip doesn't count if a line further in turns the tests back on, for others to skip.
-fn skips_alone(suite: Suite, cohort: Cohort, at: Int) -> Bool {
-  proved require suite.cohorts.has(cohort) and cohort.entries.has(at)
-  claim every test in cohort.tests { result == is_sole_skip(suite, at, test) }
+// Returns the skips with no condition, any one of which would disable a cohort's tests alone. A
+// folder's skip doesn't count if a line further in turns the tests back on, for others to skip.
+pub fn sole_skips(suite: Suite, cohort: Cohort) -> List<Int> {
+  proved require suite.cohorts.has(cohort)
+  claim every test in cohort.tests { lists_sole_skips(result, suite, test) }
 
-  entry = suite.entries[at]
-  entry.expectation == :skip and not entry.has_condition and cohort.entries.all(other => {
-    rival = suite.entries[other]
-    rival.expectation == :skip
-      or rival.machines.is_empty()
-      or specificity(suite, other) < specificity(suite, at)
-  })
+  skips = cohort.entries.filter(
+    at => suite.entries[at].expectation == :skip and not suite.entries[at].has_condition
+  )
+  rivals = cohort.entries.filter(
+    at => suite.entries[at].expectation != :skip and not suite.entries[at].machines.is_empty()
+  )
+  prove every test in cohort.tests {
+    every at: Int {
+      is_sole_skip(suite, at, test)
+        == (skips.has(at)
+          and every other in rivals { specificity(suite, other) < specificity(suite, at) })
+    }
+  } by {
+    prove lists_covering(cohort.entries, suite.entries, test)
+    prove every other, entry in suite.entries {
+      rivals.has(other)
+        == (covers(entry.path, test)
+          and entry.expectation != :skip
+          and not entry.machines.is_empty())
+    }
+  }
+
+  rival = rivals.max_by(at => specificity(suite, at)) else return skips
+  skips.filter(at => specificity(suite, at) > specificity(suite, rival))
 }

@@ -1,11 +1,13 @@
-// Finds lines that can be removed, in any combination, without changing an expectation.
+// Finds lines that can be removed, in any combination, without changing an expectation or
+// bringing a new never-run finding.
 //
 // It isn't enough that each line could go alone: of two duplicates, one has to stay. So this lists
 // the *anchors* of each test on each machine. Those are the entries that apply, and that nothing as
 // specific contradicts. While any one of them stays, the expectation holds, whatever else goes.
+// In the same way, a test that's skipped deliberately has to keep one of the skips that make it so.
 import ./conflicts { is_in_conflict }
 import ./expectation { Expectation, passes }
-import ./never_run { adds_no_accident }
+import ./never_run { adds_no_accident, is_disabled, lists_sole_skips, never_runs }
 import ./positions { is_rising }
 import ./precedence { applies, applying, decides, expects, some_entry_decides, specificity }
 import ./suite { Cohort, Suite }
@@ -51,12 +53,13 @@ pub fn find(suite: Suite, candidates: [Int]) -> List<Int> {
 
   claim every at in candidates { result.has(at) or is_needed(suite, result, at) }
 
-  groups = all_anchors(suite)
+  groups = groups_to_keep(suite)
   spare = thinning.thin(groups, candidates.sorted_by(at => removal_order(suite, at)))
   prove every removed: List<Int> {
-    if every at in removed { spare.has(at) } { changes_nothing(suite, removed) }
+    if every at in removed { spare.has(at) } { is_harmless(suite, removed) }
   } by {
     removal_is_safe(suite, groups, spare, removed)
+    removal_adds_no_accident(suite, groups, spare, removed)
   }
 
   redundant = candidates.filter(at => spare.has(at))
@@ -74,6 +77,35 @@ pub fn find(suite: Suite, candidates: [Int]) -> List<Int> {
 fn removal_order(suite: Suite, at: Int) -> (Int, Int, Bool, Int) {
   entry = suite.entries[at]
   (-specificity(suite, at), entry.machines.size, not entry.has_condition, -at)
+}
+
+// Returns the groups of entries in each of which one has to stay.
+fn groups_to_keep(suite: Suite) -> List<List<Int>> {
+  claim every test in suite.tests { is_anchored(result, suite, test, suite.machines.size) }
+  claim every test in suite.tests { has_sole_skips(result, suite, test) }
+  claim are_essential(result, suite)
+
+  all_anchors(suite) + all_sole_skips(suite)
+}
+
+// Returns the skips that make each test's disabling deliberate, without repeating a group.
+fn all_sole_skips(suite: Suite) -> List<List<Int>> {
+  claim every test in suite.tests { has_sole_skips(result, suite, test) }
+  claim are_essential(result, suite)
+
+  var groups = Set<List<Int>>()
+  for done, cohort in suite.cohorts {
+    invariant are_essential(groups.keys(), suite)
+    invariant every earlier in suite.cohorts[..done] {
+      every test in earlier.tests { has_sole_skips(groups.keys(), suite, test) }
+    }
+
+    skips = never_run.sole_skips(suite, cohort)
+    proof sole_skips_are_essential(suite, skips, cohort.tests[0])
+    groups.put(skips)
+  }
+
+  groups.keys()
 }
 
 // Returns the anchors of each test on each machine, without repeating a group.

@@ -15,23 +15,76 @@ spec fn is_sole_skip(suite: Suite, at: Int, test: Str) -> Bool {
     }
 }
 
-proof fn one_skip_suffices(suite: Suite, at: Int, test: Str) {
-  require is_sole_skip(suite, at, test)
-  claim is_skipped_deliberately(suite, test)
+pub spec fn lists_sole_skips(skips: [Int], suite: Suite, test: Str) -> Bool {
+  opaque
+  every at: Int { skips.has(at) == is_sole_skip(suite, at, test) }
+}
 
-  prove every machine in 0..suite.machines.size {
-    is_skipped(suite, conditional_skips(suite), test, machine)
-  } by {
-    some_entry_decides(suite, conditional_skips(suite), test, machine)
+proof fn deliberate_needs_a_sole_skip(suite: Suite, skips: [Int], test: Str) {
+  require lists_sole_skips(skips, suite, test)
+  claim skips.is_empty() != is_skipped_deliberately(suite, test)
+
+  if skips.size > 0 {
+    prove skips.has(skips[0])
+    one_skip_suffices(suite, conditional_skips(suite), skips[0], test)
+  } else if is_skipped_deliberately(suite, test) {
+    some_skip_suffices(suite, conditional_skips(suite), test)
+  }
+}
+
+// A test stays deliberate as long as one of its sole skips stays.
+pub proof fn a_sole_skip_holds(suite: Suite, removed: [Int], skips: [Int], test: Str) {
+  require lists_sole_skips(skips, suite, test)
+  require skips.is_empty() or any at in skips { not removed.has(at) }
+  claim if is_skipped_deliberately(suite, test) { stays_deliberate(suite, removed, test) }
+
+  deliberate_needs_a_sole_skip(suite, skips, test)
+  if skips.first_where(at => not removed.has(at)) is some(kept) {
+    prove skips.has(kept)
+    one_skip_suffices(suite, removed + conditional_skips(suite), kept, test)
+  }
+}
+
+// Without all its sole skips, a test either runs again or is disabled by accident.
+pub proof fn an_accident_takes_over(suite: Suite, skips: [Int], test: Str) {
+  require suite.tests.has(test), lists_sole_skips(skips, suite, test), skips.size > 0
+  claim never_runs(suite, test)
+  claim if is_disabled(suite, skips, test) { not adds_no_accident(suite, skips) }
+
+  prove skips.has(skips[0])
+
+  one_skip_suffices(suite, [], skips[0], test)
+  deliberate_needs_a_sole_skip(suite, skips, test)
+  if stays_deliberate(suite, skips, test) {
+    some_skip_suffices(suite, skips + conditional_skips(suite), test)
+  }
+}
+
+proof fn one_skip_suffices(suite: Suite, removed: [Int], at: Int, test: Str) {
+  require is_sole_skip(suite, at, test), not removed.has(at)
+  claim is_disabled(suite, removed, test)
+
+  prove every machine in 0..suite.machines.size { is_skipped(suite, removed, test, machine) } by {
+    some_entry_decides(suite, removed, test, machine)
+  }
+}
+
+// Whether these are all skips, and include every one that has a condition.
+spec fn leaves_no_conditional_skip(suite: Suite, removed: [Int]) -> Bool {
+  every at, entry in suite.entries {
+    if entry.expectation == :skip {
+      removed.has(at) or not entry.has_condition
+    } else {
+      not removed.has(at)
+    }
   }
 }
 
 // The skip that decides on the first machine has no condition, so it decides on all of them.
-proof fn some_skip_suffices(suite: Suite, test: Str) {
-  require is_skipped_deliberately(suite, test)
-  claim any at in 0..suite.entries.size { is_sole_skip(suite, at, test) }
+proof fn some_skip_suffices(suite: Suite, removed: [Int], test: Str) {
+  require leaves_no_conditional_skip(suite, removed), is_disabled(suite, removed, test)
+  claim any at in 0..suite.entries.size { is_sole_skip(suite, at, test) and not removed.has(at) }
 
-  removed = conditional_skips(suite)
   prove is_skipped(suite, removed, test, 0) and expects(suite, removed, test, 0, :skip)
   prove every at, entry in suite.entries {
     if decides(suite, removed, at, test, 0) and entry.expectation == :skip {
@@ -45,18 +98,24 @@ proof fn some_skip_suffices(suite: Suite, test: Str) {
         }
       }
     } by {
-      rival_is_less_specific(suite, at, other, test, machine)
+      rival_is_less_specific(suite, removed, at, other, test, machine)
     }
   }
 }
 
-proof fn rival_is_less_specific(suite: Suite, at: Int, rival: Int, test: Str, machine: Int) {
-  require is_skipped_deliberately(suite, test),
-    decides(suite, conditional_skips(suite), at, test, 0)
+proof fn rival_is_less_specific(
+  suite: Suite,
+  removed: [Int],
+  at: Int,
+  rival: Int,
+  test: Str,
+  machine: Int,
+) {
+  require leaves_no_conditional_skip(suite, removed), is_disabled(suite, removed, test)
+  require decides(suite, removed, at, test, 0)
   require applies(suite, rival, test, machine), suite.entries[rival].expectation != :skip
   claim suite.entries[rival].path.size < suite.entries[at].path.size
 
-  removed = conditional_skips(suite)
   prove is_skipped(suite, removed, test, machine) and expects(suite, removed, test, machine, :skip)
 }
 

@@ -1,4 +1,5 @@
-// Why keeping one anchor of each test on each machine is enough, and is needed.
+// Why keeping one anchor of each test on each machine, and one of its sole skips, is enough, and is
+// needed.
 part of redundancy
 
 spec fn is_anchor(suite: Suite, at: Int, test: Str, machine: Int) -> Bool {
@@ -46,9 +47,13 @@ spec fn are_anchored(groups: [List<Int>], suite: Suite, cohorts: [Cohort]) -> Bo
   }
 }
 
+spec fn has_sole_skips(groups: [List<Int>], suite: Suite, test: Str) -> Bool {
+  any group in groups { lists_sole_skips(group, suite, test) }
+}
+
 // Whether each group, if it has anyone in it, can't be removed whole.
 spec fn are_essential(groups: [List<Int>], suite: Suite) -> Bool {
-  every group in groups { group.is_empty() or not changes_nothing(suite, group) }
+  every group in groups { group.is_empty() or not is_harmless(suite, group) }
 }
 
 proof fn removal_is_safe(suite: Suite, groups: [List<Int>], spare: Set<Int>, removed: [Int]) {
@@ -141,4 +146,50 @@ proof fn a_dissenter_takes_over(
   // What the dissenter expects is the change, since the group overrode it before.
   prove expects(suite, group, test, machine, suite.entries[dissenter].expectation)
     and not expects(suite, [], test, machine, suite.entries[dissenter].expectation)
+}
+
+proof fn removal_adds_no_accident(
+  suite: Suite,
+  groups: [List<Int>],
+  spare: Set<Int>,
+  removed: [Int],
+) {
+  require every test in suite.tests { has_sole_skips(groups, suite, test) }
+  require every group in groups { thinning.has_survivor(group, spare) }
+  require every at in removed { spare.has(at) }
+  require changes_nothing(suite, removed)
+  claim adds_no_accident(suite, removed)
+
+  prove every test in suite.tests {
+    is_disabled(suite, removed, test) == never_runs(suite, test)
+  } by {
+    the_same_tests_are_disabled(suite, removed, test)
+  }
+
+  prove every test in suite.tests {
+    every group in groups {
+      if lists_sole_skips(group, suite, test) and never_run.is_skipped_deliberately(suite, test) {
+        never_run.stays_deliberate(suite, removed, test)
+      }
+    }
+  } by {
+    never_run.a_sole_skip_holds(suite, removed, group, test)
+  }
+}
+
+proof fn sole_skips_are_essential(suite: Suite, skips: [Int], test: Str) {
+  require suite.tests.has(test), lists_sole_skips(skips, suite, test)
+  claim skips.is_empty() or not is_harmless(suite, skips)
+
+  if skips.size > 0 and changes_nothing(suite, skips) {
+    never_run.an_accident_takes_over(suite, skips, test)
+    the_same_tests_are_disabled(suite, skips, test)
+  }
+}
+
+proof fn the_same_tests_are_disabled(suite: Suite, removed: [Int], test: Str) {
+  require suite.tests.has(test), changes_nothing(suite, removed)
+  claim is_disabled(suite, removed, test) == never_runs(suite, test)
+
+  prove every machine in 0..suite.machines.size { is_unchanged(suite, removed, test, machine) }
 }
