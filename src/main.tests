@@ -210,6 +210,28 @@ test "a folder's skip that's been overridden can't stand in for a deliberate one
   })
 }
 
+test "an inventory that lists a folder is refused" with scenarios {
+  with_tool(() => {
+    expect run_on_mac_and_win("f/g/a.html f.html f-x/a.html f", ["f/ [ Failure ]"])
+      == CommandResult { exit_code: 2, stderr: "tests:4: 'f' is a folder, not a test\n" }
+
+    // This is what `find .` prints.
+    expect run_on_mac_and_win(". ./f ./f/g ./f/g/a.html", ["f/ [ Failure ]"]) == CommandResult {
+      exit_code: 2,
+      stderr: "tests:1: '.' isn't a plain relative path, such as fast/dom/a.html\n"
+        + "tests:2: 'f' is a folder, not a test\n"
+        + "tests:3: 'f/g' is a folder, not a test\n",
+    }
+  })
+}
+
+test "a test isn't a folder just because another's name or variant begins with it" with scenarios {
+  with_tool(() => {
+    expect run_on_mac_and_win("f f.html f-x/a.html v.html?p=a v.html?p=a/b", ["f [ Failure ]"])
+      == CommandResult { stdout: "Checked 1 entry, 5 tests and 2 machines: no problems.\n" }
+  })
+}
+
 fn run_on(fleet: DrawnFleet, list: Listing, options: Str = "") -> CommandResult {
   write_file("tests", "# All tests\n\n{tests.reversed().join("\r\n")}\n./top\n")
   write_file("machines", fleet.text())
