@@ -14,6 +14,13 @@ pub fn parse(text: Str) -> Inventory {
     every at in 1..result.size { result[at - 1] < result[at] }
   }
 
+  // No test is another's folder.
+  claim if succeeds {
+    every test in result {
+      every other in result { test == other or not test_paths.covers(test, other) }
+    }
+  }
+
   var tests = paths_in(text)
   tests.sort()
   tests.dedup()
