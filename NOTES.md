@@ -18,9 +18,6 @@
 - **Should `a.html` cover its variants, such as `a.html?x=1`?** Taken as no. If the inventory has only
   the variants, the entry is reported as vanished. Where the test runner does apply it to them,
   deleting it would be wrong.
-- **Can a path be both a test and a folder?** Taken as yes. So if the inventory lists folders, as
-  `find` does without `-type f`, each counts as a test. It can be reported as never run, and can hide
-  that its entry is vanished or redundant. The alternative is to refuse such an inventory.
 - **Should the inventory have comments after a path?** Taken as yes, as in the other files. So a test
   named `f/bug #12.html` is read as `f/bug`, and is counted as one with `f/bug #13.html`.
 
@@ -47,6 +44,8 @@
 - What follows a `?` in a path is a variant. Each variant is a test of its own, and its slashes don't
   make folders. So a folder with a `?` in its name can't have an entry.
 - A wildcard that isn't a whole folder, such as `dom/fo*`, is refused.
+- Every line of the inventory that's a folder is named, even a repeated one, and without its `./`.
+  A line that's itself refused makes no folder of another.
 - A leading `./` is dropped. A path that's absolute, or has `..`, `//` or a backslash, is refused.
 - A path with a character that can't be seen is refused: a tab or another control, a no-break space,
   a zero-width space, or a byte-order mark that isn't at the start of the file. Unassigned and

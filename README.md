@@ -31,7 +31,9 @@ about a quarter of a second and 80 MB.
 All three are UTF-8, with lines that end in LF or CR LF. Blank lines are ignored, and a word that
 begins with `#` begins a comment.
 
-**The inventory** has one test's path on each line, such as `dom/focus.html`.
+**The inventory** has one test's path on each line, such as `dom/focus.html`. It's refused if one
+line's path is a folder of another's, so give `find` the option `-type f`. An empty folder can't be
+told from a test, and counts as one.
 
 **The machines file** declares tags by dimension, groups of one dimension's tags or groups, and
 machines, each with exactly one tag of every dimension. Declare a name before you use it. Keep a
@@ -63,6 +65,7 @@ The proofs hold for any input, on runs that finish. They don't rule out a panic 
 - No line of the expectations or the inventory is passed over. Each is blank or a comment, or is
   read, or else the file is refused. Each entry has its own line's number, and a refused list of
   expectations names exactly the lines that couldn't be read.
+- In an inventory that's accepted, no test is a folder of another.
 - An unknown tag, group or result is refused, and an entry has just the results that it lists.
 - A group stands for exactly the tags that its members do, and no later line changes that. Every
   machine has one tag of each dimension.
@@ -70,8 +73,8 @@ The proofs hold for any input, on runs that finish. They don't rule out a panic 
 
 These stop at the words. Cutting a line into its bugs, condition, path and results, or into a
 declaration, is only tested. So are the spellings of a path, telling a bug from a path, which line
-breaks and hidden characters are refused, that a well-formed line is accepted, and that no line of
-the machines file is passed over.
+breaks and hidden characters are refused, which lines are named as folders, that a well-formed line
+is accepted, and that no line of the machines file is passed over.
 
 **Auditing.** For the entries, tests and machines that were read, it's proved that:
 - Removing the lines found redundant, all or some, changes no test's expectation on any machine, and
@@ -106,6 +109,7 @@ three files, handing what was read to the audit, printing, and the exit codes' n
 - Mistype generated lists, and try slips of one character at each place in a few entries.
 - Put hidden characters anywhere in generated lists and their inventory, and try words that could be
   either a bug or a path.
+- Compare generated inventories, with folders, variants and mistyped lines, with a model.
 - Run the built program on 20,000 entries and 200,000 tests.
 
 The main claims are on `parse_all` in src/entry.stet, `Fleet` in src/fleet.stet, `run` in

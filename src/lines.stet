@@ -42,9 +42,19 @@ spec fn with_content(all: [Str], count: Int) -> [Int] {
   with_content(all, count - 1) + if says_nothing(all[count - 1]) { [] } else { [count - 1] }
 }
 
-// Passes each line that says something to `parse`, with its number, and returns the results. It
-// goes on after a line is refused, so that one run shows all of a file's mistakes.
+// Passes each line that says something to `parse`, with its number, and returns the results.
 pub fn parse_each<T: Owned>(text: Str, parse: fn(Int, Str) -> T fails Invalid) -> List<T> {
+  (items, mistakes) = try_each(text, parse)
+  if not mistakes.is_empty() { fail InvalidFile { mistakes } }
+  items
+}
+
+// Like `parse_each`, but returns the mistakes beside what was read, for a caller that may find
+// more. It goes on after a line is refused, so that one run shows all of a file's mistakes.
+pub fn try_each<T: Owned>(
+  text: Str,
+  parse: fn(Int, Str) -> T fails Invalid,
+) -> (List<T>, List<Mistake>) {
   var items = List<T>(), mistakes = List<Mistake>()
   all = text.lines()
   for index, line in all {
@@ -82,8 +92,7 @@ pub fn parse_each<T: Owned>(text: Str, parse: fn(Int, Str) -> T fails Invalid) -
     items.push(item)
   }
 
-  if not mistakes.is_empty() { fail InvalidFile { mistakes } }
-  items
+  (items, mistakes)
 }
 
 const stray_break_reason = "a line has to end with LF or CR LF, but this has another line break"

@@ -470,9 +470,12 @@ test "a word before the path is refused exactly when it names tests, or begins o
     ending.keeps_it_whole and not (ending == :folder and word.has('?'))
   })
 
-  paths = named.map(((start, ending)) => "{start}{ending.text}\n")
+  // A folder can't be listed, but the tests in it still make it one.
+  listed = named.map(((start, ending)) => "{start}{ending.text}")
+  paths =
+    listed.filter(path => path.has('?') or not listed.any(other => other.starts_with("{path}/")))
   with_tool(() => {
-    write_file("tests", "a.html\n{paths.join("")}")
+    write_file("tests", "a.html\n{paths.join("\n")}")
     for before in [word, "./{word}", "crbug.com/1 {word}", "{word} crbug.com/1 [ Mac ]"] {
       if before == "./Bug(x)" { continue }  // This is never a bug.
       write_file("list", "{before} a.html [ Failure ]\n")

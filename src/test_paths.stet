@@ -20,6 +20,8 @@ pub fn is_path_end(test: Str, end: Size) -> Bool {
 }
 
 pub fn parse_test(written: Str) -> Text {
+  claim if succeeds { result != "" }
+
   for char in written.chars {
     if is_hidden(char) {
       code = Int(char).hex(4).upper_ascii()

@@ -1,0 +1,76 @@
+// Why the paths that begin with some text are together in a sorted list, straight after that text.
+part of inventory
+
+proof fn prefix_sorts_first(start: Str, path: Str) {
+  require path.starts_with(start)
+  claim start <= path
+
+  less_past(start, path, start.size)
+}
+
+proof fn prefix_holds_between(start: Str, middle: Str, last: Str) {
+  require start <= middle <= last, last.starts_with(start)
+  claim middle.starts_with(start)
+
+  shared = min(start.size, middle.size)
+  if start.bytes[..shared] == middle.bytes[..shared] {
+    less_past(start, middle, shared)
+  } else {
+    less_before(start, middle, shared)
+    less_before(middle, last, shared)
+  }
+}
+
+proof fn stays_in_order(tests: [Text], earlier: Int, later: Int) {
+  require tests.is_sorted(), 0 <= earlier <= later < tests.size
+  claim tests[earlier] <= tests[later]
+  decreases later
+
+  if earlier < later { stays_in_order(tests, earlier, later - 1) }
+}
+
+// `at` is where `start` would be inserted.
+proof fn prefixed_tests_come_first(tests: [Text], start: Str, at: Int) {
+  require tests.is_sorted(), 0 <= at <= tests.size
+  require at == 0 or tests[at - 1] < start, at == tests.size or start <= tests[at]
+  claim every test in tests {
+    if test.starts_with(start) {
+      at < tests.size and tests[at].starts_with(start) and tests[at] <= test
+    }
+  }
+
+  prove every other, test in tests {
+    if test.starts_with(start) {
+      at < tests.size and tests[at].starts_with(start) and tests[at] <= test
+    }
+  } by {
+    prefix_sorts_first(start, test)
+    if other < at {
+      stays_in_order(tests, other, at - 1)
+    } else {
+      stays_in_order(tests, at, other)
+      prefix_holds_between(start, tests[at], test)
+    }
+  }
+}
+
+proof fn a_folder_begins_the_next_path(paths: [Text], at: Int) {
+  require paths.is_sorted(), 0 <= at < paths.size
+  claim if has_test_under(paths, paths[at]) {
+    at + 1 < paths.size and paths[at + 1].starts_with(paths[at])
+  }
+
+  prove every other, path in paths {
+    if path != paths[at] and path.starts_with(paths[at]) {
+      at + 1 < paths.size and paths[at + 1].starts_with(paths[at])
+    }
+  } by {
+    prefix_sorts_first(paths[at], path)
+    if other <= at {
+      stays_in_order(paths, other, at)
+    } else {
+      stays_in_order(paths, at + 1, other)
+      prefix_holds_between(paths[at], paths[at + 1], path)
+    }
+  }
+}
