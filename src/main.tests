@@ -232,6 +232,25 @@ test "a test isn't a folder just because another's name or variant begins with i
   })
 }
 
+test "a vanished file that has variants comes with the first of them" with scenarios {
+  with_tool(() => {
+    expect run_on_mac_and_win("a.html?x=2 a.html?x=10 a.html.ini b.html5?x=1", [
+      "a.html [ Failure ]",
+      "b.html [ Failure ]",
+      "a.html?x=1 [ Failure ]",
+    ])
+      == CommandResult {
+        exit_code: 1,
+        stdout: "list:1: vanished: no test is at or under a.html, "
+          + "but it has variants, such as a.html?x=10\n"
+          + "list:2: vanished: no test is at or under b.html\n"
+          + "list:3: vanished: no test is at or under a.html?x=1\n"
+          + "Checked 3 entries, 4 tests and 2 machines: "
+          + "0 conflicts, 3 vanished, 0 redundant, 0 never run.\n",
+      }
+  })
+}
+
 fn run_on(fleet: DrawnFleet, list: Listing, options: Str = "") -> CommandResult {
   write_file("tests", "# All tests\n\n{tests.reversed().join("\r\n")}\n./top\n")
   write_file("machines", fleet.text())

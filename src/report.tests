@@ -28,7 +28,8 @@ test "a variant is a test of its own, and its slashes don't make folders" {
     "é.html?type=video/mp4 [ Failure ]",
   ])
     == [
-      "list:1: vanished: no test is at or under é.html",
+      "list:1: vanished: no test is at or under é.html, "
+        + "but it has variants, such as é.html?type=video/mp4",
       "list:2: vanished: no test is at or under é.html?type=video",
     ]
 }
