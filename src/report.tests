@@ -114,3 +114,51 @@ test "a long reason is cut short" {
   expect notes(tests, entries.map(entry => entry[..]))
     == ["list:8: redundant: * [ Crash ] is overridden by lines 1, 2, 3, 4, 5 and 2 more"]
 }
+
+type Variant = List<Piece> where it.size <= 3
+
+table File | text: Str {
+  plain    | "a"
+  dotted   | "a.b"
+  lettered | "ab"
+  folder   | "d"
+  inner    | "d/a"
+}
+
+table Piece | text: Str {
+  mark      | "?"
+  slash     | "/"
+  digit     | "1"
+  capital   | "Z"
+  accented  | "é"
+}
+
+fn path_of(file: File, variant: Variant?) -> Text {
+  pieces = variant else return file.text
+  "{file.text}?{pieces.map(piece => piece.text).join("")}"
+}
+
+test "a vanished path names a variant exactly when it has one, and names the first" (
+  drawn: List<(File, Variant?)>,
+  file: File,
+  variant: Variant?,
+) {
+  // A folder can't be listed.
+  listed = drawn.filter(test => test != (File.folder, none))
+  tests = listed.map(test => path_of(test.0, test.1))
+  path = path_of(file, variant)
+  found = notes(tests.join(" "), ["{path} [ Failure ]"])
+  if tests.has(path) or (path == "d" and listed.any(test => test.0 == :inner)) {
+    expect found == []
+    return
+  }
+
+  variants =
+    listed.filter(test => test.0 == file and variant is none).map(test => path_of(test.0, test.1))
+  hint = match variants.min_by(test => copy test.bytes) {
+    some(first) => ", but it has variants, such as {first}"
+    none => ""
+  }
+
+  expect found == ["list:1: vanished: no test is at or under {path}{hint}"]
+}
