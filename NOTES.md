@@ -16,8 +16,7 @@
   rule 5 doesn't cover it. A mistyped path is reported as vanished, and so is one that only looks
   like a test's, as when an accent is encoded another way.
 - **Should `a.html` cover its variants, such as `a.html?x=1`?** Taken as no. If the inventory has only
-  the variants, the entry is reported as vanished. Where the test runner does apply it to them,
-  deleting it would be wrong.
+  the variants, the entry is reported as vanished, and the first of them in byte order is named.
 - **Should the inventory have comments after a path?** Taken as yes, as in the other files. So a test
   named `f/bug #12.html` is read as `f/bug`, and is counted as one with `f/bug #13.html`.
 

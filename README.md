@@ -19,7 +19,7 @@ That prints:
 | Finding | Meaning |
 |-|-|
 | conflict | Two entries have the same path and different results, and a real machine matches both. |
-| vanished | No test in the inventory is at or under the entry's path. |
+| vanished | No test in the inventory is at or under the entry's path. An entry for `a.html` doesn't cover variants such as `a.html?x=1`, so if there are any, the first is named. |
 | redundant | The line changes no expectation, and isn't needed to keep a skip deliberate. Delete all of these, or any of them. Another run may then find more. |
 | never run | Every machine skips the test. If a skip with no condition would do that alone, it's deliberate, and is listed only with `--all-skips`. |
 
@@ -99,8 +99,9 @@ is accepted, and that no line of the machines file is passed over.
   vanished, conflicting or redundant, and no test is disabled other than deliberately.
 
 These stop at the notes. Turning them into text is only tested, including the machine and the lines
-that a note names, the reason for a redundant line, and the summary's counts. So are opening the
-three files, handing what was read to the audit, printing, and the exit codes' numbers.
+that a note names, the reason for a redundant line, a vanished file's variant, and the summary's
+counts. So are opening the three files, handing what was read to the audit, printing, and the exit
+codes' numbers.
 
 **The tests** have examples of all of those. Besides that, they:
 - Run the whole command on generated machines and lists, with comments and blank lines, and compare
@@ -109,7 +110,7 @@ three files, handing what was read to the audit, printing, and the exit codes' n
 - Mistype generated lists, and try slips of one character at each place in a few entries.
 - Put hidden characters anywhere in generated lists and their inventory, and try words that could be
   either a bug or a path.
-- Compare generated inventories, with folders, variants and mistyped lines, with a model.
+- Compare the folders and variants that are named in generated inventories with a model.
 - Run the built program on 20,000 entries and 200,000 tests.
 
 The main claims are on `parse_all` in src/entry.stet, `Fleet` in src/fleet.stet, `run` in

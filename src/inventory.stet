@@ -96,6 +96,11 @@ pub fn begins_a_path(tests: Inventory, word: Str) -> Bool {
     or first_with(tests, "{path} ") is not none
 }
 
+// The first test that's this file with a variant. A variant has no variants of its own.
+pub fn first_variant(tests: Inventory, path: Str) -> Str? {
+  if path.has('?') { none } else { first_with(tests, path + "?") }
+}
+
 spec fn has_test_under(tests: [Text], path: Str) -> Bool {
   any test in tests { test != path and covers(path, test) }
 }
@@ -109,6 +114,7 @@ fn is_folder(tests: Inventory, path: Str) -> Bool {
 
 // The first test that begins with `start`.
 fn first_with(tests: Inventory, start: Str) -> Str? {
+  from tests
   claim if result is some(first) { tests.has(first) and first.starts_with(start) }
   claim every test in tests {
     if test.starts_with(start) { result is some(first) and first <= test }

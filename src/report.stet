@@ -1,6 +1,7 @@
 // Words the findings, one to a line, in the FILE:LINE: form that editors follow.
 import ./audit { Findings }
 import ./conflicts { Conflict, clash_on }
+import ./inventory
 import ./never_run {
   NeverRun, is_disabled_by_accident, is_skipped_deliberately, never_runs, times_listed,
 }
@@ -134,7 +135,7 @@ pub fn lines(file: Str, suite: Suite, notes: [Note]) -> List<Text> {
 
 fn Note.message(self) -> Text {
   path = if @path.is_empty() { "*" } else { @path[..] }
-  if @kind is :vanished { "no test is at or under {path}" } else { "{path} {@detail}" }
+  if @kind is :vanished { "no test is at or under {path}{@detail}" } else { "{path} {@detail}" }
 }
 
 fn conflict_note(suite: Suite, conflict: Conflict) -> Note {
@@ -157,7 +158,9 @@ fn conflict_note(suite: Suite, conflict: Conflict) -> Note {
 
 fn vanished_note(suite: Suite, at: Int) -> Note {
   entry = suite.entries[at]
-  Note { line: entry.line, kind: :vanished, path: entry.path }
+  variant = inventory.first_variant(suite.tests, entry.path)
+  detail = variant.map(test => ", but it has variants, such as {test}") else ""
+  Note { line: entry.line, kind: :vanished, path: entry.path, detail }
 }
 
 fn redundant_note(suite: Suite, at: Int, reason: Reason) -> Note {

@@ -1,6 +1,7 @@
 // The three inputs together, with each entry's path expanded to its tests.
 import ./entry { Entry, are_in_line_order }
 import ./fleet { Machine }
+import ./inventory { Inventory }
 import ./path_index { PathIndex, lists_covering }
 
 // Tests that the same entries cover. They have the same expectations, so each audit looks at a
@@ -9,7 +10,7 @@ pub data Cohort { entries: List<Int>, tests: List<Text> }
 
 pub type Suite {
   pub readonly entries: List<Entry>,
-  pub readonly tests: List<Text>,
+  pub readonly tests: Inventory,
   pub readonly machines: List<Machine>,
   pub readonly cohorts: List<Cohort>,
 }
@@ -30,7 +31,7 @@ pub type Suite {
 
 pub fn Suite.new(
   take entries: List<Entry>,
-  take tests: List<Text>,
+  take tests: Inventory,
   take machines: List<Machine>,
 ) -> Suite {
   proved require machines.size > 0
