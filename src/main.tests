@@ -101,6 +101,16 @@ test "a comment can't hide the lines after a lone carriage return" with scenario
   })
 }
 
+test "a file that isn't UTF-8 is refused at its first such line" with scenarios {
+  with_tool(() => {
+    file = each("list", "tests", "machines")
+    latin_e: [u8] = [0xe9]
+    write_file(file, concat(["# café\r\n# caf", latin_e, "\n\n# r", latin_e, "sum", latin_e]))
+    expect run_command(command)
+      == CommandResult { exit_code: 2, stderr: "{file}:2: it isn't UTF-8 text\n" }
+  })
+}
+
 test "a character that can't be seen doesn't make a path into another" with scenarios {
   with_tool(() => {
     (file, text, code) = each(
