@@ -514,3 +514,45 @@ test "a word before the path is refused exactly when it names tests, or begins o
     }
   })
 }
+
+// Latin-1, a stray continuation, cut-off characters, an overlong LF, a surrogate, a code point
+// that's too large, and UTF-16's byte-order mark.
+const bad_bytes: List<List<u8>> = [
+  [0xe9],
+  [0x80],
+  [0xc3],
+  [0xf0, 0x9f, 0x94],
+  [0xc0, 0x8a],
+  [0xed, 0xa0, 0x80],
+  [0xf4, 0x90, 0x80, 0x80],
+  [0xff, 0xfe],
+]
+
+test "bad bytes anywhere in any file are refused at the line that has the first" (
+  fleet: DrawnFleet,
+  drawn: DrawnEntries,
+  file_pick: Pick,
+  bytes_pick: Pick,
+  place_picks: (u16, u16),
+) with scenarios {
+  file = ["list", "tests", "machines"][Int(file_pick) % 3]
+  bad = bad_bytes[Int(bytes_pick) % bad_bytes.size]
+  with_tool(() => {
+    _ = run_on(fleet, listing(fleet, drawn))
+    text = read_file(file) else panic("it was just written")
+    first = Int(place_picks.0) % (text.size + 1)
+    second = first + Int(place_picks.1) % (text.size - first + 1)
+    write_file(file, concat([
+      "\u{feff}# é字🔥\n",
+      text[..first],
+      bad,
+      text[first..second],
+      bad,
+      text[second..],
+    ]))
+
+    line = text[..first].count("\n") + 2
+    expect run_command(command)
+      == CommandResult { exit_code: 2, stderr: "{file}:{line}: it isn't UTF-8 text\n" }
+  })
+}
