@@ -56,5 +56,5 @@
 - Paths, tags and results are case-sensitive.
 - A machines file with no machine is refused. An empty inventory isn't, and every entry has vanished.
 - The files are read in the order inventory, machines, expectations. All the mistakes in the first
-  bad one are shown, and nothing is audited. A file that isn't UTF-8 is refused without a line.
+  bad one are shown, and nothing is audited. If it isn't UTF-8, only its first such line is shown.
 - If the report's reader goes away, as `head` does, the run ends quietly with 141.

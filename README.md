@@ -73,7 +73,7 @@ The proofs hold for any input, on runs that finish. They don't rule out a panic 
 
 These stop at the words. Cutting a line into its bugs, condition, path and results, or into a
 declaration, is only tested. So are the spellings of a path, telling a bug from a path, which line
-breaks and hidden characters are refused, which lines are named as folders, that a well-formed line
+breaks and hidden characters are refused, which lines are named as folders or as not UTF-8, that a well-formed line
 is accepted, and that no line of the machines file is passed over.
 
 **Auditing.** For the entries, tests and machines that were read, it's proved that:
@@ -111,6 +111,7 @@ codes' numbers.
 - Put hidden characters anywhere in generated lists and their inventory, and try words that could be
   either a bug or a path.
 - Compare the folders and variants that are named in generated inventories with a model.
+- Put bytes that aren't UTF-8 anywhere in each of the three files.
 - Run the built program on 20,000 entries and 200,000 tests.
 
 The main claims are on `parse_all` in src/entry.stet, `Fleet` in src/fleet.stet, `run` in

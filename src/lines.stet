@@ -8,6 +8,15 @@ pub data Invalid { reason: Text }
 pub data Mistake { line: Int?, reason: Text }
 pub data InvalidFile { mistakes: List<Mistake> }
 
+// Returns a file's text, or refuses the first line that isn't UTF-8.
+pub fn decode(contents: [u8]) -> Str {
+  if contents.utf8() is some(text) { return text }
+
+  index = contents.split('\n').list().find_where(line => line.utf8() is none)
+    else panic("good lines make a good file")
+  fail InvalidFile { mistakes: [Mistake { line: index + 1, reason: "it isn't UTF-8 text" }] }
+}
+
 // Whether the line is blank, or has only a comment.
 pub spec fn says_nothing(line: Str) -> Bool {
   every at, byte in line.bytes {

@@ -32,8 +32,8 @@ table Exit     | code: u8 {
 data BadInput { messages: List<Text> }
 
 fn load<T: Owned>(file: cli.File, parse: fn(Str) -> T fails InvalidFile) -> T {
-  text = io.read_text(file.path()) catch e { fail BadInput { messages: ["{e.unquoted()}"] } }
-  parse(text) catch e {
+  contents = io.read(file.path()) catch e { fail BadInput { messages: ["{e.unquoted()}"] } }
+  parse(lines.decode(contents)) catch e {
     fail BadInput {
       messages: e.mistakes.map(mistake => match mistake.line {
         some(line) => "{file.text()}:{line}: {mistake.reason}"
