@@ -261,6 +261,19 @@ test "a vanished file that has variants comes with the first of them" with scena
   })
 }
 
+test "the last machine of a long file is audited" with scenarios {
+  macs = each(64, 256, 1024)
+  fleet = List.filled_by(macs, at => "machine mac{at + 1} = Mac\n").join("")
+  with_tool(() => {
+    write_file("tests", "a.html\n")
+    write_file("machines", "dimension os = Mac Win\n{fleet}machine win = Win\n")
+    write_file("list", "[ Win ] a.html [ Failure ]\n")
+    expect run_command(command) == CommandResult {
+      stdout: "Checked 1 entry, 1 test and {(macs + 1).with_commas()} machines: no problems.\n",
+    }
+  })
+}
+
 fn run_on(fleet: DrawnFleet, list: Listing, options: Str = "") -> CommandResult {
   write_file("tests", "# All tests\n\n{tests.reversed().join("\r\n")}\n./top\n")
   write_file("machines", fleet.text())
