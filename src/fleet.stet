@@ -1,6 +1,8 @@
 // The build machines, and the tags and groups by which an entry's condition picks some of them.
 import ./lines { Invalid, InvalidFile, Mistake }
 
+part proofs/fleet
+
 // `configuration` has one tag of each dimension.
 pub data Machine { name: Text, configuration: List<Text> }
 
@@ -68,12 +70,54 @@ pub spec fn Fleet.is_met_by(self, condition: [Str], at: Int) -> Bool {
 
 pub spec fn Fleet.knows(self, word: Str) -> Bool { @terms.has(word) }
 
+// Whether the line is a declaration, and the fleet has all that it declares.
+spec fn Fleet.follows(self, line: Str) -> Bool {
+  opaque
+  (head, tail) = line.cut('=')
+  members = (tail else "").words().list()
+  match head.words().list() {
+    ["dimension", name] => every tag in members { is_tag_of(@terms, tag, name) }
+    ["group", name] => is_group_of(@terms, name, members)
+    ["machine", name] => @machines.has(Machine { name, configuration: members.map(tag => "{tag}") })
+    else => false
+  }
+}
+
+spec fn is_group_of(terms: Map<Text, Term>, name: Str, members: [Str]) -> Bool {
+  terms.has(name) and (every member in members { terms.has(member) }) and every tag: Text {
+    stands_for(terms, name, tag) == any member in members { stands_for(terms, member, tag) }
+  }
+}
+
 pub fn parse(text: Str) -> Fleet {
+  // No line is passed over: each is blank or a comment, or the fleet has what it declares.
+  claim if succeeds {
+    every line in text.lines() {
+      lines.says_nothing(line) or result.follows(lines.content_of(line))
+    }
+  }
+
   // With no machines, every line would look redundant and every test disabled.
   claim if succeeds { result.machines.size > 0 }
 
   var fleet = Fleet {}
-  _ = lines.parse_each(text, (_, line) => fleet.declare(line))
+  (rows, unread) = lines.try_each(text, (number, content) => (number, "{content}"))
+  var mistakes = List<Mistake>()
+  for done, (number, content) in rows {
+    invariant if mistakes.is_empty() {
+      every row in rows[..done] { fleet.follows(row.1) }
+    }
+
+    spec before = fleet
+    fleet.declare(content) catch e { mistakes.push(Mistake { line: number, reason: e.reason }) }
+    prove every row in rows {
+      if before.follows(row.1) { fleet.follows(row.1) }
+    } by {
+      declarations_last(before, fleet, row.1)
+    }
+  }
+
+  lines.refuse_any(unread + mistakes)
   if fleet.machines.is_empty() {
     fail InvalidFile { mistakes: [Mistake { line: none, reason: "no machine is declared" }] }
   }
@@ -124,6 +168,9 @@ fn Fleet.term(self, word: Str) -> read Term {
 }
 
 fn Fleet.declare(edit self, line: Str) {
+  claim if succeeds { @follows(line) }
+  claim every machine in old @machines { @machines.has(machine) }
+
   (head, tail) = line.cut('=')
   members = (tail else "").words().list()
   match head.words().list() {
@@ -171,6 +218,7 @@ fn Fleet.add_group(edit self, name: Str, members: [Str]) {
     }
   }
 
+  claim if succeeds { is_group_of(@terms, name, members) }
   claim if succeeds {
     every member in members { are_alike(@terms, name, member) }
   }

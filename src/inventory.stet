@@ -41,13 +41,10 @@ pub fn parse(text: Str) -> Inventory {
     lines.try_each(text, (line, content) => Row { line, path: test_paths.parse_test(content) })
   tests = paths_of(rows)
   folders = folders_among(tests)
-  mistakes = mistyped + rows
+  listed_folders = rows
     .filter(row => folders.has(row.path))
     .map(row => Mistake { line: row.line, reason: "'{row.path}' is a folder, not a test" })
-  if not mistakes.is_empty() {
-    fail InvalidFile { mistakes: mistakes.sorted_by(mistake => mistake.line else 0) }
-  }
-
+  lines.refuse_any(mistyped + listed_folders)
   prove every row in rows { row.path != "" and not folders.has(row.path) }
   prove every test in tests { test != "" and not folders.has(test) }
   prove every test in tests { not has_test_under(tests, test) }

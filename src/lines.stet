@@ -10,6 +10,8 @@ pub data InvalidFile { mistakes: List<Mistake> }
 
 // Returns a file's text, or refuses the first line that isn't UTF-8.
 pub fn decode(contents: [u8]) -> Str {
+  claim if succeeds { result.bytes == contents }
+
   if contents.utf8() is some(text) { return text }
 
   index = contents.split('\n').list().find_where(line => line.utf8() is none)
@@ -102,6 +104,12 @@ pub fn try_each<T: Owned>(
   }
 
   (items, mistakes)
+}
+
+// Refuses the file if it has any mistakes, and puts them in the order of their lines.
+pub fn refuse_any(mistakes: [Mistake]) {
+  if mistakes.is_empty() { return }
+  fail InvalidFile { mistakes: mistakes.sorted_by(mistake => mistake.line else 0) }
 }
 
 const stray_break_reason = "a line has to end with LF or CR LF, but this has another line break"
