@@ -29,6 +29,7 @@
 4. A test that some machine runs is never reported as never run, and one that separate skips have
    disabled everywhere always is.
 5. A mistyped line is refused, with its place. It's never passed over, or called redundant.
+6. Every machine in the machines file is audited, or else the file is refused.
 
 ## Other rules that a user would notice
 - An entry gets at most one kind of finding: vanished, or else conflict, or else redundant.

@@ -62,9 +62,11 @@ are none, the test is expected to pass. The order of the lines doesn't matter.
 The proofs hold for any input, on runs that finish. They don't rule out a panic or a lack of memory.
 
 **Reading.** It's proved that:
-- No line of the expectations or the inventory is passed over. Each is blank or a comment, or is
-  read, or else the file is refused. Each entry has its own line's number, and a refused list of
-  expectations names exactly the lines that couldn't be read.
+- No line of the three files is passed over. Each is blank or a comment, or is read, or else the file
+  is refused. Each entry has its own line's number, and a refused list of expectations names exactly
+  the lines that couldn't be read.
+- Every machine in the machines file is handed to the audit, with its name and its tags, or else
+  nothing is audited.
 - In an inventory that's accepted, no test is a folder of another.
 - An unknown tag, group or result is refused, and an entry has just the results that it lists.
 - A group stands for exactly the tags that its members do, and no later line changes that. Every
@@ -73,8 +75,8 @@ The proofs hold for any input, on runs that finish. They don't rule out a panic 
 
 These stop at the words. Cutting a line into its bugs, condition, path and results, or into a
 declaration, is only tested. So are the spellings of a path, telling a bug from a path, which line
-breaks and hidden characters are refused, which lines are named as folders or as not UTF-8, that a well-formed line
-is accepted, and that no line of the machines file is passed over.
+breaks and hidden characters are refused, which lines are named as folders or as not UTF-8, and that
+a well-formed line is accepted.
 
 **Auditing.** For the entries, tests and machines that were read, it's proved that:
 - Removing the lines found redundant, all or some, changes no test's expectation on any machine, and
@@ -100,8 +102,8 @@ is accepted, and that no line of the machines file is passed over.
 
 These stop at the notes. Turning them into text is only tested, including the machine and the lines
 that a note names, the reason for a redundant line, a vanished file's variant, and the summary's
-counts. So are opening the three files, handing what was read to the audit, printing, and the exit
-codes' numbers.
+counts. So are opening the inventory and the expectations and handing them whole to the audit,
+printing, and the exit codes' numbers.
 
 **The tests** have examples of all of those. Besides that, they:
 - Run the whole command on generated machines and lists, with comments and blank lines, and compare
@@ -114,6 +116,6 @@ codes' numbers.
 - Put bytes that aren't UTF-8 anywhere in each of the three files.
 - Run the built program on 20,000 entries and 200,000 tests.
 
-The main claims are on `parse_all` in src/entry.stet, `Fleet` in src/fleet.stet, `run` in
-src/audit.stet, `notes_on` in src/report.stet and `run` in src/main.stet. src/precedence.stet defines
-a test's expectation for them.
+The main claims are on `parse_all` in src/entry.stet, `parse` in src/inventory.stet, `Fleet` and
+`parse` in src/fleet.stet, `run` in src/audit.stet, `notes_on` in src/report.stet and `run` in
+src/main.stet. src/precedence.stet defines a test's expectation for them.

@@ -40,6 +40,11 @@ test "conditions agree with the model on any fleet" (drawn: DrawnFleet, mixed: (
 expect names_matching("mac") fails Invalid { reason: "unknown tag or group 'mac'" }
 expect mistakes_in("dimension os = A") == [Mistake { line: none, reason: "no machine is declared" }]
 
+test "mistakes of every kind are in the order of their lines" {
+  text = "dimension os = A\nmachine m = B\n# c\rd\nmachine n = A\ngroup G =\n"
+  expect mistakes_in(text).filter_map(mistake => mistake.line) == [2, 3, 5]
+}
+
 test "a bad declaration is refused" {
   for (added, reason) in [
     ("host m = A X", "expected dimension, group or machine, and then NAME = TAG..."),

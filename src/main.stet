@@ -55,6 +55,16 @@ fn run(options: Options) -> Exit {
     }
   }
 
+  // The machines that are audited are all those of the machines file.
+  claim before report.notes_on(checked, _) {
+    any io.read(from, _) returned contents {
+      from == options.machines.path()
+        and lines.decode(contents) returns text
+        and fleet.parse(text) returns declared
+        and checked.machines == declared.machines
+    }
+  }
+
   tests = load(options.tests, inventory.parse)
   builders = load(options.machines, fleet.parse)
   entries = load(options.expectations, text => entry.parse_all(text, builders, tests))
