@@ -1,24 +1,7 @@
 # Notes
 
 ## Open questions about the spec
-- **What do the files look like?** The spec gives no formats. Entries follow Chromium's and WebKit's
-  TestExpectations, and the other two files are plain lists. README.md describes all three.
-- **Does a narrower condition make an entry more specific?** Taken as no, since the spec gives
-  precedence only to paths. So `[ Mac ] a.html [ Pass ]` conflicts with `a.html [ Failure ]`.
-- **What's expected of a test where entries conflict?** The checker picks no winner. It calls neither
-  line redundant, and doesn't count the test as skipped on that machine.
-- **Is a test that one line skips everywhere a finding?** The spec speaks both of "tests that no
-  machine ever runs" and of "separate skips". A skip with no condition is taken as deliberate, and is
-  listed only on request. Every other test that no machine runs is reported.
-- **Is a line redundant if it would change nothing only after another was removed?** Taken as no,
-  since someone may remove just some of the reported lines. The next run reports it.
-- **What about a typo that leaves a well-formed line?** It can't be told from what was meant, so
-  rule 5 doesn't cover it. A mistyped path is reported as vanished, and so is one that only looks
-  like a test's, as when an accent is encoded another way.
-- **Should `a.html` cover its variants, such as `a.html?x=1`?** Taken as no. If the inventory has only
-  the variants, the entry is reported as vanished, and the first of them in byte order is named.
-- **Should the inventory have comments after a path?** Taken as yes, as in the other files. So a test
-  named `f/bug #12.html` is read as `f/bug`, and is counted as one with `f/bug #13.html`.
+None. The owner has settled the readings that were here, and they're listed below.
 
 ## Rules that must always hold
 1. Removing the lines reported as redundant, all together or just some, leaves every test's
@@ -32,6 +15,31 @@
 6. Every machine in the machines file is audited, or else the file is refused.
 
 ## Other rules that a user would notice
+### Settled by the owner
+- Entries follow Chromium's and WebKit's TestExpectations, and the other two files are plain lists,
+  as README.md describes them.
+- A narrower condition doesn't make an entry more specific. So `[ Mac ] a.html [ Pass ]` conflicts
+  with `a.html [ Failure ]`.
+- Where entries conflict, the checker picks no winner. It calls neither line redundant, and doesn't
+  count the test as skipped on that machine.
+- A skip with no condition is deliberate, and is listed only on request. Every other test that no
+  machine runs is reported.
+- A line isn't redundant if it could go only after another had, since someone may remove just some
+  of the reported lines. The next run reports it.
+- A typo that leaves a well-formed line can't be told from what was meant, so rule 5 doesn't cover
+  it. A mistyped path is reported as vanished, and so is one that only looks like a test's, as when
+  an accent is encoded another way.
+- `a.html` doesn't cover its variants, such as `a.html?x=1`. If the inventory has only the variants,
+  the entry is reported as vanished, and the first of them in byte order is named.
+- The inventory may have a comment after a path, so it can't name a test with ` #` in it.
+- A lone CR, U+0085, U+2028 or U+2029 is refused in any of the files, even in a comment. Programs
+  disagree on whether those end a line, and lines are deleted by the report's numbers.
+- A path with a character that can't be seen is refused: a tab or another control, a no-break space,
+  a zero-width space, or a byte-order mark that isn't at the start of the file. Unassigned and
+  private-use characters are refused too. Joiners and variation selectors are allowed.
+- A supposed bug is refused if it's a test, a folder of tests, or the first word of a test's path.
+
+### The rest
 - An entry gets at most one kind of finding: vanished, or else conflict, or else redundant.
 - Results that only overlap, such as `[ Failure ]` and `[ Failure Pass ]`, still conflict.
 - Two entries for a folder conflict even if longer paths override them for all of today's tests.
@@ -47,13 +55,8 @@
 - Every line of the inventory that's a folder is named, even a repeated one, and without its `./`.
   A line that's itself refused makes no folder of another.
 - A leading `./` is dropped. A path that's absolute, or has `..`, `//` or a backslash, is refused.
-- A path with a character that can't be seen is refused: a tab or another control, a no-break space,
-  a zero-width space, or a byte-order mark that isn't at the start of the file. Unassigned and
-  private-use characters are refused too. Joiners and variation selectors are allowed.
 - A test with a space in its path can be covered only through a folder. An entry that spells it out
   is refused. A test that's listed twice counts once.
-- A lone CR, U+0085, U+2028 or U+2029 is refused in any of the files, even in a comment. Programs
-  disagree on whether those end a line, and lines are deleted by the report's numbers.
 - Paths, tags and results are case-sensitive.
 - A machines file with no machine is refused. An empty inventory isn't, and every entry has vanished.
 - The files are read in the order inventory, machines, expectations. All the mistakes in the first

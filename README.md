@@ -33,7 +33,8 @@ begins with `#` begins a comment.
 
 **The inventory** has one test's path on each line, such as `dom/focus.html`. It's refused if one
 line's path is a folder of another's, so give `find` the option `-type f`. An empty folder can't be
-told from a test, and counts as one.
+told from a test, and counts as one. An inventory can't name a test with ` #` in it, since a comment
+begins there: `f/bug #12.html` is read as `f/bug`.
 
 **The machines file** declares tags by dimension, groups of one dimension's tags or groups, and
 machines, each with exactly one tag of every dimension. Declare a name before you use it. Keep a
