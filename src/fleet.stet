@@ -244,6 +244,8 @@ fn Fleet.add_group(edit self, name: Str, members: [Str]) {
     group.tags.add_all(term.tags)
   }
 
+  // The group's tags are real, as its members' are. Without this, the search is near its limit.
+  prove every tag in group.tags { is_tag_of(@terms, tag, group.dimension) }
   add_term(edit @terms, name, group)
 }
 
