@@ -232,6 +232,7 @@ fn Fleet.add_group(edit self, name: Str, members: [Str]) {
       group.tags.has(tag) == any member in members[..at] { stands_for(@terms, member, tag) }
     }
 
+    // The members so far are all of the group's dimension.
     invariant every member in members[..at] {
       @terms.get(member) is some(term) and term.dimension == group.dimension
     }

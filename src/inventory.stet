@@ -45,7 +45,6 @@ pub fn parse(text: Str) -> Inventory {
     .filter(row => folders.has(row.path))
     .map(row => Mistake { line: row.line, reason: "'{row.path}' is a folder, not a test" })
   lines.refuse_any(mistyped + listed_folders)
-  prove every row in rows { row.path != "" and not folders.has(row.path) }
   prove every test in tests { test != "" and not folders.has(test) }
   prove every test in tests { not has_test_under(tests, test) }
   tests

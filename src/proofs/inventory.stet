@@ -4,21 +4,6 @@ part of inventory
 proof fn prefix_sorts_first(start: Str, path: Str) {
   require path.starts_with(start)
   claim start <= path
-
-  less_past(start, path, start.size)
-}
-
-proof fn prefix_holds_between(start: Str, middle: Str, last: Str) {
-  require start <= middle <= last, last.starts_with(start)
-  claim middle.starts_with(start)
-
-  shared = min(start.size, middle.size)
-  if start.bytes[..shared] == middle.bytes[..shared] {
-    less_past(start, middle, shared)
-  } else {
-    less_before(start, middle, shared)
-    less_before(middle, last, shared)
-  }
 }
 
 proof fn stays_in_order(tests: [Text], earlier: Int, later: Int) {
@@ -38,20 +23,6 @@ proof fn prefixed_tests_come_first(tests: [Text], start: Str, at: Int) {
       at < tests.size and tests[at].starts_with(start) and tests[at] <= test
     }
   }
-
-  prove every other, test in tests {
-    if test.starts_with(start) {
-      at < tests.size and tests[at].starts_with(start) and tests[at] <= test
-    }
-  } by {
-    prefix_sorts_first(start, test)
-    if other < at {
-      stays_in_order(tests, other, at - 1)
-    } else {
-      stays_in_order(tests, at, other)
-      prefix_holds_between(start, tests[at], test)
-    }
-  }
 }
 
 proof fn a_folder_begins_the_next_path(paths: [Text], at: Int) {
@@ -66,11 +37,6 @@ proof fn a_folder_begins_the_next_path(paths: [Text], at: Int) {
     }
   } by {
     prefix_sorts_first(paths[at], path)
-    if other <= at {
-      stays_in_order(paths, other, at)
-    } else {
-      stays_in_order(paths, at + 1, other)
-      prefix_holds_between(paths[at], paths[at + 1], path)
-    }
+    if other <= at { stays_in_order(paths, other, at) }
   }
 }

@@ -25,7 +25,6 @@ proof fn deliberate_needs_a_sole_skip(suite: Suite, skips: [Int], test: Str) {
   claim skips.is_empty() != is_skipped_deliberately(suite, test)
 
   if skips.size > 0 {
-    prove skips.has(skips[0])
     one_skip_suffices(suite, conditional_skips(suite), skips[0], test)
   } else if is_skipped_deliberately(suite, test) {
     some_skip_suffices(suite, conditional_skips(suite), test)
@@ -50,8 +49,6 @@ pub proof fn an_accident_takes_over(suite: Suite, skips: [Int], test: Str) {
   require suite.tests.has(test), lists_sole_skips(skips, suite, test), skips.size > 0
   claim never_runs(suite, test)
   claim if is_disabled(suite, skips, test) { not adds_no_accident(suite, skips) }
-
-  prove skips.has(skips[0])
 
   one_skip_suffices(suite, [], skips[0], test)
   deliberate_needs_a_sole_skip(suite, skips, test)
@@ -115,8 +112,6 @@ proof fn rival_is_less_specific(
   require decides(suite, removed, at, test, 0)
   require applies(suite, rival, test, machine), suite.entries[rival].expectation != :skip
   claim suite.entries[rival].path.size < suite.entries[at].path.size
-
-  prove is_skipped(suite, removed, test, machine) and expects(suite, removed, test, machine, :skip)
 }
 
 proof fn only_skips_decide(suite: Suite, skips: [Int], test: Str) {

@@ -160,11 +160,7 @@ proof fn removal_adds_no_accident(
   require changes_nothing(suite, removed)
   claim adds_no_accident(suite, removed)
 
-  prove every test in suite.tests {
-    is_disabled(suite, removed, test) == never_runs(suite, test)
-  } by {
-    the_same_tests_are_disabled(suite, removed, test)
-  }
+  prove every test in suite.tests { is_disabled(suite, removed, test) == never_runs(suite, test) }
 
   prove every test in suite.tests {
     every group in groups {
@@ -183,13 +179,5 @@ proof fn sole_skips_are_essential(suite: Suite, skips: [Int], test: Str) {
 
   if skips.size > 0 and changes_nothing(suite, skips) {
     never_run.an_accident_takes_over(suite, skips, test)
-    the_same_tests_are_disabled(suite, skips, test)
   }
-}
-
-proof fn the_same_tests_are_disabled(suite: Suite, removed: [Int], test: Str) {
-  require suite.tests.has(test), changes_nothing(suite, removed)
-  claim is_disabled(suite, removed, test) == never_runs(suite, test)
-
-  prove every machine in 0..suite.machines.size { is_unchanged(suite, removed, test, machine) }
 }
