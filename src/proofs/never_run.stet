@@ -16,8 +16,9 @@ spec fn is_sole_skip(suite: Suite, at: Int, test: Str) -> Bool {
 }
 
 pub spec fn lists_sole_skips(skips: [Int], suite: Suite, test: Str) -> Bool {
-  opaque
-  every at: Int { skips.has(at) == is_sole_skip(suite, at, test) }
+  (every at in skips { is_sole_skip(suite, at, test) }) and every at in 0..suite.entries.size {
+    if is_sole_skip(suite, at, test) { skips.has(at) }
+  }
 }
 
 proof fn deliberate_needs_a_sole_skip(suite: Suite, skips: [Int], test: Str) {
