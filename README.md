@@ -63,9 +63,9 @@ are none, the test is expected to pass. The order of the lines doesn't matter.
 The proofs hold for any input, on runs that finish. They don't rule out a panic or a lack of memory.
 
 **Reading.** It's proved that:
-- No line of the three files is passed over. Each is blank or a comment, or is read, or else the file
-  is refused. Each entry has its own line's number, and a refused list of expectations names exactly
-  the lines that couldn't be read.
+- No line of the three files is passed over. Each is blank or a comment, or is read, or else the
+  file is refused. Each entry has its own line's number, and a refused list of expectations names
+  exactly the lines that couldn't be read.
 - Every machine in the machines file is handed to the audit, with its name and its tags, or else
   nothing is audited.
 - In an inventory that's accepted, no test is a folder of another.
