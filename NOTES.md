@@ -1,18 +1,28 @@
 # Notes
 
 ## Open questions about the spec
-None. The owner has settled the readings that were here, and they're listed below.
+The ticket on wildcards leaves these open. Each says what the program does for now.
+- Is a "character" of a path a Unicode code point? It's taken to be, so `é` counts once, or twice if
+  its accent is a code point of its own.
+- If a test has a `*` in its name, is an entry that spells it out the test's own? Not where that `*`
+  is a wildcard. The entry is then a pattern like any other, and there's no way to escape a `*`.
+- Which `?` is meant by "what precedes some test's `?`"? The first, since a variant has no variants.
+- Should a supposed bug such as `*/2` be refused if, as a pattern, it would cover a test? It's still
+  taken for a bug, since a list that was accepted has to keep its report.
 
 ## Rules that must always hold
 1. Removing the lines reported as redundant, all together or just some, leaves every test's
-   expectation unchanged on every machine, and never brings a new never-run finding.
-2. Two entries are reported as conflicting exactly when they have the same path, which still has a
-   test, expect different things and match the same real machine. That machine is named.
-3. An entry is reported as vanished exactly when no test in the inventory is at or under its path.
+   expectation unchanged on every machine, and never brings a new conflict or never-run finding.
+2. Whenever two entries decide a test on a real machine and expect different things, they're
+   reported as a conflict. Entries with different paths are reported in no other case. Entries with
+   the same path are reported exactly when it still covers a test, and they expect different things
+   and match the same real machine. A machine is always named.
+3. An entry is reported as vanished exactly when it covers no test in the inventory.
 4. A test that some machine runs is never reported as never run, and one that separate skips have
    disabled everywhere always is.
 5. A mistyped line is refused, with its place. It's never passed over, or called redundant.
 6. Every machine in the machines file is audited, or else the file is refused.
+7. A list that was accepted before there were patterns gets the same report as it did then.
 
 ## Other rules that a user would notice
 ### Settled by the owner
@@ -42,21 +52,33 @@ None. The owner has settled the readings that were here, and they're listed belo
 ### The rest
 - An entry gets at most one kind of finding: vanished, or else conflict, or else redundant.
 - Results that only overlap, such as `[ Failure ]` and `[ Failure Pass ]`, still conflict.
-- Two entries for a folder conflict even if longer paths override them for all of today's tests.
-- A conflict names the first machine in the machines file that matches both, and counts the rest.
-- Of lines that repeat each other, the one that stays has the shortest path, then the most machines,
-  then no condition, and then comes first. That also decides among skips that would each keep a test
-  deliberate.
+- Two entries for one folder or pattern conflict even if more specific paths override them for all
+  of today's tests.
+- A conflict on one path names the first machine in the machines file that matches both, and counts
+  the rest. One between different paths names the first test in byte order that both decide, then
+  the first machine on which both decide it, and counts that test's other such machines.
+- Conflicts of both kinds come in the order of their later lines, and then of their earlier ones.
+- Of lines that repeat each other, the one that stays has the least specific path, then the most
+  machines, then no condition, and then comes first. That also decides among skips that would each
+  keep a test deliberate.
+- Where several lines decide a test in a redundant line's place, its reason cites the first.
 - A line isn't redundant if removing it would leave a test to a conflict.
 - Redundancy is judged on today's tests and machines, and not on any that may be added.
 - What follows a `?` in a path is a variant. Each variant is a test of its own, and its slashes don't
-  make folders. So a folder with a `?` in its name can't have an entry.
-- A wildcard that isn't a whole folder, such as `dom/fo*`, is refused.
+  make folders. So a folder with a `?` in its name can't have an entry, except as a pattern.
+- A pattern's closing `/` is reported as `/*`, and a folder is reported without either.
+- Two wildcards in a row are refused. `a.html?**` has only one, after a literal `*`.
+- A vanished pattern with no `?` names the first test, in byte order, whose part before the `?` it
+  matches.
+- An entry with `Skip` or `WontFix` means `[ Skip ]` and is reported so, whatever is beside it.
+  Other results are reported in the order `Pass Failure ImageOnlyFailure Timeout Crash Slow
+  RetryOnFailure`, with any implied `Pass`.
 - Every line of the inventory that's a folder is named, even a repeated one, and without its `./`.
   A line that's itself refused makes no folder of another.
-- A leading `./` is dropped. A path that's absolute, or has `..`, `//` or a backslash, is refused.
-- A test with a space in its path can be covered only through a folder. An entry that spells it out
-  is refused. A test that's listed twice counts once.
+- A leading `./` is dropped. A path that's absolute, or has `..`, `//` or a backslash, is refused,
+  and so is such a pattern. `./` and `./*` are refused too.
+- A test with a space in its path can be covered only through a folder or a pattern. An entry that
+  spells it out is refused. A test that's listed twice counts once.
 - Paths, tags and results are case-sensitive.
 - A machines file with no machine is refused. An empty inventory isn't, and every entry has vanished.
 - The files are read in the order inventory, machines, expectations. All the mistakes in the first
