@@ -54,7 +54,10 @@ retired platform's tag in its dimension for as long as entries mention it.
 - In a condition, tags of one dimension are alternatives, and different dimensions must all be met.
   The one above means a debug build on any Mac or on Win11.
 - A path is a test, a folder (`dom`, `dom/` or `dom/*`), or `*` for every test.
-- The results are `Skip`, or any of `Pass`, `Failure`, `Timeout` and `Crash`, in any order.
+- The results come in any order. The outcomes are `Pass`, `Failure`, `ImageOnlyFailure`, `Timeout`
+  and `Crash`. `Slow` and `RetryOnFailure` are part of what's expected too, and imply `Pass` if no
+  outcome is beside them. They aren't inherited from a less specific line.
+- `Skip`, also spelled `WontFix`, means that the test isn't run. Results beside it only record why.
 
 Of the entries that cover a test and match a machine, those with the longest path decide. If there
 are none, the test is expected to pass. The order of the lines doesn't matter.

@@ -16,11 +16,13 @@ pub table Place | written: Str  | shown: Str    | depth: Int | tests: Str {
   gone          | "f/g/a?v=1"   | "f/g/a?v=1"   | 3          | ""
 }
 
-pub table Verdict | written: Str   | shown: Str {
-  skip            | "Skip"         | "[ Skip ]"
-  pass            | "Pass"         | "[ Pass ]"
-  flaky           | "Pass Failure" | "[ Pass Failure ]"
-  flaky_again     | "Failure Pass" | "[ Pass Failure ]"
+pub table Verdict | written: Str    | shown: Str {
+  skip            | "Skip"          | "[ Skip ]"
+  pass            | "Pass"          | "[ Pass ]"
+  flaky           | "Pass Failure"  | "[ Pass Failure ]"
+  flaky_again     | "Failure Pass"  | "[ Pass Failure ]"
+  given_up        | "Crash WontFix" | "[ Skip ]"
+  slow            | "Slow"          | "[ Pass Slow ]"
 }
 
 // What's written around an entry, and between its words.
@@ -118,7 +120,7 @@ pub fn Listing.is_disabled(self, test: Int) -> Bool {
 
 // Whether it would stay disabled without the skips that have a condition.
 pub fn Listing.is_deliberate(self, test: Int) -> Bool {
-  entries = @entries.filter(line => not line.has_condition or line.verdict != :skip)
+  entries = @entries.filter(line => not line.has_condition or line.verdict.shown != "[ Skip ]")
   Listing { text: [], entries, machine_count: @machine_count }.is_disabled(test)
 }
 

@@ -49,7 +49,8 @@ test "a mistyped word is refused" {
   }
 
   expect parse_line("a.html [ Fail ]") fails Invalid {
-    reason: "'Fail' isn't Pass, Failure, Timeout, Crash or Skip",
+    reason: "'Fail' isn't Pass, Failure, ImageOnlyFailure, Timeout, Crash, Slow, RetryOnFailure, "
+      + "Skip or WontFix",
   }
 
   expect parse_line("a.html [ ]") fails Invalid { reason: "the list of results is empty" }

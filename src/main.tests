@@ -261,6 +261,29 @@ test "a vanished file that has variants comes with the first of them" with scena
   })
 }
 
+test "Slow and RetryOnFailure are part of what's expected, and aren't inherited" with scenarios {
+  with_tool(() => {
+    expect run_on_mac_and_win("a.html b.html e.html f/c.html f/d.html f/g.html", [
+      "a.html [ Slow ]",
+      "[ Mac ] a.html [ Slow Pass ]",
+      "b.html [ Failure ]",
+      "[ Win ] b.html [ RetryOnFailure Slow Crash ImageOnlyFailure ]",
+      "f/ [ Failure Slow ]",
+      "f/c.html [ Failure ]",
+      "f/d.html [ ImageOnlyFailure Slow ]",
+      "e.html [ RetryOnFailure ]",
+    ])
+      == CommandResult {
+        exit_code: 1,
+        stdout: "list:4: conflict: b.html is [ ImageOnlyFailure Crash Slow RetryOnFailure ] here "
+          + "but [ Failure ] on line 3, and both match win (Win)\n"
+          + "list:2: redundant: a.html [ Pass Slow ] repeats line 1\n"
+          + "Checked 8 entries, 6 tests and 2 machines: "
+          + "1 conflict, 0 vanished, 1 redundant, 0 never run.\n",
+      }
+  })
+}
+
 test "the last machine of a long file is audited" with scenarios {
   macs = each(64, 256, 1024)
   fleet = List.filled_by(macs, at => "machine mac{at + 1} = Mac\n").join("")
