@@ -75,7 +75,7 @@ fn conflicts_of(suite: Suite, index: PathIndex, later: Int) -> List<Conflict> {
 
   entry = suite.entries[later]
   var found = List<Conflict>()
-  rivals = index.with_path(entry.path)
+  rivals = index.with_path(entry.path.text)
   for done, earlier in rivals {
     invariant every rival in rivals[..done] { lists_clash(found, suite, rival, later) }
     invariant are_in_order(found)

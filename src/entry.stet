@@ -1,13 +1,13 @@
 // The lines of the expectations file: `BUG... [ TAG... ] PATH [ RESULT... ]`.
+import ./entry_path { EntryPath }
 import ./expectation { Expectation }
 import ./fleet { Fleet }
 import ./inventory { Inventory }
 import ./lines { Invalid, InvalidFile, content_of, has_stray_break, says_nothing }
-import ./test_paths
 
 pub data Entry {
   line: Int,
-  path: Text,
+  path: EntryPath,
   has_condition: Bool,
   machines: Set<Int>,  // The positions in the fleet of those that meet the condition.
   expectation: Expectation,
@@ -79,7 +79,7 @@ fn parse(line: Int, text: Str, builders: Fleet, tests: Inventory) -> Entry {
       and (every at: Int {
         result.machines.has(at) == builders.is_met_by(parts.condition, at)
       })
-      and result.path == test_paths.parse_test_or_folder(parts.path)
+      and result.path == entry_path.parse(parts.path)
       and result.expectation == expectation.parse(parts.results)
   }
 
@@ -92,7 +92,7 @@ fn parse(line: Int, text: Str, builders: Fleet, tests: Inventory) -> Entry {
 
   Entry {
     line,
-    path: test_paths.parse_test_or_folder(parts.path),
+    path: entry_path.parse(parts.path),
     has_condition: not parts.condition.is_empty(),
     machines: builders.matching(parts.condition),
     expectation: expectation.parse(parts.results),

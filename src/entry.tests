@@ -7,7 +7,7 @@ test "every part of a line is read" {
   expect samples.entries("# top\n\n{text}  # why\n") == [
     Entry {
       line: 3,
-      path: "fast/dom",
+      path: entry_path.parse("fast/dom"),
       has_condition: true,
       machines: Set.of([0, 2]),
       expectation: :skip,
@@ -17,12 +17,12 @@ test "every part of a line is read" {
 
 test "an entry with no condition matches every machine" {
   entry = parse_line(each("a.html [ Pass ]", "[ ] a.html [ Pass ]", "b/1\ta.html\t[Pass]"))
-  expect entry.path == "a.html"
+  expect entry.path.text == "a.html"
     and entry.machines == Set.of([0, 1, 2, 3])
     and not entry.has_condition
 }
 
-expect parse_line("[Win] a.html?x=[1] [Skip]").path == "a.html?x=[1]"
+expect parse_line("[Win] a.html?x=[1] [Skip]").path.text == "a.html?x=[1]"
 
 test "a line of the wrong shape is refused" {
   text = each(

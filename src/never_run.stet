@@ -4,7 +4,6 @@ import ./path_index { lists_covering }
 import ./positions { is_rising }
 import ./precedence { applies, decides, deciding, expects, some_entry_decides, specificity }
 import ./suite { Cohort, Suite }
-import ./test_paths { covers }
 
 part proofs/never_run
 
@@ -209,7 +208,7 @@ pub fn sole_skips(suite: Suite, cohort: Cohort) -> List<Int> {
     prove lists_covering(cohort.entries, suite.entries, test)
     prove every other, entry in suite.entries {
       rivals.has(other)
-        == (covers(entry.path, test)
+        == (entry.path.covers(test)
           and entry.expectation != :skip
           and not entry.machines.is_empty())
     }

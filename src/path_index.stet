@@ -1,13 +1,13 @@
 // Finds the entries that cover a test by looking up its folders, rather than trying every entry.
 import ./entry { Entry }
 import ./positions { is_rising }
-import ./test_paths { covers, is_path_end }
+import ./test_paths { is_path_end }
 
 // Whether `positions` are those of exactly the entries that cover the test.
 pub spec fn lists_covering(positions: [Int], entries: [Entry], test: Str) -> Bool {
-  (every at in positions { 0 <= at < entries.size and covers(entries[at].path, test) })
+  (every at in positions { 0 <= at < entries.size and entries[at].path.covers(test) })
     and every at, entry in entries {
-      if covers(entry.path, test) { positions.has(at) }
+      if entry.path.covers(test) { positions.has(at) }
     }
 }
 
@@ -16,10 +16,10 @@ pub type PathIndex { by_path: Map<Text, List<Int>> }
 pub spec fn PathIndex.is_of(self, entries: [Entry]) -> Bool {
   (every path, positions in @by_path {
     is_rising(positions)
-      and every at in positions { 0 <= at < entries.size and entries[at].path == path }
+      and every at in positions { 0 <= at < entries.size and entries[at].path.text == path }
   })
     and every at, entry in entries {
-      @by_path.get(entry.path) is some(positions) and positions.has(at)
+      @by_path.get(entry.path.text) is some(positions) and positions.has(at)
     }
 }
 
@@ -30,7 +30,7 @@ pub fn PathIndex.new(entries: [Entry]) -> PathIndex {
   for at, entry in entries {
     invariant index.is_of(entries[..at])
 
-    index.by_path.get_or_insert(entry.path, []).push(at)
+    index.by_path.get_or_insert(entry.path.text, []).push(at)
   }
 
   index
@@ -44,9 +44,9 @@ pub fn PathIndex.covering(self, entries: [Entry], test: Str) -> List<Int> {
 
   var found = List<Int>()
   for end in 0..test.size + 1 {
-    invariant every at in found { 0 <= at < entries.size and covers(entries[at].path, test) }
+    invariant every at in found { 0 <= at < entries.size and entries[at].path.covers(test) }
     invariant every at, entry in entries {
-      if entry.path.size < end and covers(entry.path, test) { found.has(at) }
+      if entry.path.text.size < end and entry.path.covers(test) { found.has(at) }
     }
 
     if is_path_end(test, end) { found.extend(@with_path(test[..end])) }

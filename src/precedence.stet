@@ -1,26 +1,25 @@
 // Which entries decide a test's expectation on a machine.
 //
 // The spec functions say what a list means, once the entries at the positions `removed` are gone.
-// They try every entry, and share nothing with the code but `covers`.
+// They try every entry, and share nothing with the code but each path's `specificity`.
 import ./expectation { Expectation, passes }
 import ./suite { Cohort, Suite }
-import ./test_paths { covers }
 
 part proofs/precedence
 
 pub spec fn applies(suite: Suite, at: Int, test: Str, machine: Int) -> Bool {
   0 <= at < suite.entries.size
-    and covers(suite.entries[at].path, test)
+    and suite.entries[at].path.covers(test)
     and suite.entries[at].machines.has(machine)
 }
 
-// Whether the entry applies, and none that applies has a longer path.
+// Whether the entry applies, and none that applies is more specific.
 pub spec fn decides(suite: Suite, removed: [Int], at: Int, test: Str, machine: Int) -> Bool {
   applies(suite, at, test, machine)
     and not removed.has(at)
     and every other in 0..suite.entries.size {
       if applies(suite, other, test, machine) and not removed.has(other) {
-        suite.entries[other].path.size <= suite.entries[at].path.size
+        suite.entries[other].path.specificity <= suite.entries[at].path.specificity
       }
     }
 }
@@ -71,8 +70,7 @@ pub fn deciding(suite: Suite, cohort: Cohort, machine: Int) -> List<Int> {
   most_specific(suite, applying(suite, cohort, machine))
 }
 
-// Of two paths that cover the same test, the longer is inside the other.
-pub fn specificity(suite: Suite, at: Int) -> Int { suite.entries[at].path.size }
+pub fn specificity(suite: Suite, at: Int) -> Int { suite.entries[at].path.specificity }
 
 pub fn most_specific(suite: Suite, positions: [Int]) -> List<Int> {
   claim result.is_empty() == positions.is_empty()

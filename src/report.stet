@@ -134,8 +134,7 @@ pub fn lines(file: Str, suite: Suite, notes: [Note]) -> List<Text> {
 }
 
 fn Note.message(self) -> Text {
-  path = if @path.is_empty() { "*" } else { @path[..] }
-  if @kind is :vanished { "no test is at or under {path}{@detail}" } else { "{path} {@detail}" }
+  if @kind is :vanished { "no test is at or under {@path}{@detail}" } else { "{@path} {@detail}" }
 }
 
 fn conflict_note(suite: Suite, conflict: Conflict) -> Note {
@@ -153,14 +152,14 @@ fn conflict_note(suite: Suite, conflict: Conflict) -> Note {
     detail.add(" and {others.with_noun("other machine", "other machines")}")
   }
 
-  Note { line: later.line, kind: :conflict, path: later.path, detail }
+  Note { line: later.line, kind: :conflict, path: "{later.path}", detail }
 }
 
 fn vanished_note(suite: Suite, at: Int) -> Note {
   entry = suite.entries[at]
-  variant = inventory.first_variant(suite.tests, entry.path)
+  variant = inventory.first_variant(suite.tests, entry.path.text)
   detail = variant.map(test => ", but it has variants, such as {test}") else ""
-  Note { line: entry.line, kind: :vanished, path: entry.path, detail }
+  Note { line: entry.line, kind: :vanished, path: "{entry.path}", detail }
 }
 
 fn redundant_note(suite: Suite, at: Int, reason: Reason) -> Note {
@@ -180,7 +179,12 @@ fn redundant_note(suite: Suite, at: Int, reason: Reason) -> Note {
 
   why = if causes.is_empty() { "matches no machine" } else { causes.join(", and elsewhere ") }
   entry = suite.entries[at]
-  Note { line: entry.line, kind: :redundant, path: entry.path, detail: "{entry.expectation} {why}" }
+  Note {
+    line: entry.line,
+    kind: :redundant,
+    path: "{entry.path}",
+    detail: "{entry.expectation} {why}",
+  }
 }
 
 fn skip_notes(suite: Suite, never_run: [NeverRun], all_skips: Bool) -> List<Note> {

@@ -1,11 +1,11 @@
 // Finds the entries whose tests no longer exist.
+import ./entry_path { EntryPath }
 import ./path_index { lists_covering }
 import ./positions { is_rising, positions_in }
 import ./suite { Suite }
-import ./test_paths { covers }
 
-pub spec fn has_vanished(suite: Suite, path: Str) -> Bool {
-  every test in suite.tests { not covers(path, test) }
+pub spec fn has_vanished(suite: Suite, path: EntryPath) -> Bool {
+  every test in suite.tests { not path.covers(test) }
 }
 
 // Returns their positions, in order.

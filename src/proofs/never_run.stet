@@ -5,12 +5,12 @@ part of never_run
 // Whether it's a skip with no condition, and is more specific than any line that runs the test.
 spec fn is_sole_skip(suite: Suite, at: Int, test: Str) -> Bool {
   0 <= at < suite.entries.size
-    and covers(suite.entries[at].path, test)
+    and suite.entries[at].path.covers(test)
     and suite.entries[at].expectation == :skip
     and not suite.entries[at].has_condition
     and every rival in suite.entries {
-      if covers(rival.path, test) and rival.expectation != :skip and not rival.machines.is_empty() {
-        rival.path.size < suite.entries[at].path.size
+      if rival.path.covers(test) and rival.expectation != :skip and not rival.machines.is_empty() {
+        rival.path.specificity < suite.entries[at].path.specificity
       }
     }
 }
@@ -91,8 +91,8 @@ proof fn some_skip_suffices(suite: Suite, removed: [Int], test: Str) {
   } by {
     prove every other, rival in suite.entries {
       every machine in rival.machines {
-        if covers(rival.path, test) and rival.expectation != :skip {
-          rival.path.size < entry.path.size
+        if rival.path.covers(test) and rival.expectation != :skip {
+          rival.path.specificity < entry.path.specificity
         }
       }
     } by {
@@ -112,7 +112,7 @@ proof fn rival_is_less_specific(
   require leaves_no_conditional_skip(suite, removed), is_disabled(suite, removed, test)
   require decides(suite, removed, at, test, 0)
   require applies(suite, rival, test, machine), suite.entries[rival].expectation != :skip
-  claim suite.entries[rival].path.size < suite.entries[at].path.size
+  claim suite.entries[rival].path.specificity < suite.entries[at].path.specificity
 }
 
 proof fn only_skips_decide(suite: Suite, skips: [Int], test: Str) {

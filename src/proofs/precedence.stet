@@ -22,7 +22,8 @@ spec fn best_before(suite: Suite, removed: [Int], test: Str, machine: Int, end: 
 
   claim every at in 0..end {
     if applies(suite, at, test, machine) and not removed.has(at) {
-      result is some(best) and suite.entries[at].path.size <= suite.entries[best].path.size
+      result is some(best)
+        and suite.entries[at].path.specificity <= suite.entries[best].path.specificity
     }
   }
 
@@ -30,7 +31,8 @@ spec fn best_before(suite: Suite, removed: [Int], test: Str, machine: Int, end: 
   last = end - 1
   earlier = best_before(suite, removed, test, machine, last)
   if not applies(suite, last, test, machine) or removed.has(last) { return earlier }
-  if earlier is some(rival) and suite.entries[rival].path.size > suite.entries[last].path.size {
+  if earlier is some(rival)
+      and suite.entries[rival].path.specificity > suite.entries[last].path.specificity {
     return earlier
   }
 

@@ -4,7 +4,8 @@ part of redundancy
 
 spec fn is_anchor(suite: Suite, at: Int, test: Str, machine: Int) -> Bool {
   applies(suite, at, test, machine) and every other, entry in suite.entries {
-    if applies(suite, other, test, machine) and entry.path.size >= suite.entries[at].path.size {
+    if applies(suite, other, test, machine)
+        and entry.path.specificity >= suite.entries[at].path.specificity {
       entry.expectation == suite.entries[at].expectation
     }
   }
@@ -130,11 +131,12 @@ proof fn a_dissenter_takes_over(
   require applies(suite, dissenter, test, machine)
   require every at in group {
     applies(suite, at, test, machine)
-      and suite.entries[at].path.size > suite.entries[dissenter].path.size
+      and suite.entries[at].path.specificity > suite.entries[dissenter].path.specificity
   }
 
   require every at, entry in suite.entries {
-    if applies(suite, at, test, machine) and entry.path.size > suite.entries[dissenter].path.size {
+    if applies(suite, at, test, machine)
+        and entry.path.specificity > suite.entries[dissenter].path.specificity {
       group.has(at) and entry.expectation != suite.entries[dissenter].expectation
     }
   }
