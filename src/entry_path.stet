@@ -1,11 +1,15 @@
 // The path of an entry: which tests it covers, and how specific it is.
+import ./lines { Invalid }
+import ./pattern { Pattern }
 import ./test_paths
 
 pub type EntryPath {
-  pub readonly text: Text,  // Its one spelling. That of the top folder is empty.
+  pub readonly text: Text,         // Its one spelling. That of the top folder is empty.
+  pub readonly pattern: Pattern?,  // This is none for a test or a folder.
   pub readonly specificity: Int,
 }
-  claim @specificity == specificity_of(@text)
+  claim @pattern == pattern.parse(@text)
+  claim @specificity == specificity_of(@text, @pattern)
 
 pub EntryPath is Shown {
   fn text(self) -> Text {
@@ -14,17 +18,58 @@ pub EntryPath is Shown {
 }
 
 pub fn parse(written: Str) -> EntryPath {
-  text = test_paths.parse_test_or_folder(written)
-  EntryPath { specificity: specificity_of(text), text }
+  text = spelling_of(written)
+  parsed = pattern.parse(text)
+  EntryPath { specificity: specificity_of(text, parsed), text, pattern: parsed }
 }
 
-// A folder counts with its closing slash. A test's own path gets the same extra one, which puts it
-// ahead of any other that covers the test.
-fn specificity_of(text: Str) -> Int {
+// A folder may be written as `a/b`, `a/b/` or `a/b/*`, and the top one as `*`. A pattern's closing
+// slash is short for `/*`.
+fn spelling_of(written: Str) -> Text {
+  if written == "*" { return "" }
+
+  (file, variant) = written.cut('?')
+  if file.contains("**") {
+    fail Invalid { reason: "'{written}' has two wildcards in a row" }
+  }
+
+  if variant is none and (file.strip_suffix("/*") else file.strip_suffix("/")) is some(folder) {
+    return test_paths.parse_test(folder) + if folder.has('*') { "/*" } else { "" }
+  }
+
+  test_paths.parse_test(written)
+}
+
+// Counts the characters other than wildcards. A folder counts with its closing slash. A test's own
+// path gets the same extra one, which puts it ahead of any other that covers the test.
+fn specificity_of(text: Str, parsed: Pattern?) -> Int {
+  if parsed is some(found) { return found.pieces().sum(piece => piece.char_count()) }
   if text.is_empty() { 0 } else { text.char_count() + 1 }
 }
 
-pub spec fn EntryPath.covers(self, test: Str) -> Bool { test_paths.covers(@text, test) }
+pub spec fn EntryPath.covers(self, test: Str) -> Bool {
+  match @pattern {
+    some(found) => found.can_spell(test)
+    none => test_paths.covers(@text, test)
+  }
+}
 
+expect parse(each("a/b", "a/b/", "a/b/*", "./a/b/")).text == "a/b"
+expect parse("*").text == ""
+expect parse("a.html?only=(.*)/").text == "a.html?only=(.*)/"
+expect parse(each("*", "a/*", "a.html?only=(.*)/")).pattern is none
+expect parse(each("a/*/", "a/*/*", "./a/*/")).text == "a/*/*"
+expect parse("*/").text == "*/*"
 expect parse("*").specificity == 0
 expect parse(each("dom", "dom/", "./dom/*", "été")).specificity == 4
+expect parse(each("*.svg", "do/*/", "*é*t*é*s*", "a?*b*")).specificity == 4
+
+test "a pattern is kept as it's written" {
+  written = each("a/b*", "*/b", "a.html?*", "a.html?**", "a*?*", "*?x/", "a?x/*", "*?//../**x")
+  expect parse(written).text == written and parse(written).pattern is not none
+}
+
+test "two wildcards in a row are refused, as is anything else that's refused in a path" {
+  expect parse(each("**", "a/**", "a/**/b", "a**?x", "a**/")) fails Invalid { .. }
+  expect parse(each("/*", "./*", "*//", "*//a", "../*.a", "*/..", "a\\*", "?*", "*\u{a0}")) fails _
+}

@@ -284,6 +284,74 @@ test "Slow and RetryOnFailure are part of what's expected, and aren't inherited"
   })
 }
 
+test "a test's own entry wins, and otherwise the path with more characters" with scenarios {
+  with_tool(() => {
+    expect run_on_mac_and_win(
+      "dom/a.html dom/focus.html dom/focus.html?x=1 dom/fold.html dom/form/b.html domain.html",
+      [
+        "dom* [ Crash ]",
+        "dom [ Failure ]",
+        "dom/fo* [ Timeout ]",
+        "dom/focus.html* [ Failure ]",
+        "dom/focus.html [ Timeout ]",
+        "dom/form/ [ Timeout ]",
+        "*dom/focus.html [ Crash ]",
+      ],
+    )
+      == CommandResult {
+        exit_code: 1,
+        stdout: "list:6: redundant: dom/form [ Timeout ] repeats line 3\n"
+          + "list:7: redundant: *dom/focus.html [ Crash ] is overridden by line 5\n"
+          + "Checked 7 entries, 6 tests and 2 machines: "
+          + "0 conflicts, 0 vanished, 2 redundant, 0 never run.\n",
+      }
+  })
+}
+
+test "patterns take part in skips, whatever results are beside them" with scenarios {
+  with_tool(() => {
+    expect run_on_mac_and_win(
+      "media/play.html?webm media/seek.html?mp4 media/seek.html?webm ui/drag-manual.html",
+      [
+        "crbug.com/1 [ Mac ] media/seek.html?* [ Skip Timeout ]",
+        "crbug.com/2 [ Win ] media/*?webm [ WontFix ]",
+        "*-manual.html [ WontFix ]",
+        "ui/drag-manual.html [ Failure Skip ]",
+      ],
+      " --all-skips",
+    )
+      == CommandResult {
+        exit_code: 1,
+        stdout: "list:4: redundant: ui/drag-manual.html [ Skip ] repeats line 3\n"
+          + "list:2: never run: media/seek.html?webm is skipped on every machine, "
+          + "by lines 1 and 2\n"
+          + "list:4: skipped: ui/drag-manual.html is skipped on every machine, by line 4\n"
+          + "Checked 4 entries, 4 tests and 2 machines: "
+          + "0 conflicts, 0 vanished, 1 redundant, 1 never run.\n",
+      }
+  })
+}
+
+test "two wildcards in a row are refused, and so is an unknown result beside Skip" with scenarios {
+  with_tool(() => {
+    expect run_on_mac_and_win("dom/form/a.html", ["dom/fo* [ Slow ]", "dom/**/a.html [ Failure ]"])
+      == CommandResult {
+        exit_code: 2,
+        stderr: "list:2: 'dom/**/a.html' has two wildcards in a row\n",
+      }
+
+    expect run_on_mac_and_win("dom/a.html dom/focus.html", [
+      "dom/fo* [ Skip Timeout ]",
+      "dom/a.html [ Skip Slwo ]",
+    ])
+      == CommandResult {
+        exit_code: 2,
+        stderr: "list:2: 'Slwo' isn't Pass, Failure, ImageOnlyFailure, Timeout, Crash, Slow, "
+          + "RetryOnFailure, Skip or WontFix\n",
+      }
+  })
+}
+
 test "the last machine of a long file is audited" with scenarios {
   macs = each(64, 256, 1024)
   fleet = List.filled_by(macs, at => "machine mac{at + 1} = Mac\n").join("")

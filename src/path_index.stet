@@ -1,4 +1,4 @@
-// Finds the entries that cover a test by looking up its folders, rather than trying every entry.
+// Finds the entries that cover a test by looking up its folders, and trying the patterns.
 import ./entry { Entry }
 import ./positions { is_rising }
 import ./test_paths { is_path_end }
@@ -11,7 +11,7 @@ pub spec fn lists_covering(positions: [Int], entries: [Entry], test: Str) -> Boo
     }
 }
 
-pub type PathIndex { by_path: Map<Text, List<Int>> }
+pub type PathIndex { by_path: Map<Text, List<Int>>, patterns: List<Int> }
 
 pub spec fn PathIndex.is_of(self, entries: [Entry]) -> Bool {
   (every path, positions in @by_path {
@@ -26,11 +26,12 @@ pub spec fn PathIndex.is_of(self, entries: [Entry]) -> Bool {
 pub fn PathIndex.new(entries: [Entry]) -> PathIndex {
   claim result.is_of(entries)
 
-  var index = PathIndex { by_path: Map() }
+  var index = PathIndex { by_path: Map(), patterns: [] }
   for at, entry in entries {
     invariant index.is_of(entries[..at])
 
     index.by_path.get_or_insert(entry.path.text, []).push(at)
+    if entry.path.pattern is not none { index.patterns.push(at) }
   }
 
   index
@@ -38,6 +39,7 @@ pub fn PathIndex.new(entries: [Entry]) -> PathIndex {
 
 pub fn PathIndex.with_path(self, path: Str) -> [Int] { @by_path.get(path) else [] }
 
+// Returns their positions, in order.
 pub fn PathIndex.covering(self, entries: [Entry], test: Str) -> List<Int> {
   proved require @is_of(entries)
   claim lists_covering(result, entries, test)
@@ -49,8 +51,13 @@ pub fn PathIndex.covering(self, entries: [Entry], test: Str) -> List<Int> {
       if entry.path.text.size < end and entry.path.covers(test) { found.has(at) }
     }
 
-    if is_path_end(test, end) { found.extend(@with_path(test[..end])) }
+    if not is_path_end(test, end) { continue }
+
+    // A test may have a * in its name, and then a pattern can have the same text.
+    found.append(@with_path(test[..end]).filter(at => entries[at].path.pattern is none))
   }
 
+  found.append(@patterns.filter(at => entries[at].path.pattern is some(own) and own.matches(test)))
+  found.sort()
   found
 }

@@ -134,7 +134,7 @@ pub fn lines(file: Str, suite: Suite, notes: [Note]) -> List<Text> {
 }
 
 fn Note.message(self) -> Text {
-  if @kind is :vanished { "no test is at or under {@path}{@detail}" } else { "{@path} {@detail}" }
+  if @kind is :vanished { @detail } else { "{@path} {@detail}" }
 }
 
 fn conflict_note(suite: Suite, conflict: Conflict) -> Note {
@@ -158,7 +158,9 @@ fn conflict_note(suite: Suite, conflict: Conflict) -> Note {
 fn vanished_note(suite: Suite, at: Int) -> Note {
   entry = suite.entries[at]
   variant = inventory.first_variant(suite.tests, entry.path.text)
-  detail = variant.map(test => ", but it has variants, such as {test}") else ""
+  hint = variant.map(test => ", but it has variants, such as {test}") else ""
+  verb = if entry.path.pattern is none { "is at or under" } else { "matches" }
+  detail = "no test {verb} {entry.path}{hint}"
   Note { line: entry.line, kind: :vanished, path: "{entry.path}", detail }
 }
 

@@ -108,6 +108,18 @@ test "a reason cites only lines that stay" {
   ]
 }
 
+test "a reason cites the first of the lines that decide in its place" {
+  expect notes("dom/a.svg dom/b a.svg", ["*.svg [ Crash ]", "dom [ Crash ]", "dom/a.svg [ Crash ]"])
+    == ["list:3: redundant: dom/a.svg [ Crash ] repeats line 1"]
+}
+
+test "a pattern that spells out a test's name isn't that test's own entry" {
+  expect notes("a*b", ["a*b [ Crash ]", "*a*b* [ Crash ]"])
+    == ["list:2: redundant: *a*b* [ Crash ] repeats line 1"]
+  expect notes("a*b", ["*a*b* [ Crash ]", "a*b [ Crash ]"])
+    == ["list:2: redundant: a*b [ Crash ] repeats line 1"]
+}
+
 test "a long reason is cut short" {
   tests = "a b c d e f g"
   entries = tests.words().map(test => "{test} [ Failure ]") + ["* [ Crash ]"]

@@ -44,24 +44,6 @@ fn is_hidden(char: Char) -> Bool {
   not unicode.is_printable(char) and char is not '\u{200c}' | '\u{200d}'
 }
 
-// A folder may be written as `a/b`, `a/b/` or `a/b/*`. The top one is `*`, and its path is empty.
-pub fn parse_test_or_folder(written: Str) -> Text {
-  if written == "*" { return "" }
-
-  // Taken literally, a wildcard would match nothing, and its entry would be called vanished.
-  (file, variant) = written.cut('?')
-  path = if variant is none { file.strip_suffix("/*") else file.trim_suffix("/") } else { written }
-  if path.cut('?').0.has('*') or path.ends_with("*") {
-    fail Invalid { reason: "a * can only stand for a whole folder, as in fast/dom/*" }
-  }
-
-  parse_test(path)
-}
-
-expect parse_test_or_folder(each("a/b", "a/b/", "a/b/*", "./a/b/")) == "a/b"
-expect parse_test_or_folder("*") == ""
-expect parse_test_or_folder("a.html?only=(.*)/") == "a.html?only=(.*)/"
-expect parse_test_or_folder(each("a/b*", "*/b", "a/*/", "a.html?*")) fails Invalid { .. }
 expect parse_test("./fast/a.html") == "fast/a.html"
 expect parse_test("a.html?url=//x/../") == "a.html?url=//x/../"
 
