@@ -85,7 +85,9 @@ fn model_conflicts(lines: [Line]) -> List<Conflict> {
       }
 
       machines = [0, 1, 2, 3].filter(machine => line.matches(machine) and other.matches(machine))
-      if machines.size > 0 { found.push(Conflict { earlier, later, machines }) }
+      if machines.size > 0 {
+        found.push(Conflict { earlier, later, test: none, machines })
+      }
     }
   }
 

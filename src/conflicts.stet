@@ -1,12 +1,14 @@
 // Finds equally specific entries that contradict each other on a real machine.
 import ./path_index { PathIndex }
-import ./suite { Suite }
 import ./positions { is_rising, positions_in }
+import ./precedence { decides, deciding }
+import ./suite { Cohort, Suite }
 
-// Two entries, and every machine that matches both, all by their positions in the suite.
-pub data Conflict { earlier: Int, later: Int, machines: List<Int> }
+// Two entries, and the machines on which they conflict, all by their positions in the suite. If
+// their paths differ, `test` is the first that both decide, and the machines are that test's.
+pub data Conflict { earlier: Int, later: Int, test: Text?, machines: List<Int> }
 
-// Two paths that cover one test are equally specific only if they're the same path.
+// Entries with the same path conflict wherever both match, even if others override them.
 pub spec fn clash_on(suite: Suite, earlier: Int, later: Int, machine: Int) -> Bool {
   0 <= earlier < later < suite.entries.size
     and 0 <= machine < suite.machines.size
@@ -14,6 +16,16 @@ pub spec fn clash_on(suite: Suite, earlier: Int, later: Int, machine: Int) -> Bo
     and suite.entries[earlier].expectation != suite.entries[later].expectation
     and suite.entries[earlier].machines.has(machine)
     and suite.entries[later].machines.has(machine)
+}
+
+// Entries with different paths conflict only where both decide a test.
+pub spec fn tie_on(suite: Suite, earlier: Int, later: Int, test: Str, machine: Int) -> Bool {
+  0 <= earlier < later < suite.entries.size
+    and 0 <= machine < suite.machines.size
+    and suite.entries[earlier].path != suite.entries[later].path
+    and suite.entries[earlier].expectation != suite.entries[later].expectation
+    and decides(suite, [], earlier, test, machine)
+    and decides(suite, [], later, test, machine)
 }
 
 pub spec fn is_in_conflict(suite: Suite, at: Int) -> Bool {
@@ -51,7 +63,7 @@ pub fn find(suite: Suite, positions: [Int]) -> List<Conflict> {
   var found = List<Conflict>()
   for later in positions { found.append(conflicts_of(suite, index, later)) }
 
-  found
+  (found + all_ties(suite)).sorted_by(conflict => (conflict.later, conflict.earlier))
 }
 
 pub spec fn lists_clashes_of(conflicts: [Conflict], suite: Suite, later: Int) -> Bool {
@@ -87,8 +99,52 @@ fn conflicts_of(suite: Suite, index: PathIndex, later: Int) -> List<Conflict> {
     if earlier >= later or other.expectation == entry.expectation { continue }
     machines = positions_in(suite.machines)
       .filter(machine => other.machines.has(machine) and entry.machines.has(machine))
-    if machines.size > 0 { found.push(Conflict { earlier, later, machines }) }
+    if machines.size > 0 {
+      found.push(Conflict { earlier, later, test: none, machines })
+    }
   }
 
   found
+}
+
+// Returns the conflicts between different paths. Cohorts are in the order of their first tests, so
+// each pair is met first in the cohort of the test that it should name.
+fn all_ties(suite: Suite) -> List<Conflict> {
+  var found = Map<(Int, Int), Conflict>()
+  for cohort in suite.cohorts {
+    if cohort.entries.all(at => suite.entries[at].path.pattern is none) { continue }
+    for machine in 0..suite.machines.size {
+      for (earlier, later) in tied_pairs(suite, deciding(suite, cohort, machine)) {
+        if not found.has((earlier, later)) {
+          found[(earlier, later)] = describe_tie(suite, cohort, earlier, later)
+        }
+      }
+    }
+  }
+
+  found.values()
+}
+
+fn tied_pairs(suite: Suite, winners: [Int]) -> List<(Int, Int)> {
+  var pairs = List<(Int, Int)>()
+  for later in winners {
+    for earlier in winners {
+      if earlier < later
+          and suite.entries[earlier].expectation != suite.entries[later].expectation
+          and suite.entries[earlier].path != suite.entries[later].path {
+        pairs.push((earlier, later))
+      }
+    }
+  }
+
+  pairs
+}
+
+fn describe_tie(suite: Suite, cohort: Cohort, earlier: Int, later: Int) -> Conflict {
+  machines = positions_in(suite.machines).filter(machine => {
+    winners = deciding(suite, cohort, machine)
+    winners.has(earlier) and winners.has(later)
+  })
+
+  Conflict { earlier, later, test: cohort.tests[0], machines }
 }

@@ -308,6 +308,46 @@ test "a test's own entry wins, and otherwise the path with more characters" with
   })
 }
 
+test "different paths conflict where both decide a test" with scenarios {
+  with_tool(() => {
+    write_file("tests", "dom/c.svg\ndom/b.svg\ndom/a.svg\ncss/a.html\n")
+    write_file(
+      "machines",
+      mac_and_win.replace("Mac Win", "Mac Win Linux") + "machine linux = Linux",
+    )
+    entries = [
+      "dom/* [ Failure ]",
+      "*.svg [ Timeout ]",
+      "dom/a.svg [ Crash ]",
+      "[ Mac ] dom/b.svg [ Crash ]",
+      "[ Linux ] *.svg [ Crash ]",
+      "css/ [ Pass Failure ]",
+    ]
+    write_file("list", entries.join("\n"))
+    expect run_command(command) == CommandResult {
+      exit_code: 1,
+      stdout: "list:2: conflict: *.svg is [ Timeout ] here but dom is [ Failure ] on line 1, "
+        + "and both decide dom/b.svg on win (Win) and 1 other machine\n"
+        + "list:5: conflict: *.svg is [ Crash ] here but dom is [ Failure ] on line 1, "
+        + "and both decide dom/b.svg on linux (Linux)\n"
+        + "list:5: conflict: *.svg is [ Crash ] here but [ Timeout ] on line 2, "
+        + "and both match linux (Linux)\n"
+        + "Checked 6 entries, 4 tests and 3 machines: "
+        + "3 conflicts, 0 vanished, 0 redundant, 0 never run.\n",
+    }
+  })
+}
+
+test "a more specific line settles a conflict between paths, and so is needed" with scenarios {
+  with_tool(() => {
+    expect run_on_mac_and_win("dom/a.html dom/a.svg css/a.svg", [
+      "dom/* [ Failure ]",
+      "*.svg [ Timeout ]",
+      "dom/*.svg [ Failure ]",
+    ]) == CommandResult { stdout: "Checked 3 entries, 3 tests and 2 machines: no problems.\n" }
+  })
+}
+
 test "patterns take part in skips, whatever results are beside them" with scenarios {
   with_tool(() => {
     expect run_on_mac_and_win(

@@ -146,8 +146,13 @@ fn conflict_note(suite: Suite, conflict: Conflict) -> Note {
   later = suite.entries[conflict.later]
   machine = suite.machines[conflict.machines[0]]
   others = conflict.machines.size - 1
-  var detail = "is {later.expectation} here but {earlier.expectation} on line {earlier.line},"
-  detail.add(" and both match {machine.name} ({machine.configuration.join(" ")})")
+  (rival, overlap) = match conflict.test {
+    some(test) => ("{earlier.path} is {earlier.expectation}", "decide {test} on")
+    none => ("{earlier.expectation}", "match")
+  }
+
+  var detail = "is {later.expectation} here but {rival} on line {earlier.line},"
+  detail.add(" and both {overlap} {machine.name} ({machine.configuration.join(" ")})")
   if others > 0 {
     detail.add(" and {others.with_noun("other machine", "other machines")}")
   }

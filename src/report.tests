@@ -53,6 +53,27 @@ test "a more specific path takes precedence, and doesn't conflict" {
   expect notes("fast/a.html fast/b.html", ["fast/a.html [ Pass ]", "fast/ [ Failure ]"]) == []
 }
 
+test "paths are as specific as their characters, and not their bytes" {
+  expect notes("éé.html", ["éé* [ Crash ]", "*ml [ Failure ]"]) == [
+    "list:2: conflict: *ml is [ Failure ] here but éé* is [ Crash ] on line 1, "
+      + "and both decide éé.html on mac-rel (Mac13 Release) and 3 other machines",
+  ]
+}
+
+test "a conflict between paths names its first test, even if another has an earlier machine" {
+  expect notes("ab a-b axb", ["a* [ Crash ]", "*b [ Failure ]", "[ Mac Win ] a-b [ Timeout ]"]) == [
+    "list:2: conflict: *b is [ Failure ] here but a* is [ Crash ] on line 1, "
+      + "and both decide a-b on linux-dbg (Linux Debug)",
+  ]
+}
+
+test "entries with the same pattern conflict even where they're overridden" {
+  expect notes("f/a", ["*/ [ Crash ]", "[ Win ] */* [ Failure ]", "f/a [ Timeout ]"]) == [
+    "list:2: conflict: */* is [ Failure ] here but [ Crash ] on line 1, "
+      + "and both match win-rel (Win11 Release)",
+  ]
+}
+
 test "vanished entries are reported only as vanished" {
   expect notes("a.html", ["b.html [ Pass ]", "b.html [ Failure ]"]) == [
     "list:1: vanished: no test is at or under b.html",
