@@ -1,5 +1,6 @@
-// Finds the entries that cover a test by looking up its folders, and trying the patterns.
+// Finds the entries that cover a test by its folders and patterns, rather than trying every entry.
 import ./entry { Entry }
+import ./pattern_index { PatternIndex }
 import ./positions { is_rising }
 import ./test_paths { is_path_end }
 
@@ -11,7 +12,7 @@ pub spec fn lists_covering(positions: [Int], entries: [Entry], test: Str) -> Boo
     }
 }
 
-pub type PathIndex { by_path: Map<Text, List<Int>>, patterns: List<Int> }
+pub type PathIndex { by_path: Map<Text, List<Int>>, patterns: PatternIndex }
 
 pub spec fn PathIndex.is_of(self, entries: [Entry]) -> Bool {
   (every path, positions in @by_path {
@@ -26,12 +27,11 @@ pub spec fn PathIndex.is_of(self, entries: [Entry]) -> Bool {
 pub fn PathIndex.new(entries: [Entry]) -> PathIndex {
   claim result.is_of(entries)
 
-  var index = PathIndex { by_path: Map(), patterns: [] }
+  var index = PathIndex { by_path: Map(), patterns: PatternIndex(entries) }
   for at, entry in entries {
     invariant index.is_of(entries[..at])
 
     index.by_path.get_or_insert(entry.path.text, []).push(at)
-    if entry.path.pattern is not none { index.patterns.push(at) }
   }
 
   index
@@ -57,7 +57,7 @@ pub fn PathIndex.covering(self, entries: [Entry], test: Str) -> List<Int> {
     found.append(@with_path(test[..end]).filter(at => entries[at].path.pattern is none))
   }
 
-  found.append(@patterns.filter(at => entries[at].path.pattern is some(own) and own.matches(test)))
+  found.append(@patterns.matching(entries, test))
   found.sort()
   found
 }
