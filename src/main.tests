@@ -348,6 +348,39 @@ test "a more specific line settles a conflict between paths, and so is needed" w
   })
 }
 
+test "a pattern that covers nothing has vanished" with scenarios {
+  with_tool(() => {
+    many_wildcards = "*a".repeat(30) + "*b"
+    expect run_on_mac_and_win(
+      "dom/a.html virtual/gpu/a.html?x=2 virtual/gpu/a.html?x=10 virtual/gpu/dom/d.html b.html "
+        + "c.html?q=1x {"a".repeat(200)}.html",
+      [
+        "dom/fo* [ Failure ]",
+        "virtual/*/a.html [ Failure ]",
+        "virtual/*/dom [ Failure ]",
+        "virtual/*/css/ [ Failure ]",
+        "b.html?* [ Failure ]",
+        "c.html?q=*x [ Failure ]",
+        "{many_wildcards} [ Failure ]",
+        "virtual/*/dom/ [ Timeout ]",
+      ],
+    )
+      == CommandResult {
+        exit_code: 1,
+        stdout: "list:1: vanished: no test matches dom/fo*\n"
+          + "list:2: vanished: no test matches virtual/*/a.html, "
+          + "but it has variants, such as virtual/gpu/a.html?x=10\n"
+          + "list:3: vanished: no test matches virtual/*/dom\n"
+          + "list:4: vanished: no test matches virtual/*/css/*\n"
+          + "list:5: vanished: no test matches b.html?*\n"
+          + "list:6: vanished: no test is at or under c.html?q=*x\n"
+          + "list:7: vanished: no test matches {many_wildcards}\n"
+          + "Checked 8 entries, 7 tests and 2 machines: "
+          + "0 conflicts, 7 vanished, 0 redundant, 0 never run.\n",
+      }
+  })
+}
+
 test "patterns take part in skips, whatever results are beside them" with scenarios {
   with_tool(() => {
     expect run_on_mac_and_win(

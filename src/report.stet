@@ -1,7 +1,6 @@
 // Words the findings, one to a line, in the FILE:LINE: form that editors follow.
 import ./audit { Findings }
 import ./conflicts { Conflict, clash_on }
-import ./inventory
 import ./never_run {
   NeverRun, is_disabled_by_accident, is_skipped_deliberately, never_runs, times_listed,
 }
@@ -119,9 +118,10 @@ fn entry_notes(suite: Suite, findings: Findings) -> List<Note> {
       == any conflict in findings.conflicts { conflict.later == at }
   }
 
+  variants = vanished.first_variants(suite, findings.vanished)
   explained = reasons.explain(suite, findings.redundant)
   findings.conflicts.map(conflict => conflict_note(suite, conflict))
-    + findings.vanished.map(at => vanished_note(suite, at))
+    + findings.vanished.map(at => vanished_note(suite, at, variants))
     + findings.redundant.map(at => redundant_note(suite, at, explained[at]))
 }
 
@@ -160,10 +160,9 @@ fn conflict_note(suite: Suite, conflict: Conflict) -> Note {
   Note { line: later.line, kind: :conflict, path: "{later.path}", detail }
 }
 
-fn vanished_note(suite: Suite, at: Int) -> Note {
+fn vanished_note(suite: Suite, at: Int, variants: Map<Int, Text>) -> Note {
   entry = suite.entries[at]
-  variant = inventory.first_variant(suite.tests, entry.path.text)
-  hint = variant.map(test => ", but it has variants, such as {test}") else ""
+  hint = variants.get(at).map(test => ", but it has variants, such as {test}") else ""
   verb = if entry.path.pattern is none { "is at or under" } else { "matches" }
   detail = "no test {verb} {entry.path}{hint}"
   Note { line: entry.line, kind: :vanished, path: "{entry.path}", detail }

@@ -34,6 +34,15 @@ test "a variant is a test of its own, and its slashes don't make folders" {
     ]
 }
 
+test "a vanished pattern names a variant only if it matches all that precedes the first ?" {
+  expect notes("a.b?x?y b?y", ["*x [ Crash ]", "a*?x [ Crash ]", "*b [ Crash ]", "b* [ Crash ]"])
+    == [
+      "list:1: vanished: no test matches *x",
+      "list:2: vanished: no test matches a*?x",
+      "list:3: vanished: no test matches *b, but it has variants, such as a.b?x?y",
+    ]
+}
+
 test "a conflict names a machine that matches both entries" {
   expect notes("a.html", ["[ Mac ] a.html [ Failure ]", "[ Debug ] a.html [ Timeout ]"]) == [
     "list:2: conflict: a.html is [ Timeout ] here but [ Failure ] on line 1, "

@@ -1,6 +1,8 @@
 // Finds the entries whose tests no longer exist.
 import ./entry_path { EntryPath }
+import ./inventory
 import ./path_index { lists_covering }
+import ./pattern_index { PatternIndex }
 import ./positions { is_rising, positions_in }
 import ./suite { Suite }
 
@@ -25,4 +27,30 @@ pub fn find(suite: Suite) -> List<Int> {
 
   covering = Set.of(suite.cohorts.flat_map(cohort => cohort.entries))
   positions_in(suite.entries).filter(at => not covering.has(at))
+}
+
+// For each of the entries at `gone`, returns the first test that it would cover but for the test's
+// variant, if there is one.
+pub fn first_variants(suite: Suite, gone: [Int]) -> Map<Int, Text> {
+  var variants = Map<Int, Text>(), patterns = List<Int>()
+  for at in gone {
+    path = suite.entries[at].path
+    if path.pattern is not none {
+      patterns.push(at)
+    } else if inventory.first_variant(suite.tests, path.text) is some(test) {
+      variants[at] = test
+    }
+  }
+
+  // A pattern that has a ? can't match what precedes a test's first one.
+  entries = patterns.map(at => copy suite.entries[at])
+  index = PatternIndex(entries)
+  for test in suite.tests {
+    (file, some(_)) = test.cut('?') else continue
+    for found in index.matching(entries, file) {
+      if not variants.has(patterns[found]) { variants[patterns[found]] = test }
+    }
+  }
+
+  variants
 }
