@@ -16,13 +16,22 @@ table Condition | text: Str       | machines: Str {
 
 const tests: List<Text> = ["f/g/a", "f/g/b", "f/gh", "top"]
 
-table Place | text: Str | depth: Int | tests: Str {
-  root      | "*"       | 0          | "0123"
-  outer     | "f/"      | 1          | "012"
-  inner     | "f/g/*"   | 2          | "01"
-  first     | "f/g/a"   | 3          | "0"
-  second    | "f/g/b"   | 3          | "1"
-  gone      | "f/g/c"   | 3          | ""
+// `rank` is the number of characters that count, or `own` for a test's own entry.
+const own = 9
+
+table Place  | text: Str | rank: Int | tests: Str {
+  root       | "*"       | 0         | "0123"
+  outer      | "f/"      | 2         | "012"
+  inner      | "f/g/*"   | 4         | "01"
+  first      | "f/g/a"   | own       | "0"
+  second     | "f/g/b"   | own       | "1"
+  gone       | "f/g/c"   | own       | ""
+  like_outer | "*g/*"    | 2         | "01"
+  ending     | "*/b"     | 2         | "1"
+  beginning  | "f/g*"    | 3         | "012"
+  like_inner | "f/*/a"   | 4         | "0"
+  like_first | "*f/g/a"  | 5         | "0"
+  unmatched  | "*/c"     | 2         | ""
 }
 
 table Verdict | text: Str {
@@ -36,17 +45,18 @@ type Lines = List<Line> where it.size <= 8
 
 fn Line.matches(self, machine: Int) -> Bool { @condition.machines.contains("{machine}") }
 
-fn verdicts(lines: [Line], test: Int, machine: Int) -> Set<Verdict> {
-  for depth in reverse 0..4 {
-    found = lines.filter(
-      line => line.place.depth == depth
-        and line.place.tests.contains("{test}")
-        and line.matches(machine)
-    )
-    if found.size > 0 { return Set.of(found.map(line => line.verdict)) }
-  }
+fn Line.applies(self, test: Int, machine: Int) -> Bool {
+  @place.tests.contains("{test}") and @matches(machine)
+}
 
-  Set.of([Verdict.pass])
+fn Line.decides(self, lines: [Line], test: Int, machine: Int) -> Bool {
+  @applies(test, machine)
+    and not lines.any(other => other.place.rank > @place.rank and other.applies(test, machine))
+}
+
+fn verdicts(lines: [Line], test: Int, machine: Int) -> Set<Verdict> {
+  found = lines.filter(line => line.decides(lines, test, machine))
+  if found.is_empty() { Set.of([Verdict.pass]) } else { Set.of(found.map(line => line.verdict)) }
 }
 
 fn lines_without(lines: [Line], removed: [Int]) -> List<Line> {
@@ -80,13 +90,23 @@ fn model_conflicts(lines: [Line]) -> List<Conflict> {
   var found = List<Conflict>()
   for later, line in lines {
     for earlier, other in lines[..later] {
-      if line.place != other.place or line.place == :gone or line.verdict == other.verdict {
+      if line.place.tests == "" or line.verdict == other.verdict { continue }
+      if line.place == other.place {
+        machines = [0, 1, 2, 3].filter(machine => line.matches(machine) and other.matches(machine))
+        if machines.size > 0 {
+          found.push(Conflict { earlier, later, test: none, machines })
+        }
+
         continue
       }
 
-      machines = [0, 1, 2, 3].filter(machine => line.matches(machine) and other.matches(machine))
-      if machines.size > 0 {
-        found.push(Conflict { earlier, later, test: none, machines })
+      for test, name in tests {
+        machines = [0, 1, 2, 3].filter(
+          machine => line.decides(lines, test, machine) and other.decides(lines, test, machine)
+        )
+        if machines.is_empty() { continue }
+        found.push(Conflict { earlier, later, test: name, machines })
+        break
       }
     }
   }
@@ -110,8 +130,8 @@ fn compare_with_model(lines: [Line]) {
   // The redundant lines are safe to remove, and no unreported line could join them.
   expect is_safe(lines, [], findings.redundant)
   for at, line in lines {
-    expect findings.vanished.has(at) == (line.place == :gone)
-    if line.place == :gone or clashes.any(clash => at == clash.earlier or at == clash.later) {
+    expect findings.vanished.has(at) == (line.place.tests == "")
+    if line.place.tests == "" or clashes.any(clash => at == clash.earlier or at == clash.later) {
       expect not findings.redundant.has(at)
     } else {
       expect findings.redundant.has(at) or not is_safe(lines, [at], findings.redundant)
@@ -148,5 +168,19 @@ test "the audit agrees with the model where a deliberate skip meets separate one
       Line { condition: :not_mac, place: places[1], verdict: :skip },
       Line { condition: :always, place: places[2], verdict: :skip },
     ]
+  )
+}
+
+test "the audit agrees with the model where different paths are equally specific" (
+  tied: [(Condition, Verdict); 3],
+  lines: Lines,
+) {
+  places: [Place; 3] = [:outer, :like_outer, :ending]
+  compare_with_model(
+    lines.first_items(5) + List.filled_by(3, at => Line {
+      condition: tied[at].0,
+      place: places[at],
+      verdict: tied[at].1,
+    })
   )
 }

@@ -4,16 +4,24 @@ import ./drawn_fleets { DrawnFleet, Picks }
 
 pub const tests: List<Text> = ["f/g/a", "f/g/a?v=1/2", "f/g/b#2", "f/gh", "top"]
 
-// `tests` has the positions of those that the path covers, worked out by hand.
-pub table Place | written: Str  | shown: Str    | depth: Int | tests: Str {
-  root          | "*"           | "*"           | 0          | "01234"
-  outer         | "f"           | "f"           | 1          | "0123"
-  inner         | "f/g/"        | "f/g"         | 2          | "012"
-  inner_again   | "./f/g/*"     | "f/g"         | 2          | "012"
-  first         | "f/g/a"       | "f/g/a"       | 3          | "0"
-  variant       | "f/g/a?v=1/2" | "f/g/a?v=1/2" | 3          | "1"
-  second        | "f/g/b#2"     | "f/g/b#2"     | 3          | "2"
-  gone          | "f/g/a?v=1"   | "f/g/a?v=1"   | 3          | ""
+const own = 9
+
+// These are worked out by hand. `rank` is the number of characters that count, or `own` for a
+// test's own entry, and `tests` has the positions of those that the path covers.
+pub table Place  | written: Str  | shown: Str    | rank: Int | tests: Str {
+  root           | "*"           | "*"           | 0         | "01234"
+  outer          | "f"           | "f"           | 2         | "0123"
+  inner          | "f/g/"        | "f/g"         | 4         | "012"
+  inner_again    | "./f/g/*"     | "f/g"         | 4         | "012"
+  first          | "f/g/a"       | "f/g/a"       | own       | "0"
+  variant        | "f/g/a?v=1/2" | "f/g/a?v=1/2" | own       | "1"
+  second         | "f/g/b#2"     | "f/g/b#2"     | own       | "2"
+  gone           | "f/g/a?v=1"   | "f/g/a?v=1"   | own       | ""
+  like_outer     | "*g/"         | "*g/*"        | 2         | "012"
+  like_outer_too | "./f*2"       | "f*2"         | 2         | "12"
+  like_inner     | "*a?v=*"      | "*a?v=*"      | 4         | "1"
+  like_first     | "f/g/a*"      | "f/g/a*"      | 5         | "01"
+  unmatched      | "*/g"         | "*/g"         | 2         | ""
 }
 
 pub table Verdict | written: Str    | shown: Str {
@@ -98,7 +106,7 @@ pub fn Listing.without(self, numbers: [Int]) -> Listing {
 pub fn Listing.deciding(self, test: Int, machine: Int) -> List<Line> {
   applying =
     @entries.filter(line => line.place.tests.contains("{test}") and line.machines.has(machine))
-  applying.filter(line => applying.all(other => other.place.depth <= line.place.depth))
+  applying.filter(line => applying.all(other => other.place.rank <= line.place.rank))
 }
 
 fn Listing.verdicts(self, test: Int, machine: Int) -> Set<Text> {
@@ -130,11 +138,29 @@ pub fn Listing.never_run(self) -> Set<Int> {
   Set.of(all.filter(test => @is_disabled(test) and not @is_deliberate(test)))
 }
 
-// The machines on which two entries contradict each other.
-pub fn Line.clashes_with(self, other: Line) -> List<Int> {
-  if @place.shown != other.place.shown or @place == :gone or @verdict.shown == other.verdict.shown {
-    return []
+// Where two entries contradict each other. `test` is none if they have the same path.
+pub data Clash { test: Int?, machines: List<Int> }
+
+pub fn Listing.clash(self, line: Line, other: Line) -> Clash? {
+  if line.place.tests == "" or line.verdict.shown == other.verdict.shown { return none }
+  shared_machines = line.machines.filter(machine => other.machines.has(machine))
+  if shared_machines.is_empty() { return none }
+  if line.place.shown == other.place.shown {
+    return Clash { test: none, machines: shared_machines }
   }
 
-  @machines.filter(machine => other.machines.has(machine))
+  for test in 0..tests.size {
+    machines =
+      shared_machines.filter(machine => [line, other].all(one => @deciding(test, machine).has(one)))
+    if machines.size > 0 { return Clash { test, machines } }
+  }
+
+  none
+}
+
+// Every conflict, without the line numbers that a deletion would change.
+pub fn Listing.clashes(self) -> List<(Place, Place, Clash)> {
+  @entries.flat_map(
+    line => @entries.filter_map(other => (line.place, other.place, try @clash(line, other)))
+  )
 }

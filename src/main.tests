@@ -1,7 +1,7 @@
 // These tests run the real main on a simulated machine.
 import server/scenarios { CommandResult, read_file, run_command, write_file }
-import ./drawn_fleets { DrawnFleet, Pick }
-import ./drawn_lists { DrawnEntries, DrawnEntry, Listing, Place, listing, tests }
+import ./drawn_fleets { DrawnFleet, Pick, Picks }
+import ./drawn_lists { Clash, DrawnEntries, DrawnEntry, Listing, Place, Verdict, listing, tests }
 import ./samples
 
 const command = "list --tests tests --machines machines"
@@ -465,19 +465,28 @@ fn model_notes(fleet: DrawnFleet, list: Listing, all_skips: Bool) -> List<Text> 
       notes.push("list:{line.number}: vanished: no test is at or under {line.place.shown}")
     }
 
+    if line.place == :unmatched {
+      notes.push("list:{line.number}: vanished: no test matches {line.place.shown}")
+    }
+
     for other in list.entries[..at] {
-      machines = line.clashes_with(other)
-      first = machines.first() else continue
+      Clash { test, machines } = list.clash(line, other) else continue
+      first = machines[0]
       rest = match machines.size {
         1 => ""
         2 => " and 1 other machine"
         else => " and {machines.size - 1} other machines"
       }
 
+      cited = "{other.verdict.shown} on line {other.number}, and both"
+      overlap = match test {
+        some(decided) => "{other.place.shown} is {cited} decide {tests[decided]} on"
+        none => "{cited} match"
+      }
+
       notes.push(
         "list:{line.number}: conflict: {line.place.shown} is {line.verdict.shown} here but "
-          + "{other.verdict.shown} on line {other.number}, and both match m{first} "
-          + "({fleet.configuration(first)}){rest}"
+          + "{overlap} m{first} ({fleet.configuration(first)}){rest}"
       )
     }
   }
@@ -507,11 +516,14 @@ fn check_redundant_lines(list: Listing, output: Str) {
   expect redundant == list.entries.map(line => line.number).filter(number => redundant.has(number))
 
   choices = subsets_of(redundant)
-  for deleted in choices { expect is_safe_to_delete(list, deleted) }
+  for deleted in choices {
+    expect is_safe_to_delete(list, deleted)
+    expect list.without(deleted).clashes() == list.clashes()
+  }
 
   for line in list.entries {
     is_reported =
-      line.place == :gone or list.entries.any(other => line.clashes_with(other).size > 0)
+      line.place.tests == "" or list.entries.any(other => list.clash(line, other) is not none)
     is_spare = choices.all(deleted => is_safe_to_delete(list, deleted + [line.number]))
     expect redundant.has(line.number) == (is_spare and not is_reported)
     if not redundant.has(line.number) { continue }
@@ -584,6 +596,23 @@ test "the printed report agrees with the model where separate skips meet" (
   }
 
   with_tool(() => check_tidying(fleet, drawn.first_items(4) + skips, all_skips))
+}
+
+test "the printed report agrees with the model where different paths are equally specific" (
+  fleet: DrawnFleet,
+  drawn: DrawnEntries,
+  tied: [(Picks, Verdict); 3],
+) with scenarios {
+  places: [Place; 3] = [:outer, :like_outer, :like_outer_too]
+  rivals = List.filled_by(3, at => DrawnEntry {
+    above: [],
+    condition: tied[at].0,
+    place: places[at],
+    verdict: tied[at].1,
+    style: :plain,
+  })
+
+  with_tool(() => check_tidying(fleet, drawn.first_items(4) + rivals, false))
 }
 
 // Each of these replaces a part that every entry has.
