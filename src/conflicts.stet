@@ -113,7 +113,7 @@ fn all_ties(suite: Suite) -> List<Conflict> {
   var found = Map<(Int, Int), Conflict>()
   for cohort in suite.cohorts {
     if cohort.entries.all(at => suite.entries[at].path.pattern is none) { continue }
-    for machine in 0..suite.machines.size {
+    for machine in cohort.samples {
       for (earlier, later) in tied_pairs(suite, deciding(suite, cohort, machine)) {
         if not found.has((earlier, later)) {
           found[(earlier, later)] = describe_tie(suite, cohort, earlier, later)

@@ -130,7 +130,7 @@ fn is_skipped_everywhere(suite: Suite, cohort: Cohort) -> Bool {
   proved require suite.cohorts.has(cohort)
   claim every test in cohort.tests { result == never_runs(suite, test) }
 
-  for machine in 0..suite.machines.size {
+  for machine in cohort.samples {
     if not is_skipped_on(suite, cohort, machine) { return false }
   }
 
@@ -161,10 +161,10 @@ fn deciding_anywhere(suite: Suite, cohort: Cohort) -> List<Int> {
   claim every test in cohort.tests { lists_deciding(result, suite, test) }
 
   var winners = Set<Int>()
-  for machine in 0..suite.machines.size {
+  for next, machine in cohort.samples {
     invariant every test in cohort.tests {
       every at: Int {
-        winners.has(at) == any done in 0..machine { decides(suite, [], at, test, done) }
+        winners.has(at) == any done in cohort.samples[..next] { decides(suite, [], at, test, done) }
       }
     }
 

@@ -16,7 +16,7 @@ pub fn explain(suite: Suite, redundant: [Int]) -> Map<Int, Reason> {
   var reasons = Map.of(redundant, at => (at, Reason {}))
   for cohort in suite.cohorts {
     if not cohort.entries.any(at => reasons.has(at)) { continue }
-    for machine in 0..suite.machines.size {
+    for machine in cohort.samples {
       positions = applying(suite, cohort, machine)
       winners = most_specific(suite, positions.filter(at => not reasons.has(at)))
       for at in positions {

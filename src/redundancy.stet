@@ -118,10 +118,14 @@ fn all_anchors(suite: Suite) -> List<List<Int>> {
     invariant are_anchored(groups.keys(), suite, suite.cohorts[..done])
     invariant are_essential(groups.keys(), suite)
 
-    for machine in 0..suite.machines.size {
+    for next, machine in cohort.samples {
       invariant are_essential(groups.keys(), suite)
       invariant are_anchored(groups.keys(), suite, suite.cohorts[..done])
-      invariant every test in cohort.tests { is_anchored(groups.keys(), suite, test, machine) }
+      invariant every test in cohort.tests {
+        every sample in cohort.samples[..next] {
+          any group in groups.keys() { are_anchors(group, suite, test, sample) }
+        }
+      }
 
       groups.put(anchors(suite, cohort, machine))
     }

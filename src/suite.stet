@@ -3,10 +3,12 @@ import ./entry { Entry, are_in_line_order }
 import ./fleet { Machine }
 import ./inventory { Inventory }
 import ./path_index { PathIndex, lists_covering }
+import ./sampling
 
 // Tests that the same entries cover. They have the same expectations, so each audit looks at a
-// cohort once, however many tests it has. `entries` are positions in the suite's list.
-pub data Cohort { entries: List<Int>, tests: List<Text> }
+// cohort once, however many tests it has. `entries` are positions in the suite's list. In the same
+// way, it looks only at the `samples`, since those entries treat every machine like one of them.
+pub data Cohort { entries: List<Int>, tests: List<Text>, samples: List<Int> }
 
 pub type Suite {
   pub readonly entries: List<Entry>,
@@ -63,7 +65,12 @@ pub fn Suite.new(
     groups.get_or_insert(index.covering(entries, test), []).push(test)
   }
 
-  cohorts = groups.entry_list().map(group => Cohort { entries: group.key, tests: group.value })
+  cohorts = groups.entry_list().map(group => Cohort {
+    entries: group.key,
+    tests: group.value,
+    samples: sampling.samples_for(entries, group.key, machines.size),
+  })
+
   prove every name: Text { tests.count_of(name) <= 1 } by { none_repeats(tests, name) }
   Suite { entries, tests, machines, cohorts }
 }

@@ -42,3 +42,25 @@ expect_summary list 20,000 '2,000 conflicts, 2,000 vanished, 2,000 redundant, 2,
 
 awk -F: 'NR == FNR { if ($3 ~ /redundant|vanished/) drop[$2]; next } !(FNR in drop)' out list > tidy
 expect_summary tidy 16,000 '2,000 conflicts, 0 vanished, 0 redundant, 2,000 never run'
+
+# This list has 2,000 patterns. The 100 that begin with * leave no two tests with the same entries,
+# and the others all begin alike. Those conflict with their folders, but for 20 that vanish. So does
+# the one with dozens of wildcards. The first eight are overridden in every folder.
+awk 'BEGIN {
+  for (t = 0; t < 99; t++) print "[ Win" t % 15 " ] */" t ".html [ Slow ]"
+  for (s = 0; s < 40; s++) stars = stars "*e"
+  print stars "*x* [ Crash ]"
+  for (f = 0; f < 2000; f++) {
+    folder = "external/wpt/area" f % 40 "/feature" f "/"
+    print "[ Mac ] " folder " [ Failure ]"
+    pattern = "external/wpt/*area" f % 40 "/feature" f (f < 1880 ? "/" : "x*")
+    if (f < 1900) print "[ Mac Debug ] " pattern " [ Timeout ]"
+    for (t = 0; t < 8; t++) print folder t ".html [ Failure Pass ]"
+  }
+}' > patterns
+
+started=$(date +%s)
+expect_summary patterns 20,000 '1,880 conflicts, 21 vanished, 8 redundant, 0 never run'
+
+# It takes under a second. Trying every pattern on every test would take far longer.
+[ $(($(date +%s) - started)) -le 10 ] || { echo "the list with patterns took too long"; exit 1; }
