@@ -1,7 +1,10 @@
 // Runs every check on a suite. The claims on `run` are the checker's promises.
-import ./conflicts { Conflict, are_in_order, clash_on, is_in_conflict, lists_clashes_of }
+import ./conflicts {
+  Conflict, are_in_conflict, are_in_order, is_in_conflict, lists_conflicts_of, lists_pair,
+}
 import ./never_run { NeverRun, is_disabled_by_accident, never_runs }
 import ./positions { is_rising, positions_in }
+import ./precedence { dispute }
 import ./redundancy { is_needed }
 import ./suite { Suite }
 import ./vanished { has_vanished }
@@ -40,7 +43,23 @@ pub fn run(suite: Suite) -> Findings {
   }
 
   claim every at in 0..suite.entries.size {
-    result.vanished.has(at) or lists_clashes_of(result.conflicts, suite, at)
+    result.vanished.has(at) or lists_conflicts_of(result.conflicts, suite, at)
+  }
+
+  // No test is left with two expectations on a machine without a word about it.
+  claim every test in suite.tests {
+    every machine in 0..suite.machines.size {
+      every later in 0..suite.entries.size {
+        every earlier in 0..later {
+          if dispute(suite, [], earlier, later, test, machine) {
+            lists_pair(result.conflicts, earlier, later)
+          }
+        }
+      }
+    }
+  } by {
+    conflicts.a_dispute_is_a_conflict(suite, earlier, later, test, machine)
+    prove lists_conflicts_of(result.conflicts, suite, later)
   }
 
   claim every test in suite.tests {
@@ -51,7 +70,9 @@ pub fn run(suite: Suite) -> Findings {
   claim every test: Text { never_run.times_listed(result.never_run, test) <= 1 }
 
   claim every removed: List<Int> {
-    if every at in removed { result.redundant.has(at) } { redundancy.is_harmless(suite, removed) }
+    if every at in removed { result.redundant.has(at) } {
+      redundancy.is_harmless(suite, removed) and redundancy.adds_no_conflict(suite, removed)
+    }
   }
 
   // A line that isn't reported at all is needed, so no other line could be called redundant too.
@@ -76,14 +97,12 @@ pub fn run(suite: Suite) -> Findings {
   gone = vanished.find(suite)
   current = without(positions_in(suite.entries), gone)
   clashes = conflicts.find(suite, current)
+  proof conflicts.are_all_in_conflict(suite, clashes)
   undisputed = undisputed_among(suite, current, clashes)
   redundant = redundancy.find(suite, undisputed)
   disabled = never_run.find(suite)
   prove if gone.size > 0 { gone.has(gone[0]) and not is_sound(suite) }
-  prove if clashes.size > 0 {
-    clash_on(suite, clashes[0].earlier, clashes[0].later, clashes[0].machines[0])
-      and is_in_conflict(suite, clashes[0].later)
-  }
+  prove if clashes.size > 0 { is_in_conflict(suite, clashes[0].later) }
 
   prove if redundant.size > 0 {
     redundant.has(redundant[0]) and not is_needed(suite, [], redundant[0])
@@ -99,12 +118,10 @@ pub fn run(suite: Suite) -> Findings {
 
 fn undisputed_among(suite: Suite, current: [Int], clashes: [Conflict]) -> List<Int> {
   proved require every clash in clashes { clash.is_real(suite) }
-  proved require every at in current { lists_clashes_of(clashes, suite, at) }
+  proved require every at in current { lists_conflicts_of(clashes, suite, at) }
   proved require every at in current {
-    every other, entry in suite.entries {
-      if 0 <= at < suite.entries.size and entry.path == suite.entries[at].path {
-        current.has(other)
-      }
+    every other in 0..suite.entries.size {
+      if are_in_conflict(suite, at, other) { current.has(other) }
     }
   }
 
@@ -114,10 +131,7 @@ fn undisputed_among(suite: Suite, current: [Int], clashes: [Conflict]) -> List<I
 
   claim if is_rising(current) { is_rising(result) }
 
-  prove every clash in clashes {
-    clash_on(suite, clash.earlier, clash.later, clash.machines[0])
-  }
-
+  proof conflicts.are_all_in_conflict(suite, clashes)
   without(without(current, clashes.map(clash => clash.earlier)), clashes.map(clash => clash.later))
 }
 

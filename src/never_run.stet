@@ -134,6 +134,19 @@ fn is_skipped_everywhere(suite: Suite, cohort: Cohort) -> Bool {
     if not is_skipped_on(suite, cohort, machine) { return false }
   }
 
+  proof precedence.samples_suffice(suite, cohort)
+  prove every test in cohort.tests {
+    every machine in 0..suite.machines.size {
+      every sample in cohort.samples {
+        if precedence.is_alike_on(suite, test, machine, sample) {
+          is_skipped(suite, [], test, machine)
+        }
+      }
+    }
+  } by {
+    precedence.the_same_entries_decide(suite, test, machine, sample)
+  }
+
   true
 }
 
@@ -169,6 +182,21 @@ fn deciding_anywhere(suite: Suite, cohort: Cohort) -> List<Int> {
     }
 
     winners.extend(deciding(suite, cohort, machine))
+  }
+
+  proof precedence.samples_suffice(suite, cohort)
+  prove every test in cohort.tests {
+    every machine in 0..suite.machines.size {
+      every sample in cohort.samples {
+        if precedence.is_alike_on(suite, test, machine, sample) {
+          every at: Int {
+            if decides(suite, [], at, test, machine) { winners.has(at) }
+          }
+        }
+      }
+    }
+  } by {
+    precedence.the_same_entries_decide(suite, test, machine, sample)
   }
 
   winners.keys().sorted()

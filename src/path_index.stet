@@ -15,26 +15,30 @@ pub spec fn lists_covering(positions: [Int], entries: [Entry], test: Str) -> Boo
 pub type PathIndex { by_path: Map<Text, List<Int>>, patterns: PatternIndex }
 
 pub spec fn PathIndex.is_of(self, entries: [Entry]) -> Bool {
-  (every path, positions in @by_path {
+  @patterns.is_of(entries) and lists_by_path(@by_path, entries)
+}
+
+spec fn lists_by_path(by_path: Map<Text, List<Int>>, entries: [Entry]) -> Bool {
+  (every path, positions in by_path {
     is_rising(positions)
       and every at in positions { 0 <= at < entries.size and entries[at].path.text == path }
   })
     and every at, entry in entries {
-      @by_path.get(entry.path.text) is some(positions) and positions.has(at)
+      by_path.get(entry.path.text) is some(positions) and positions.has(at)
     }
 }
 
 pub fn PathIndex.new(entries: [Entry]) -> PathIndex {
   claim result.is_of(entries)
 
-  var index = PathIndex { by_path: Map(), patterns: PatternIndex(entries) }
+  var by_path = Map<Text, List<Int>>()
   for at, entry in entries {
-    invariant index.is_of(entries[..at])
+    invariant lists_by_path(by_path, entries[..at])
 
-    index.by_path.get_or_insert(entry.path.text, []).push(at)
+    by_path.get_or_insert(entry.path.text, []).push(at)
   }
 
-  index
+  PathIndex { by_path, patterns: PatternIndex(entries) }
 }
 
 pub fn PathIndex.with_path(self, path: Str) -> [Int] { @by_path.get(path) else [] }
@@ -48,7 +52,9 @@ pub fn PathIndex.covering(self, entries: [Entry], test: Str) -> List<Int> {
   for end in 0..test.size + 1 {
     invariant every at in found { 0 <= at < entries.size and entries[at].path.covers(test) }
     invariant every at, entry in entries {
-      if entry.path.text.size < end and entry.path.covers(test) { found.has(at) }
+      if entry.path.pattern is none and entry.path.text.size < end and entry.path.covers(test) {
+        found.has(at)
+      }
     }
 
     if not is_path_end(test, end) { continue }

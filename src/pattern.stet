@@ -1,5 +1,7 @@
 // Paths with wildcards, each of which stands for any run of characters.
 
+part proofs/pattern
+
 // What comes before the first wildcard, between each two, and after the last.
 pub data Pattern { start: Text, middle: List<Text>, end: Text }
 
@@ -42,7 +44,11 @@ pub fn Pattern.matches(self, text: Str) -> Bool {
   var from = @start.size
   to = text.size - @end.size
   if from > to or not text.starts_with(@start) or not text.ends_with(@end) { return false }
-  for piece in @middle {
+  for done, piece in @middle {
+    invariant 0 <= from <= to
+    invariant @can_spell(text) == appear_in_turn(@middle[done..], text, from, to)
+
+    proof the_first_place_is_best(@middle[done..], text, from, to)
     gap = text.bytes[from..to].find_bytes(piece) else return false
     from += gap + piece.size
   }

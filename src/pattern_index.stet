@@ -10,7 +10,27 @@ const max_key_size = 4
 
 pub type PatternIndex { by_key: Map<List<u8>, List<Int>>, key_sizes: Set<Int> }
 
+// Whether every text that the pattern matches has these bytes in it.
+spec fn is_key_of(key: [u8], own: Pattern) -> Bool {
+  every text: Text {
+    if own.can_spell(text) { text.bytes.contains(key) }
+  }
+}
+
+pub spec fn PatternIndex.is_of(self, entries: [Entry]) -> Bool {
+  (every key, positions in @by_key {
+    @key_sizes.has(key.size) and every at in positions { 0 <= at < entries.size }
+  })
+    and every at, entry in entries {
+      if entry.path.pattern is some(own) {
+        any key, positions in @by_key { positions.has(at) and is_key_of(key, own) }
+      }
+    }
+}
+
 pub fn PatternIndex.new(entries: [Entry]) -> PatternIndex {
+  claim result.is_of(entries)
+
   var uses = Map<List<u8>, Int>()
   for entry in entries {
     own = entry.path.pattern else continue
@@ -19,6 +39,8 @@ pub fn PatternIndex.new(entries: [Entry]) -> PatternIndex {
 
   var index = PatternIndex { by_key: Map(), key_sizes: Set() }
   for at, entry in entries {
+    invariant index.is_of(entries[..at])
+
     own = entry.path.pattern else continue
     key = rarest_key(own, uses)
     index.key_sizes.add(key.size)
@@ -29,41 +51,113 @@ pub fn PatternIndex.new(entries: [Entry]) -> PatternIndex {
 }
 
 fn rarest_key(own: Pattern, uses: Map<List<u8>, Int>) -> List<u8> {
+  claim is_key_of(result, own)
+
   keys = possible_keys(own)
+  prove every key in keys { is_key_of(key, own) } by {
+    prove every text: Text {
+      if own.can_spell(text) { text.bytes.contains(key) }
+    } by {
+      pattern.a_match_has_every_piece(own, text)
+      prove every piece in own.pieces() {
+        if piece.bytes.contains(key) { text.bytes.contains(key) }
+      } by {
+        contains_its_parts(text, piece, key)
+      }
+    }
+  }
+
   keys.min_by(key => (uses[key], -key.size)) else panic("only a folder is all wildcards")
 }
 
 fn possible_keys(own: Pattern) -> List<List<u8>> {
+  claim every key in result {
+    any piece in own.pieces() { piece.bytes.contains(key) }
+  }
+
   var keys = List<List<u8>>()
   for piece in own.pieces() {
     if piece.is_empty() { continue }
     size = min(piece.size, max_key_size)
-    for at in 0..piece.size - size + 1 { keys.push(piece.bytes[at..at + size]) }
+    for at in 0..piece.size - size + 1 {
+      prove appears_at(piece, piece.bytes[at..at + size], at)
+      keys.push(piece.bytes[at..at + size])
+    }
   }
 
   keys
 }
 
+spec fn has_match(entries: [Entry], at: Int, text: Str) -> Bool {
+  0 <= at < entries.size and entries[at].path.pattern is some(own) and own.can_spell(text)
+}
+
 // Returns the positions of the entries that have such a pattern.
 pub fn PatternIndex.matching(self, entries: [Entry], text: Str) -> List<Int> {
+  proved require @is_of(entries)
+  claim every at: Int { result.has(at) == has_match(entries, at, text) }
+
   var found = List<Int>()
-  for key in @keys_in(text) {
-    for at in @by_key[key] {
-      if entries[at].path.pattern is some(own) and own.matches(text) { found.push(at) }
+  keys = @keys_in(text).keys()
+  for done, key in keys {
+    invariant every at in found { has_match(entries, at, text) }
+    invariant every tried, positions in @by_key {
+      every at in positions {
+        if keys[..done].has(tried) and has_match(entries, at, text) { found.has(at) }
+      }
     }
+
+    found.append(
+      @by_key[key].filter(at => entries[at].path.pattern is some(own) and own.matches(text))
+    )
   }
 
   found
 }
 
 fn PatternIndex.keys_in(self, text: Str) -> Set<List<u8>> {
+  claim every key, _ in @by_key {
+    if @key_sizes.has(key.size) and text.bytes.contains(key) { result.has(key) }
+  }
+
   var keys = Set<List<u8>>()
   for size in @key_sizes {
+    invariant every key, _ in @by_key {
+      if @key_sizes.has(key.size) and not _rest.has(key.size) and text.bytes.contains(key) {
+        keys.has(key)
+      }
+    }
+
+    spec before = keys
     for at in 0..text.size - size + 1 {
-      key = text.bytes[at..at + size]
-      if @by_key.has(key) { keys.add(key) }
+      invariant every key in before { keys.has(key) }
+      invariant every key, _ in @by_key {
+        every done in 0..at {
+          if key.size == size and appears_at(text, key, done) { keys.has(key) }
+        }
+      }
+
+      run = text.bytes[at..at + size]
+      prove every key, _ in @by_key {
+        if key.size == size and appears_at(text, key, at) { key == run }
+      }
+
+      if @by_key.has(run) { keys.add(run) }
     }
   }
 
   keys
+}
+
+proof fn contains_its_parts(text: [u8], piece: [u8], key: [u8]) {
+  require text.contains(piece), piece.contains(key)
+  claim text.contains(key)
+
+  prove every outer in 0..text.size + 1 {
+    every inner in 0..piece.size + 1 {
+      if appears_at(text, piece, outer) and appears_at(piece, key, inner) {
+        appears_at(text, key, outer + inner)
+      }
+    }
+  }
 }

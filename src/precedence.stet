@@ -24,6 +24,20 @@ pub spec fn decides(suite: Suite, removed: [Int], at: Int, test: Str, machine: I
     }
 }
 
+// Whether both entries decide the test on the machine, and expect different things.
+pub spec fn dispute(
+  suite: Suite,
+  removed: [Int],
+  at: Int,
+  other: Int,
+  test: Str,
+  machine: Int,
+) -> Bool {
+  decides(suite, removed, at, test, machine)
+    and decides(suite, removed, other, test, machine)
+    and suite.entries[at].expectation != suite.entries[other].expectation
+}
+
 // Whether the list expects this of the test. It expects several things where entries conflict.
 pub spec fn expects(
   suite: Suite,

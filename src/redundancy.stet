@@ -1,5 +1,5 @@
 // Finds lines that can be removed, in any combination, without changing an expectation or
-// bringing a new never-run finding.
+// bringing a new conflict or never-run finding.
 //
 // It isn't enough that each line could go alone: of two duplicates, one has to stay. So this lists
 // the *anchors* of each test on each machine. Those are the entries that apply, and that nothing as
@@ -9,7 +9,9 @@ import ./conflicts { is_in_conflict }
 import ./expectation { Expectation, passes }
 import ./never_run { adds_no_accident, is_disabled, lists_sole_skips, never_runs }
 import ./positions { is_rising }
-import ./precedence { applies, applying, decides, expects, some_entry_decides, specificity }
+import ./precedence {
+  applies, applying, decides, dispute, expects, some_entry_decides, specificity,
+}
 import ./suite { Cohort, Suite }
 import ./thinning
 
@@ -33,6 +35,22 @@ spec fn is_unchanged(suite: Suite, removed: [Int], test: Str, machine: Int) -> B
   }
 }
 
+// Whether any two entries that would dispute a test without these already do. Those with the same
+// path conflict whatever else is there, so a removal can't bring any other kind.
+pub spec fn adds_no_conflict(suite: Suite, removed: [Int]) -> Bool {
+  every test in suite.tests {
+    every machine in 0..suite.machines.size {
+      every at in 0..suite.entries.size {
+        every other in 0..suite.entries.size {
+          if dispute(suite, removed, at, other, test, machine) {
+            dispute(suite, [], at, other, test, machine)
+          }
+        }
+      }
+    }
+  }
+}
+
 // Whether removing the entry, alone or along with some of the `redundant` ones, does harm.
 pub spec fn is_needed(suite: Suite, redundant: [Int], at: Int) -> Bool {
   any removed: List<Int> {
@@ -48,7 +66,9 @@ pub fn find(suite: Suite, candidates: [Int]) -> List<Int> {
   claim every at in result { candidates.has(at) }
   claim if is_rising(candidates) { is_rising(result) }
   claim every removed: List<Int> {
-    if every at in removed { result.has(at) } { is_harmless(suite, removed) }
+    if every at in removed { result.has(at) } {
+      is_harmless(suite, removed) and adds_no_conflict(suite, removed)
+    }
   }
 
   claim every at in candidates { result.has(at) or is_needed(suite, result, at) }
@@ -56,10 +76,13 @@ pub fn find(suite: Suite, candidates: [Int]) -> List<Int> {
   groups = groups_to_keep(suite)
   spare = thinning.thin(groups, candidates.sorted_by(at => removal_order(suite, at)))
   prove every removed: List<Int> {
-    if every at in removed { spare.has(at) } { is_harmless(suite, removed) }
+    if every at in removed { spare.has(at) } {
+      is_harmless(suite, removed) and adds_no_conflict(suite, removed)
+    }
   } by {
     removal_is_safe(suite, groups, spare, removed)
     removal_adds_no_accident(suite, groups, spare, removed)
+    removal_adds_no_conflict(suite, removed)
   }
 
   redundant = candidates.filter(at => spare.has(at))
@@ -81,7 +104,7 @@ fn removal_order(suite: Suite, at: Int) -> (Int, Int, Bool, Int) {
 
 // Returns the groups of entries in each of which one has to stay.
 fn groups_to_keep(suite: Suite) -> List<List<Int>> {
-  claim every test in suite.tests { is_anchored(result, suite, test, suite.machines.size) }
+  claim every test in suite.tests { is_anchored(result, suite, test) }
   claim every test in suite.tests { has_sole_skips(result, suite, test) }
   claim are_essential(result, suite)
 
@@ -110,7 +133,7 @@ fn all_sole_skips(suite: Suite) -> List<List<Int>> {
 
 // Returns the anchors of each test on each machine, without repeating a group.
 fn all_anchors(suite: Suite) -> List<List<Int>> {
-  claim every test in suite.tests { is_anchored(result, suite, test, suite.machines.size) }
+  claim every test in suite.tests { is_anchored(result, suite, test) }
   claim are_essential(result, suite)
 
   var groups = Set<List<Int>>()
@@ -123,12 +146,14 @@ fn all_anchors(suite: Suite) -> List<List<Int>> {
       invariant are_anchored(groups.keys(), suite, suite.cohorts[..done])
       invariant every test in cohort.tests {
         every sample in cohort.samples[..next] {
-          any group in groups.keys() { are_anchors(group, suite, test, sample) }
+          is_anchored_on(groups.keys(), suite, test, sample)
         }
       }
 
       groups.put(anchors(suite, cohort, machine))
     }
+
+    proof samples_anchor_all(groups.keys(), suite, cohort)
   }
 
   groups.keys()
@@ -153,7 +178,7 @@ fn anchors(suite: Suite, cohort: Cohort, machine: Int) -> List<Int> {
 
   prove every test in cohort.tests {
     specificity(suite, winner) > specificity(suite, dissenter)
-      or dispute(suite, winner, dissenter, test, machine)
+      or dispute(suite, [], winner, dissenter, test, machine)
   }
 
   prove every test in cohort.tests {

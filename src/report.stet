@@ -1,11 +1,11 @@
 // Words the findings, one to a line, in the FILE:LINE: form that editors follow.
 import ./audit { Findings }
-import ./conflicts { Conflict, clash_on }
+import ./conflicts { Conflict, are_in_conflict }
 import ./never_run {
   NeverRun, is_disabled_by_accident, is_skipped_deliberately, never_runs, times_listed,
 }
 import ./reasons { Reason }
-import ./redundancy { is_harmless }
+import ./redundancy { adds_no_conflict, is_harmless }
 import ./suite { Suite }
 import ./vanished { has_vanished }
 
@@ -40,7 +40,7 @@ pub fn notes_on(suite: Suite, all_skips: Bool = false) -> List<Note> {
     if every at in removed {
       0 <= at < suite.entries.size and has_note(result, :redundant, suite.entries[at].line)
     } {
-      is_harmless(suite, removed)
+      is_harmless(suite, removed) and adds_no_conflict(suite, removed)
     }
   }
 
@@ -50,9 +50,8 @@ pub fn notes_on(suite: Suite, all_skips: Bool = false) -> List<Note> {
 
   claim every later, entry in suite.entries {
     has_note(result, :conflict, entry.line)
-      == (not has_vanished(suite, entry.path) and any earlier in 0..later {
-        any machine in 0..suite.machines.size { clash_on(suite, earlier, later, machine) }
-      })
+      == (not has_vanished(suite, entry.path)
+        and any earlier in 0..later { are_in_conflict(suite, earlier, later) })
   }
 
   // Each test that separate skips have disabled is shown once, and so is counted once.
@@ -91,10 +90,7 @@ pub fn notes_on(suite: Suite, all_skips: Bool = false) -> List<Note> {
     times_listed(findings.never_run, test) == Int(suite.tests.has(test) and never_runs(suite, test))
   }
 
-  prove every conflict in findings.conflicts {
-    clash_on(suite, conflict.earlier, conflict.later, conflict.machines[0])
-  }
-
+  proof conflicts.are_all_in_conflict(suite, findings.conflicts)
   on_entries + on_tests
 }
 

@@ -20,23 +20,62 @@ pub spec fn are_samples(samples: [Int], entries: [Entry], positions: [Int], coun
 data Label { step: Int, machine: Int }
 
 pub fn samples_for(entries: [Entry], positions: [Int], count: Size) -> List<Int> {
+  proved require every at in positions { 0 <= at < entries.size and entries[at].fits(count) }
   claim are_samples(result, entries, positions, count)
 
   var labels = List.filled(count, Label { step: -1, machine: 0 })
   for step, at in positions {
+    invariant labels.size == count and every label in labels { label.step < step }
+    invariant every one in 0..count {
+      every other in 0..count {
+        if labels[one] == labels[other] { are_alike(entries, positions[..step], one, other) }
+      }
+    }
+
     if entries[at].has_condition { tell_apart(edit labels, entries[at].machines, step) }
   }
 
   var samples = Map<Label, Int>()
-  for machine, label in labels { _ = samples.get_or_insert(label, machine) }
+  for machine, label in labels {
+    invariant every own, sample in samples { 0 <= sample < count and labels[sample] == own }
+    invariant every done in 0..machine { samples.has(labels[done]) }
+
+    _ = samples.get_or_insert(label, machine)
+  }
 
   samples.values()
 }
 
 // Gives the matching machines new labels, which they share only if they shared their old ones.
 fn tell_apart(edit labels: List<Label>, matching: Set<Int>, step: Int) {
+  proved require every label in labels { label.step < step }
+  proved require every machine in matching { 0 <= machine < labels.size }
+  claim labels.size == (old labels).size and every label in labels { label.step <= step }
+  claim every one in 0..labels.size {
+    every other in 0..labels.size {
+      if labels[one] == labels[other] {
+        (old labels)[one] == (old labels)[other] and matching.has(one) == matching.has(other)
+      }
+    }
+  }
+
   var firsts = Map<Label, Int>()
   for machine in matching {
+    invariant labels.size == (old labels).size
+    invariant every label, first in firsts {
+      0 <= first < labels.size and (old labels)[first] == label
+    }
+
+    invariant every at, label in labels {
+      if matching.has(at) and not _rest.has(at) {
+        label.step == step
+          and 0 <= label.machine < labels.size
+          and (old labels)[label.machine] == (old labels)[at]
+      } else {
+        label == (old labels)[at]
+      }
+    }
+
     first = firsts.get_or_insert(labels[machine], machine)
     labels[machine] = Label { step, machine: first }
   }

@@ -3,7 +3,7 @@ import ./entry { Entry, are_in_line_order }
 import ./fleet { Machine }
 import ./inventory { Inventory }
 import ./path_index { PathIndex, lists_covering }
-import ./sampling
+import ./sampling { are_samples }
 
 // Tests that the same entries cover. They have the same expectations, so each audit looks at a
 // cohort once, however many tests it has. `entries` are positions in the suite's list. In the same
@@ -29,6 +29,9 @@ pub type Suite {
     every test in cohort.tests {
       @tests.has(test) and lists_covering(cohort.entries, @entries, test)
     }
+  }
+  claim every cohort in @cohorts {
+    are_samples(cohort.samples, @entries, cohort.entries, @machines.size)
   }
 
 pub fn Suite.new(

@@ -19,14 +19,8 @@ spec fn only_passes(suite: Suite, test: Str, machine: Int) -> Bool {
 
 spec fn is_disputed(suite: Suite, test: Str, machine: Int) -> Bool {
   any at in 0..suite.entries.size {
-    any other in 0..suite.entries.size { dispute(suite, at, other, test, machine) }
+    any other in 0..suite.entries.size { dispute(suite, [], at, other, test, machine) }
   }
-}
-
-spec fn dispute(suite: Suite, at: Int, other: Int, test: Str, machine: Int) -> Bool {
-  decides(suite, [], at, test, machine)
-    and decides(suite, [], other, test, machine)
-    and suite.entries[at].expectation != suite.entries[other].expectation
 }
 
 spec fn are_anchors(group: [Int], suite: Suite, test: Str, machine: Int) -> Bool {
@@ -35,16 +29,17 @@ spec fn are_anchors(group: [Int], suite: Suite, test: Str, machine: Int) -> Bool
     and (group.size > 0 or only_passes(suite, test, machine) or is_disputed(suite, test, machine))
 }
 
-// Whether `groups` has the test's anchors on each of the first machines.
-spec fn is_anchored(groups: [List<Int>], suite: Suite, test: Str, machine_count: Int) -> Bool {
-  every machine in 0..machine_count {
-    any group in groups { are_anchors(group, suite, test, machine) }
-  }
+spec fn is_anchored_on(groups: [List<Int>], suite: Suite, test: Str, machine: Int) -> Bool {
+  any group in groups { are_anchors(group, suite, test, machine) }
+}
+
+spec fn is_anchored(groups: [List<Int>], suite: Suite, test: Str) -> Bool {
+  every machine in 0..suite.machines.size { is_anchored_on(groups, suite, test, machine) }
 }
 
 spec fn are_anchored(groups: [List<Int>], suite: Suite, cohorts: [Cohort]) -> Bool {
   every cohort in cohorts {
-    every test in cohort.tests { is_anchored(groups, suite, test, suite.machines.size) }
+    every test in cohort.tests { is_anchored(groups, suite, test) }
   }
 }
 
@@ -58,7 +53,7 @@ spec fn are_essential(groups: [List<Int>], suite: Suite) -> Bool {
 }
 
 proof fn removal_is_safe(suite: Suite, groups: [List<Int>], spare: Set<Int>, removed: [Int]) {
-  require every test in suite.tests { is_anchored(groups, suite, test, suite.machines.size) }
+  require every test in suite.tests { is_anchored(groups, suite, test) }
   require every group in groups { thinning.has_survivor(group, spare) }
   require every at in removed { spare.has(at) and not is_in_conflict(suite, at) }
   claim changes_nothing(suite, removed)
@@ -98,12 +93,75 @@ proof fn the_default_holds(suite: Suite, removed: [Int], test: Str, machine: Int
 
 // Each deciding entry disagrees with one of the two, so it's in a conflict, and stays.
 proof fn a_dispute_remains(suite: Suite, removed: [Int], test: Str, machine: Int) {
-  require 0 <= machine < suite.machines.size, is_disputed(suite, test, machine)
+  require suite.tests.has(test),
+    0 <= machine < suite.machines.size,
+    is_disputed(suite, test, machine)
   require every at in removed { not is_in_conflict(suite, at) }
   claim is_unchanged(suite, removed, test, machine)
+  claim every at in 0..suite.entries.size {
+    decides(suite, removed, at, test, machine) == decides(suite, [], at, test, machine)
+  }
 
   prove every at in 0..suite.entries.size {
-    decides(suite, removed, at, test, machine) == decides(suite, [], at, test, machine)
+    every other in 0..suite.entries.size {
+      if dispute(suite, [], at, other, test, machine) { is_in_conflict(suite, at) }
+    }
+  } by {
+    conflicts.a_dispute_is_a_conflict(suite, min(at, other), max(at, other), test, machine)
+  }
+
+  prove every at in 0..suite.entries.size {
+    if decides(suite, [], at, test, machine) { not removed.has(at) }
+  }
+}
+
+// A dispute gives a test two expectations. So it had them before, and from the same entries.
+proof fn removal_adds_no_conflict(suite: Suite, removed: [Int]) {
+  require changes_nothing(suite, removed), every at in removed { not is_in_conflict(suite, at) }
+  claim adds_no_conflict(suite, removed)
+
+  prove every test in suite.tests {
+    every machine in 0..suite.machines.size {
+      every at in 0..suite.entries.size {
+        every other in 0..suite.entries.size {
+          if dispute(suite, removed, at, other, test, machine) {
+            dispute(suite, [], at, other, test, machine)
+          }
+        }
+      }
+    }
+  } by {
+    prove is_unchanged(suite, removed, test, machine)
+    prove expects(suite, removed, test, machine, suite.entries[at].expectation)
+    prove expects(suite, removed, test, machine, suite.entries[other].expectation)
+    prove expects(suite, [], test, machine, suite.entries[at].expectation)
+    prove expects(suite, [], test, machine, suite.entries[other].expectation)
+    a_dispute_remains(suite, removed, test, machine)
+  }
+}
+
+proof fn samples_anchor_all(groups: [List<Int>], suite: Suite, cohort: Cohort) {
+  require suite.cohorts.has(cohort)
+  require every test in cohort.tests {
+    every sample in cohort.samples { is_anchored_on(groups, suite, test, sample) }
+  }
+
+  claim every test in cohort.tests { is_anchored(groups, suite, test) }
+
+  precedence.samples_suffice(suite, cohort)
+  prove every test in cohort.tests {
+    every machine in 0..suite.machines.size {
+      every sample in cohort.samples {
+        every group in groups {
+          if precedence.is_alike_on(suite, test, machine, sample)
+              and are_anchors(group, suite, test, sample) {
+            are_anchors(group, suite, test, machine)
+          }
+        }
+      }
+    }
+  } by {
+    precedence.the_same_entries_decide(suite, test, machine, sample)
   }
 }
 
