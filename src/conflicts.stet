@@ -46,15 +46,26 @@ pub spec fn is_in_conflict(suite: Suite, at: Int) -> Bool {
   }
 }
 
-// Whether it lists exactly the machines on which they conflict, each once and in the file's order.
+spec fn is_tied_on_none_before(suite: Suite, earlier: Int, later: Int, first: Str) -> Bool {
+  every test in suite.tests {
+    every machine in 0..suite.machines.size {
+      if tie_on(suite, earlier, later, test, machine) { first <= test }
+    }
+  }
+}
+
+// Whether it names the right test, if any, and lists exactly the machines on which they conflict,
+// each once and in the file's order.
 pub spec fn Conflict.is_real(self, suite: Suite) -> Bool {
   @machines.size > 0 and is_rising(@machines) and match @test {
     none => every machine: Int {
       @machines.has(machine) == clash_on(suite, @earlier, @later, machine)
     }
-    some(test) => suite.tests.has(test) and every machine: Int {
-      @machines.has(machine) == tie_on(suite, @earlier, @later, test, machine)
-    }
+    some(test) => suite.tests.has(test)
+      and is_tied_on_none_before(suite, @earlier, @later, test)
+      and every machine: Int {
+        @machines.has(machine) == tie_on(suite, @earlier, @later, test, machine)
+      }
   }
 }
 
@@ -232,6 +243,18 @@ spec fn has_ties_on(ties: Ties, suite: Suite, test: Str, machine: Int) -> Bool {
   }
 }
 
+spec fn has_ties_before(ties: Ties, suite: Suite, first: Str) -> Bool {
+  every test in suite.tests {
+    first <= test
+      or every machine in 0..suite.machines.size { has_ties_on(ties, suite, test, machine) }
+  }
+}
+
+proof fn a_new_tie_is_first(ties: Ties, suite: Suite, earlier: Int, later: Int, first: Str) {
+  require has_ties_before(ties, suite, first), not ties.has((earlier, later))
+  claim is_tied_on_none_before(suite, earlier, later, first)
+}
+
 // Cohorts are in the order of their first tests, so each pair is met first in the cohort of the
 // test that it should name.
 fn all_ties(suite: Suite) -> List<Conflict> {
@@ -252,6 +275,15 @@ fn all_ties(suite: Suite) -> List<Conflict> {
       }
     }
 
+    prove every test in suite.tests {
+      every at, own in suite.cohorts {
+        if own.tests.has(test) and at >= done { cohort.tests[0] <= test }
+      }
+    } by {
+      prove suite.cohorts.map(each => each.tests)[at] == own.tests
+      prove suite.cohorts.map(each => each.tests)[done] == cohort.tests
+    }
+
     add_ties(edit ties, suite, cohort)
   }
 
@@ -268,6 +300,7 @@ fn all_ties(suite: Suite) -> List<Conflict> {
 
 fn add_ties(edit ties: Ties, suite: Suite, cohort: Cohort) {
   proved require suite.cohorts.has(cohort) and are_real(ties, suite)
+  proved require has_ties_before(ties, suite, cohort.tests[0])
   claim are_real(ties, suite)
   claim every pair, _ in old ties { ties.has(pair) }
   claim every test in cohort.tests {
@@ -289,7 +322,9 @@ fn add_ties(edit ties: Ties, suite: Suite, cohort: Cohort) {
       invariant every known, _ in before { ties.has(known) }
       invariant every added in pairs[..next] { ties.has(added) }
 
-      if not ties.has(pair) { ties[pair] = describe_tie(suite, cohort, pair.0, pair.1) }
+      if ties.has(pair) { continue }
+      proof a_new_tie_is_first(old ties, suite, pair.0, pair.1, cohort.tests[0])
+      ties[pair] = describe_tie(suite, cohort, pair.0, pair.1)
     }
   }
 
@@ -341,6 +376,7 @@ fn describe_tie(suite: Suite, cohort: Cohort, earlier: Int, later: Int) -> Confl
     tie_on(suite, earlier, later, cohort.tests[0], machine)
   }
 
+  proved require is_tied_on_none_before(suite, earlier, later, cohort.tests[0])
   claim result.earlier == earlier and result.later == later and result.test is not none
   claim result.is_real(suite)
 

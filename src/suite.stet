@@ -33,6 +33,16 @@ pub type Suite {
   claim every cohort in @cohorts {
     are_samples(cohort.samples, @entries, cohort.entries, @machines.size)
   }
+  claim are_led_in_order(@cohorts.map(cohort => cohort.tests))
+
+// Whether no test comes before the first of its own group, or of an earlier one.
+spec fn are_led_in_order(groups: [List<Text>]) -> Bool {
+  every later, group in groups {
+    every earlier in 0..later + 1 {
+      groups[earlier].size > 0 and every test in group { groups[earlier][0] <= test }
+    }
+  }
+}
 
 pub fn Suite.new(
   take entries: List<Entry>,
@@ -65,6 +75,12 @@ pub fn Suite.new(
       }
     }
 
+    invariant are_led_in_order(groups.values())
+    invariant every _, group in groups {
+      every rest in tests[at..] { group[0] <= rest }
+    }
+
+    prove every rest in tests[at..] { test <= rest }
     groups.get_or_insert(index.covering(entries, test), []).push(test)
   }
 
