@@ -143,6 +143,11 @@ fn disagreeing_pairs(suite: Suite, winners: [Int]) -> List<(Int, Int)> {
       == (winners.has(pair.0) and winners.has(pair.1) and disagree(suite, pair.0, pair.1))
   }
 
+  // Hundreds of lines may repeat each other, so their pairs are only tried if one could tie.
+  first = suite.entries[winners.first() else return []]
+  if winners.all(at => suite.entries[at].expectation == first.expectation) { return [] }
+  if winners.all(at => suite.entries[at].path == first.path) { return [] }
+
   winners.flat_map(
     later => winners
       .filter(earlier => disagree(suite, earlier, later))
