@@ -23,6 +23,17 @@ spec fn has_ties_on(ties: Ties, suite: Suite, test: Str, machine: Int) -> Bool {
   }
 }
 
+// Whether `ties` has every pair that disagrees in each of these lists of deciding entries.
+spec fn has_ties_among(ties: Ties, suite: Suite, tried: Set<List<Int>>) -> Bool {
+  every winners in tried {
+    every earlier in winners {
+      every later in winners {
+        if disagree(suite, earlier, later) { ties.has((earlier, later)) }
+      }
+    }
+  }
+}
+
 spec fn has_ties_before(ties: Ties, suite: Suite, first: Str) -> Bool {
   every test in suite.tests {
     first <= test
@@ -47,8 +58,9 @@ pub fn find(suite: Suite) -> List<Conflict> {
   }
 
   var ties: Ties = Map()
+  var tried = Set<List<Int>>()
   for done, cohort in suite.cohorts {
-    invariant are_real(ties, suite)
+    invariant are_real(ties, suite) and has_ties_among(ties, suite, tried)
     invariant every earlier in suite.cohorts[..done] {
       every test in earlier.tests {
         every machine in 0..suite.machines.size { has_ties_on(ties, suite, test, machine) }
@@ -64,7 +76,7 @@ pub fn find(suite: Suite) -> List<Conflict> {
       prove suite.cohorts.map(each => each.tests)[done] == cohort.tests
     }
 
-    add_ties(edit ties, suite, cohort)
+    add_ties(edit ties, edit tried, suite, cohort)
   }
 
   prove every test in suite.tests {
@@ -78,10 +90,12 @@ pub fn find(suite: Suite) -> List<Conflict> {
   ties.values()
 }
 
-fn add_ties(edit ties: Ties, suite: Suite, cohort: Cohort) {
+// The same entries often decide many cohorts, so `tried` keeps their pairs from being tried again.
+fn add_ties(edit ties: Ties, edit tried: Set<List<Int>>, suite: Suite, cohort: Cohort) {
   proved require suite.cohorts.has(cohort) and are_real(ties, suite)
   proved require has_ties_before(ties, suite, cohort.tests[0])
-  claim are_real(ties, suite)
+    and has_ties_among(ties, suite, tried)
+  claim are_real(ties, suite) and has_ties_among(ties, suite, tried)
   claim every pair, _ in old ties { ties.has(pair) }
   claim every test in cohort.tests {
     every machine in 0..suite.machines.size { has_ties_on(ties, suite, test, machine) }
@@ -89,14 +103,26 @@ fn add_ties(edit ties: Ties, suite: Suite, cohort: Cohort) {
 
   proof precedence.samples_suffice(suite, cohort)
   for done, machine in cohort.samples {
-    invariant are_real(ties, suite)
+    invariant are_real(ties, suite) and has_ties_among(ties, suite, tried)
     invariant every pair, _ in old ties { ties.has(pair) }
     invariant every test in cohort.tests {
       every sample in cohort.samples[..done] { has_ties_on(ties, suite, test, sample) }
     }
 
+    winners = deciding(suite, cohort, machine)
+    prove every test in cohort.tests {
+      every later in 0..suite.entries.size {
+        every earlier in 0..later {
+          tie_on(suite, earlier, later, test, machine)
+            == (winners.has(earlier) and winners.has(later) and disagree(suite, earlier, later))
+        }
+      }
+    }
+
+    if not may_disagree(suite, winners) or tried.has(winners) { continue }
+
     spec before = ties
-    pairs = tied_pairs(suite, cohort, machine)
+    pairs = disagreeing_pairs(suite, winners)
     for next, pair in pairs {
       invariant are_real(ties, suite)
       invariant every known, _ in before { ties.has(known) }
@@ -106,6 +132,8 @@ fn add_ties(edit ties: Ties, suite: Suite, cohort: Cohort) {
       proof a_new_tie_is_first(old ties, suite, pair.0, pair.1, cohort.tests[0])
       ties[pair] = describe_tie(suite, cohort, pair.0, pair.1)
     }
+
+    tried.add(winners)
   }
 
   prove every test in cohort.tests {
@@ -120,21 +148,21 @@ fn add_ties(edit ties: Ties, suite: Suite, cohort: Cohort) {
   }
 }
 
-fn tied_pairs(suite: Suite, cohort: Cohort, machine: Int) -> List<(Int, Int)> {
-  proved require suite.cohorts.has(cohort) and 0 <= machine < suite.machines.size
-  claim every test in cohort.tests {
-    every pair: (Int, Int) {
-      result.has(pair) == tie_on(suite, pair.0, pair.1, test, machine)
-    }
-  }
-
-  disagreeing_pairs(suite, deciding(suite, cohort, machine))
-}
-
 fn disagree(suite: Suite, earlier: Int, later: Int) -> Bool {
   0 <= earlier < later < suite.entries.size
     and suite.entries[earlier].expectation != suite.entries[later].expectation
     and suite.entries[earlier].path != suite.entries[later].path
+}
+
+// Hundreds of lines may repeat each other, so this rules out most lists without trying their pairs.
+fn may_disagree(suite: Suite, winners: [Int]) -> Bool {
+  claim result or every earlier in winners {
+    every later in winners { not disagree(suite, earlier, later) }
+  }
+
+  first = suite.entries[winners.first() else return false]
+  winners.any(at => suite.entries[at].expectation != first.expectation)
+    and winners.any(at => suite.entries[at].path != first.path)
 }
 
 fn disagreeing_pairs(suite: Suite, winners: [Int]) -> List<(Int, Int)> {
@@ -142,11 +170,6 @@ fn disagreeing_pairs(suite: Suite, winners: [Int]) -> List<(Int, Int)> {
     result.has(pair)
       == (winners.has(pair.0) and winners.has(pair.1) and disagree(suite, pair.0, pair.1))
   }
-
-  // Hundreds of lines may repeat each other, so their pairs are only tried if one could tie.
-  first = suite.entries[winners.first() else return []]
-  if winners.all(at => suite.entries[at].expectation == first.expectation) { return [] }
-  if winners.all(at => suite.entries[at].path == first.path) { return [] }
 
   winners.flat_map(
     later => winners
