@@ -18,14 +18,15 @@ That prints:
 
 | Finding | Meaning |
 |-|-|
-| conflict | Two entries have the same path and different results, and a real machine matches both. |
-| vanished | No test in the inventory is at or under the entry's path. An entry for `a.html` doesn't cover variants such as `a.html?x=1`, so if there are any, the first is named. |
+| conflict | Two entries have the same path and different results, and a real machine matches both. Or their paths differ but are equally specific, and both decide some test on some machine, where they expect different things. A more specific line can settle that kind. |
+| vanished | The entry's path covers no test in the inventory. An entry for `a.html` doesn't cover variants such as `a.html?x=1`, so if there are any, the first is named. |
 | redundant | The line changes no expectation, and isn't needed to keep a skip deliberate. Delete all of these, or any of them. Another run may then find more. |
 | never run | Every machine skips the test. If a skip with no condition would do that alone, it's deliberate, and is listed only with `--all-skips`. |
 
 It exits with 0 if it finds nothing, 1 if it finds something, 2 if the input or the command line is
 wrong, and 3 if the report couldn't be written. 20,000 entries, 200,000 tests and 60 machines take
-about a quarter of a second and 80 MB.
+about a quarter of a second and 80 MB. If 2,000 of the entries are patterns, they take under a
+second, or 3 to 7 seconds and up to 200 MB where every test matches ten to a hundred of them.
 
 ## The files
 All three are UTF-8, with lines that end in LF or CR LF. Blank lines are ignored, and a word that
@@ -53,14 +54,20 @@ retired platform's tag in its dimension for as long as entries mention it.
   test or a folder of that name, the line is refused. Write such a bug as `Bug(css/2)`.
 - In a condition, tags of one dimension are alternatives, and different dimensions must all be met.
   The one above means a debug build on any Mac or on Win11.
-- A path is a test, a folder (`dom`, `dom/` or `dom/*`), or `*` for every test.
+- A path is a test, a folder (`dom`, `dom/` or `dom/*`), `*` for every test, or a pattern.
+- In a pattern, `*` stands for any run of characters, even none, including `/` and `?`. It covers
+  the tests whose whole path it matches: `dom/fo*`, `a.html?*`, `*.svg`, `virtual/*/dom/*`. After a
+  `?`, only a final `*` is a wildcard. With no `?`, a closing `/` is short for `/*`. Two wildcards
+  in a row are refused.
 - The results come in any order. The outcomes are `Pass`, `Failure`, `ImageOnlyFailure`, `Timeout`
   and `Crash`. `Slow` and `RetryOnFailure` are part of what's expected too, and imply `Pass` if no
   outcome is beside them. They aren't inherited from a less specific line.
 - `Skip`, also spelled `WontFix`, means that the test isn't run. Results beside it only record why.
 
-Of the entries that cover a test and match a machine, those with the longest path decide. If there
-are none, the test is expected to pass. The order of the lines doesn't matter.
+Of the entries that cover a test and match a machine, the most specific decide. A test's own entry
+is the most specific. Otherwise the path with more characters wins, not counting wildcards. A folder
+counts with its closing slash, so `dom` has four, as `*.svg` does, and `*` has none. If no entry
+applies, the test is expected to pass. The order of the lines doesn't matter.
 
 ## What's proved, and what's tested
 The proofs hold for any input, on runs that finish. They don't rule out a panic or a lack of memory.
@@ -72,24 +79,32 @@ The proofs hold for any input, on runs that finish. They don't rule out a panic 
 - Every machine in the machines file is handed to the audit, with its name and its tags, or else
   nothing is audited.
 - In an inventory that's accepted, no test is a folder of another.
-- An unknown tag, group or result is refused, and an entry has just the results that it lists.
+- An unknown tag, group or result is refused, even beside `Skip`. An entry with `Skip` or `WontFix`
+  is a skip, and any other has just the results that it lists, and any implied `Pass`.
 - A group stands for exactly the tags that its members do, and no later line changes that. Every
   machine has one tag of each dimension.
 - A condition matches exactly the machines that meet it, as described above.
 
 These stop at the words. Cutting a line into its bugs, condition, path and results, or into a
-declaration, is only tested. So are the spellings of a path, telling a bug from a path, which line
-breaks and hidden characters are refused, which lines are named as folders or as not UTF-8, and that
-a well-formed line is accepted.
+declaration, is only tested. So are the spellings of a path, which of its stars are wildcards, how
+many of its characters count, telling a bug from a path, which line breaks and hidden characters are
+refused, which lines are named as folders or as not UTF-8, and that a well-formed line is accepted.
 
 **Auditing.** For the entries, tests and machines that were read, it's proved that:
+- A pattern covers exactly the tests that its wildcards can be filled in to spell.
+- A test's own entry is more specific than any other path that covers the test.
 - Removing the lines found redundant, all or some, changes no test's expectation on any machine, and
-  brings no new never-run finding.
-- None is missed. A line that's neither vanished, in a conflict nor redundant would do one of those
-  if it were removed, alone or along with some of the redundant ones.
-- Two entries conflict exactly when they have the same path, which still has a test, and different
-  results, and a real machine matches both. Each pair is found once, with exactly those machines, in
-  the order of the machines file.
+  brings no new conflict or never-run finding.
+- None is missed. A line that's neither vanished, in a conflict nor redundant would change an
+  expectation or bring a never-run finding if it were removed, alone or along with some of the
+  redundant ones.
+- Whenever two entries decide a test on a real machine and expect different things, they're found to
+  conflict. Entries with different paths are found in no other case, and come with the first such
+  test in byte order, and exactly that test's machines.
+- Entries with the same path conflict exactly when it still covers a test, their results differ and
+  a real machine matches both. They come with exactly those machines.
+- Each conflicting pair is found once, in the order of the lines, with its machines in the order of
+  the machines file.
 - An entry is found vanished exactly when it covers no test.
 - An entry gets at most one of those three kinds of finding.
 - The tests found to be skipped on every machine are exactly those that are, each with exactly the
@@ -104,22 +119,26 @@ a well-formed line is accepted.
 - Once the input is read and the report written, the run counts as clean exactly when no entry is
   vanished, conflicting or redundant, and no test is disabled other than deliberately.
 
-These stop at the notes. Turning them into text is only tested, including the machine and the lines
-that a note names, the reason for a redundant line, a vanished file's variant, and the summary's
-counts. So are opening the inventory and the expectations and handing them whole to the audit,
-printing, and the exit codes' numbers.
+These stop at the notes. Turning them into text is only tested, including the test, the machine and
+the lines that a note names, the reason for a redundant line, a vanished path's variant, and the
+summary's counts. So are opening the inventory and the expectations and handing them whole to the
+audit, printing, and the exit codes' numbers. That a list without patterns gets the report that it
+did before there were any is only tested too.
 
 **The tests** have examples of all of those. Besides that, they:
 - Run the whole command on generated machines and lists, with comments and blank lines, and compare
   what it prints with a slow model. They then delete the lines that it calls redundant, by their
-  printed numbers and in every combination, and compare the expectations and the tests never run.
+  printed numbers and in every combination, and compare the expectations, the conflicts and the
+  tests never run.
+- Compare every short pattern with a model, on every short text.
 - Mistype generated lists, and try slips of one character at each place in a few entries.
 - Put hidden characters anywhere in generated lists and their inventory, and try words that could be
   either a bug or a path.
 - Compare the folders and variants that are named in generated inventories with a model.
 - Put bytes that aren't UTF-8 anywhere in each of the three files.
-- Run the built program on 20,000 entries and 200,000 tests.
+- Run the built program on 20,000 entries and 200,000 tests, with and without patterns.
 
 The main claims are on `parse_all` in src/entry.stet, `parse` in src/inventory.stet, `Fleet` and
 `parse` in src/fleet.stet, `run` in src/audit.stet, `notes_on` in src/report.stet and `run` in
-src/main.stet. src/precedence.stet defines a test's expectation for them.
+src/main.stet. src/precedence.stet defines a test's expectation for them, and src/entry_path.stet
+what a path covers.

@@ -43,7 +43,7 @@ pub fn PathIndex.new(entries: [Entry]) -> PathIndex {
 
 pub fn PathIndex.with_path(self, path: Str) -> [Int] { @by_path.get(path) else [] }
 
-// Returns their positions, in order.
+// Returns their positions in order, so that tests with the same entries get the same list.
 pub fn PathIndex.covering(self, entries: [Entry], test: Str) -> List<Int> {
   proved require @is_of(entries)
   claim lists_covering(result, entries, test)

@@ -1,7 +1,8 @@
 // Which entries decide a test's expectation on a machine.
 //
 // The spec functions say what a list means, once the entries at the positions `removed` are gone.
-// They try every entry, and share nothing with the code but each path's `specificity`.
+// They try every entry, and share nothing with the code but each path's `specificity`, and
+// `covers` for a test or a folder.
 import ./expectation { Expectation, passes }
 import ./suite { Cohort, Suite }
 
