@@ -121,7 +121,6 @@ pub fn find(suite: Suite, current: [Int]) -> List<Conflict> {
       if are_in_conflict(suite, earlier, later) { lists_pair(found, earlier, later) }
     }
   } by {
-    prove lists_clash(clashes, suite, earlier, later)
     prove lists_pair(clashes, earlier, later) or lists_pair(tied, earlier, later)
   }
 

@@ -59,15 +59,7 @@ pub proof fn a_tests_own_entry_wins(own: EntryPath, other: EntryPath) {
   require own.pattern is none, own.text != "", other.covers(own.text), other != own
   claim other.specificity < own.specificity
 
-  if other.pattern is some(found) {
-    pattern.a_match_has_as_many_characters(found, own.text)
-  } else if other.text != "" {
-    slash = other.text.size
-    pattern.characters_add_up(own.text, 0, slash, own.text.size)
-    pattern.characters_add_up(own.text, slash, slash + 1, own.text.size)
-    prove own.text.bytes[0..slash] == other.text.bytes
-    prove own.text.bytes[slash..slash + 1].char_count() == 1
-  }
+  if other.pattern is some(found) { pattern.a_match_has_as_many_characters(found, own.text) }
 }
 
 expect parse(each("a/b", "a/b/", "a/b/*", "./a/b/")).text == "a/b"

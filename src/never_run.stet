@@ -199,6 +199,14 @@ fn deciding_anywhere(suite: Suite, cohort: Cohort) -> List<Int> {
     precedence.the_same_entries_decide(suite, test, machine, sample)
   }
 
+  // Without this, the search is near its limit.
+  prove every test in cohort.tests {
+    every at: Int {
+      winners.has(at)
+        == any machine in 0..suite.machines.size { decides(suite, [], at, test, machine) }
+    }
+  }
+
   winners.keys().sorted()
 }
 

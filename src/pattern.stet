@@ -45,10 +45,8 @@ pub fn Pattern.matches(self, text: Str) -> Bool {
   to = text.size - @end.size
   if from > to or not text.starts_with(@start) or not text.ends_with(@end) { return false }
   for done, piece in @middle {
-    invariant 0 <= from <= to
     invariant @can_spell(text) == appear_in_turn(@middle[done..], text, from, to)
 
-    proof the_first_place_is_best(@middle[done..], text, from, to)
     gap = text.bytes[from..to].find_bytes(piece) else return false
     from += gap + piece.size
   }

@@ -59,11 +59,6 @@ fn rarest_key(own: Pattern, uses: Map<List<u8>, Int>) -> List<u8> {
       if own.can_spell(text) { text.bytes.contains(key) }
     } by {
       pattern.a_match_has_every_piece(own, text)
-      prove every piece in own.pieces() {
-        if piece.bytes.contains(key) { text.bytes.contains(key) }
-      } by {
-        contains_its_parts(text, piece, key)
-      }
     }
   }
 
@@ -138,26 +133,9 @@ fn PatternIndex.keys_in(self, text: Str) -> Set<List<u8>> {
       }
 
       run = text.bytes[at..at + size]
-      prove every key, _ in @by_key {
-        if key.size == size and appears_at(text, key, at) { key == run }
-      }
-
       if @by_key.has(run) { keys.add(run) }
     }
   }
 
   keys
-}
-
-proof fn contains_its_parts(text: [u8], piece: [u8], key: [u8]) {
-  require text.contains(piece), piece.contains(key)
-  claim text.contains(key)
-
-  prove every outer in 0..text.size + 1 {
-    every inner in 0..piece.size + 1 {
-      if appears_at(text, piece, outer) and appears_at(piece, key, inner) {
-        appears_at(text, key, outer + inner)
-      }
-    }
-  }
 }

@@ -25,7 +25,6 @@ pub fn samples_for(entries: [Entry], positions: [Int], count: Size) -> List<Int>
 
   var labels = List.filled(count, Label { step: -1, machine: 0 })
   for step, at in positions {
-    invariant labels.size == count and every label in labels { label.step < step }
     invariant every one in 0..count {
       every other in 0..count {
         if labels[one] == labels[other] { are_alike(entries, positions[..step], one, other) }
@@ -61,7 +60,6 @@ fn tell_apart(edit labels: List<Label>, matching: Set<Int>, step: Int) {
 
   var firsts = Map<Label, Int>()
   for machine in matching {
-    invariant labels.size == (old labels).size
     invariant every label, first in firsts {
       0 <= first < labels.size and (old labels)[first] == label
     }

@@ -80,7 +80,6 @@ pub fn Suite.new(
       every rest in tests[at..] { group[0] <= rest }
     }
 
-    prove every rest in tests[at..] { test <= rest }
     groups.get_or_insert(index.covering(entries, test), []).push(test)
   }
 

@@ -22,6 +22,4 @@ pub proof fn a_dispute_is_a_conflict(
   require earlier < later, precedence.dispute(suite, [], earlier, later, test, machine)
   claim are_in_conflict(suite, earlier, later)
     and not has_vanished(suite, suite.entries[later].path)
-
-  prove clash_on(suite, earlier, later, machine) or tie_on(suite, earlier, later, test, machine)
 }

@@ -40,7 +40,6 @@ pub proof fn a_sole_skip_holds(suite: Suite, removed: [Int], skips: [Int], test:
 
   deliberate_needs_a_sole_skip(suite, skips, test)
   if skips.first_where(at => not removed.has(at)) is some(kept) {
-    prove skips.has(kept)
     one_skip_suffices(suite, removed + conditional_skips(suite), kept, test)
   }
 }

@@ -1,35 +1,5 @@
-// Why a match can take each piece at its first place, and why a text that matches has every piece.
+// Why a text that matches a pattern has each of its pieces, and at least as many characters.
 part of pattern
-
-proof fn more_room_helps(pieces: [Text], text: Str, from: Int, later: Int, to: Int) {
-  require from <= later, appear_in_turn(pieces, text, later, to)
-  claim appear_in_turn(pieces, text, from, to) and later <= to
-}
-
-proof fn the_first_place_is_best(pieces: [Text], text: Str, from: Int, to: Int) {
-  require pieces.size > 0, 0 <= from <= to <= text.size
-  claim appear_in_turn(pieces, text, from, to)
-    == (text.bytes[from..to].find_bytes(pieces[0]) is some(gap)
-      and appear_in_turn(pieces[1..], text, from + gap + pieces[0].size, to))
-
-  piece = pieces[0]
-  prove every at in from..to + 1 {
-    if appears_at(text, piece, at) and appear_in_turn(pieces[1..], text, at + piece.size, to) {
-      text.bytes[from..to].find_bytes(piece) is some(gap)
-        and appear_in_turn(pieces[1..], text, from + gap + piece.size, to)
-    }
-  } by {
-    prove at + piece.size <= to
-    prove appears_at(text.bytes[from..to], piece, at - from)
-    if text.bytes[from..to].find_bytes(piece) is some(gap) {
-      more_room_helps(pieces[1..], text, from + gap + piece.size, at + piece.size, to)
-    }
-  }
-
-  if text.bytes[from..to].find_bytes(piece) is some(gap) {
-    prove appears_at(text, piece, from + gap)
-  }
-}
 
 proof fn all_appear(pieces: [Text], text: Str, from: Int, to: Int) {
   claim if appear_in_turn(pieces, text, from, to) {
@@ -54,10 +24,9 @@ pub proof fn a_match_has_every_piece(own: Pattern, text: Str) {
   claim every piece in own.pieces() { text.contains(piece) }
 
   all_appear(own.middle, text, own.start.size, text.size - own.end.size)
-  prove appears_at(text, own.start, 0) and appears_at(text, own.end, text.size - own.end.size)
 }
 
-pub proof fn characters_add_up(text: [u8], from: Int, middle: Int, to: Int) {
+proof fn characters_add_up(text: [u8], from: Int, middle: Int, to: Int) {
   require 0 <= from <= middle <= to <= text.size
   claim text[from..to].char_count()
     == text[from..middle].char_count() + text[middle..to].char_count()
@@ -81,7 +50,6 @@ proof fn pieces_take_room(pieces: [Text], text: Str, from: Int, to: Int) {
       pieces_take_room(pieces[1..], text, at + pieces[0].size, to)
       characters_add_up(text, from, at, to)
       characters_add_up(text, at, at + pieces[0].size, to)
-      prove text.bytes[at..at + pieces[0].size] == pieces[0].bytes
     }
   }
 }
@@ -94,6 +62,4 @@ pub proof fn a_match_has_as_many_characters(own: Pattern, text: Str) {
   pieces_take_room(own.middle, text, own.start.size, to)
   characters_add_up(text, 0, own.start.size, text.size)
   characters_add_up(text, own.start.size, to, text.size)
-  prove text.bytes[0..own.start.size] == own.start.bytes
-    and text.bytes[to..text.size] == own.end.bytes
 }

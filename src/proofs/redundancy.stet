@@ -134,8 +134,6 @@ proof fn removal_adds_no_conflict(suite: Suite, removed: [Int]) {
     prove is_unchanged(suite, removed, test, machine)
     prove expects(suite, removed, test, machine, suite.entries[at].expectation)
     prove expects(suite, removed, test, machine, suite.entries[other].expectation)
-    prove expects(suite, [], test, machine, suite.entries[at].expectation)
-    prove expects(suite, [], test, machine, suite.entries[other].expectation)
     a_dispute_remains(suite, removed, test, machine)
   }
 }
