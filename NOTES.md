@@ -1,16 +1,16 @@
 # Notes
 
 ## Open questions about the spec
-The ticket on wildcards leaves these open. Each says what the program does for now.
-- Is a "character" of a path a Unicode code point? It's taken to be, so `é` counts once, or twice if
-  its accent is a code point of its own.
-- If a test has a `*` in its name, is an entry that spells it out the test's own? Not where that `*`
-  is a wildcard. The entry is then a pattern like any other, and there's no way to escape a `*`.
-- Which `?` is meant by "what precedes some test's `?`"? The first, since a variant has no variants.
-- Should a supposed bug such as `*/2` be refused if, as a pattern, it would cover a test? It's still
-  taken for a bug, since a list that was accepted has to keep its report.
+The ticket on `--only` leaves these open. Each says what the program does for now.
+- Is a line redundant if it changes nothing in the folder, but does elsewhere? No, since deleting it
+  would break rule 1. The redundant lines and their reasons are those of the whole report, so a line
+  that's in a conflict only outside the folder gets no finding at all.
+- Should a mistyped line still stop the run if it looks like another team's? It does, by rule 5,
+  since nobody can tell which tests it was meant to cover.
 
 ## Rules that must always hold
+With `--only`, rules 2 to 4 are about the folder's entries and tests. The others stay about the whole
+of the three files.
 1. Removing the lines reported as redundant, all together or just some, leaves every test's
    expectation unchanged on every machine, and never brings a new conflict or never-run finding.
 2. Whenever two entries decide a test on a real machine and expect different things, they're
@@ -23,6 +23,11 @@ The ticket on wildcards leaves these open. Each says what the program does for n
 5. A mistyped line is refused, with its place. It's never passed over, or called redundant.
 6. Every machine in the machines file is audited, or else the file is refused.
 7. A list that was accepted before there were patterns gets the same report as it did then.
+8. With `--only`, every conflict over a test in the folder is reported, and so is every test there
+   that separate skips have disabled.
+9. No test outside the folder is reported as never run or skipped, or is named as the test that two
+   entries both decide.
+10. Without `--only`, every report is as it was before there was such an option.
 
 ## Other rules that a user would notice
 ### Settled by the owner
@@ -48,6 +53,12 @@ The ticket on wildcards leaves these open. Each says what the program does for n
   a zero-width space, or a byte-order mark that isn't at the start of the file. Unassigned and
   private-use characters are refused too. Joiners and variation selectors are allowed.
 - A supposed bug is refused if it's a test, a folder of tests, or the first word of a test's path.
+  One such as `*/2` is still taken for a bug, even if it would cover a test as a pattern.
+- A path's characters are Unicode code points, so `é` counts once, or twice if its accent is a code
+  point of its own.
+- If a test has a `*` in its name, an entry that spells it out isn't the test's own where that `*` is
+  a wildcard. It's a pattern like any other, and there's no way to escape a `*`.
+- A test's variant begins at its first `?`, since a variant has no variants.
 
 ### The rest
 - An entry gets at most one kind of finding: vanished, or else conflict, or else redundant.
@@ -83,4 +94,8 @@ The ticket on wildcards leaves these open. Each says what the program does for n
 - A machines file with no machine is refused. An empty inventory isn't, and every entry has vanished.
 - The files are read in the order inventory, machines, expectations. All the mistakes in the first
   bad one are shown, and nothing is audited. If it isn't UTF-8, only its first such line is shown.
+- The folder of `--only` is checked after the three files. It may have a space in its name, though an
+  entry can't. With a `*` or a `?` in its name it's refused, and so are `./` and `./*`.
+- `--only '*'` is accepted even if the inventory is empty.
+- With `--only`, the findings come in the same order as in the whole report.
 - If the report's reader goes away, as `head` does, the run ends quietly with 141.
