@@ -101,7 +101,7 @@ spec fn has_test_under(tests: [Text], path: Str) -> Bool {
   any test in tests { test != path and covers(path, test) }
 }
 
-fn is_folder(tests: Inventory, path: Str) -> Bool {
+pub fn is_folder(tests: Inventory, path: Str) -> Bool {
   claim if result { has_test_under(tests, path) }
   claim if path != "" and has_test_under(tests, path) { result }
 
