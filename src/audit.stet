@@ -3,7 +3,7 @@ import ./conflicts {
   Conflict, are_in_conflict, are_in_order, is_in_conflict, lists_conflicts_of, lists_pair,
 }
 import ./never_run { NeverRun, is_disabled_by_accident, never_runs }
-import ./positions { is_rising, positions_in }
+import ./positions { is_rising, positions_in, without }
 import ./precedence { dispute }
 import ./redundancy { is_needed }
 import ./suite { Suite }
@@ -133,15 +133,4 @@ fn undisputed_among(suite: Suite, current: [Int], clashes: [Conflict]) -> List<I
 
   proof conflicts.are_all_in_conflict(suite, clashes)
   without(without(current, clashes.map(clash => clash.earlier)), clashes.map(clash => clash.later))
-}
-
-fn without(positions: [Int], unwanted: [Int]) -> List<Int> {
-  claim every at: Int {
-    result.has(at) == (positions.has(at) and not unwanted.has(at))
-  }
-
-  claim if is_rising(positions) { is_rising(result) }
-
-  lookup = Set.of(unwanted)
-  positions.filter(at => not lookup.has(at))
 }

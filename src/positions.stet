@@ -13,3 +13,14 @@ pub fn positions_in<T>(items: [T]) -> List<Int> {
 
   List.filled_by(items.size, at => at)
 }
+
+pub fn without(positions: [Int], unwanted: [Int]) -> List<Int> {
+  claim every at: Int {
+    result.has(at) == (positions.has(at) and not unwanted.has(at))
+  }
+
+  claim if is_rising(positions) { is_rising(result) }
+
+  lookup = Set.of(unwanted)
+  positions.filter(at => not lookup.has(at))
+}
