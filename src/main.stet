@@ -5,6 +5,7 @@ import printf
 import ./audit
 import ./entry
 import ./fleet
+import ./folders
 import ./inventory
 import ./lines { InvalidFile }
 import ./report
@@ -16,10 +17,14 @@ data Options {
   tests: cli.File,         // the test inventory, with one path on each line
   machines: cli.File,      // the platform tags, their groups and the build machines
   all_skips: Bool,         // also list the tests that a skip with no condition disables
+  only: Text = "*",        // check just the tests in this folder, at any depth
 }
 
 Options is cli.Cli {
-  expectations as "EXPECTATIONS", tests as "--tests FILE", machines as "--machines FILE"
+  expectations as "EXPECTATIONS",
+  tests as "--tests FILE",
+  machines as "--machines FILE",
+  only as "--only FOLDER"
 }
 
 table Exit     | code: u8 {
@@ -46,17 +51,17 @@ fn load<T: Owned>(file: cli.File, parse: fn(Str) -> T fails InvalidFile) -> T {
 fn run(options: Options) -> Exit {
   // The exit code says whether the list is sound, and what's printed is the whole report.
   claim if succeeds and result != :output_lost {
-    any report.notes_on(checked, all_skips) returned notes {
+    any report.notes_on(checked, all_skips, reported) returned notes {
       all_skips == options.all_skips
         and result == (if audit.is_sound(checked) { Exit.clean } else { :has_findings })
         and any print(output) returned _ {
-          output == report.lines(options.expectations.text(), checked, notes)
+          output == report.lines(options.expectations.text(), checked, notes, reported)
         }
     }
   }
 
   // The machines that are audited are all those of the machines file.
-  claim before report.notes_on(checked, _) {
+  claim before report.notes_on(checked, _, _) {
     any io.read(from, _) returned contents {
       from == options.machines.path()
         and lines.decode(contents) returns text
@@ -68,9 +73,13 @@ fn run(options: Options) -> Exit {
   tests = load(options.tests, inventory.parse)
   builders = load(options.machines, fleet.parse)
   entries = load(options.expectations, text => entry.parse_all(text, builders, tests))
+  folder = folders.parse(options.only, tests) catch e {
+    fail BadInput { messages: ["--only: {e.reason}"] }
+  }
+
   checked = Suite(entries, tests, builders.machines)
-  notes = report.notes_on(checked, options.all_skips)
-  print(report.lines(options.expectations.text(), checked, notes)) catch e {
+  notes = report.notes_on(checked, options.all_skips, folder)
+  print(report.lines(options.expectations.text(), checked, notes, folder)) catch e {
     io.print_error("the report is incomplete: {e.unquoted()}")
     return :output_lost
   }

@@ -1,6 +1,8 @@
 // Words the findings, one to a line, in the FILE:LINE: form that editors follow.
 import ./audit { Findings }
 import ./conflicts { Conflict, are_in_conflict }
+import ./folders { Folder }
+import ./narrowing
 import ./never_run {
   NeverRun, is_disabled_by_accident, is_skipped_deliberately, never_runs, times_listed,
 }
@@ -29,8 +31,8 @@ spec fn times_noted(notes: [Note], kind: Kind, test: Text) -> Int {
   notes.count(note => note.kind == kind and note.path == test)
 }
 
-// Audits the suite, and returns what there is to say about it.
-pub fn notes_on(suite: Suite, all_skips: Bool = false) -> List<Note> {
+// Audits the suite, and returns what there is to say about the folder.
+pub fn notes_on(suite: Suite, all_skips: Bool = false, folder: Folder = folders.top) -> List<Note> {
   claim every note in result {
     any entry in suite.entries { entry.line == note.line }
   }
@@ -71,8 +73,12 @@ pub fn notes_on(suite: Suite, all_skips: Bool = false) -> List<Note> {
 
   claim is_clean(result) == audit.is_sound(suite)
 
-  findings = audit.run(suite)
-  on_entries = entry_notes(suite, findings)
+  whole = audit.run(suite)
+
+  // A reason mustn't cite a redundant line, even another folder's, so it's found before narrowing.
+  explained = reasons.explain(suite, whole.redundant)
+  findings = narrowing.narrow(suite, whole, folder)
+  on_entries = entry_notes(suite, findings, explained)
   on_tests = skip_notes(suite, findings.never_run, all_skips)
   spec notes = on_entries + on_tests
   prove every kind: Kind {
@@ -94,7 +100,7 @@ pub fn notes_on(suite: Suite, all_skips: Bool = false) -> List<Note> {
   on_entries + on_tests
 }
 
-fn entry_notes(suite: Suite, findings: Findings) -> List<Note> {
+fn entry_notes(suite: Suite, findings: Findings, explained: Map<Int, Reason>) -> List<Note> {
   claim every note in result {
     note.kind is :conflict | :vanished | :redundant
       and any entry in suite.entries { entry.line == note.line }
@@ -115,7 +121,6 @@ fn entry_notes(suite: Suite, findings: Findings) -> List<Note> {
   }
 
   variants = vanished.first_variants(suite, findings.vanished)
-  explained = reasons.explain(suite, findings.redundant)
   findings.conflicts.map(conflict => conflict_note(suite, conflict))
     + findings.vanished.map(at => vanished_note(suite, at, variants))
     + findings.redundant.map(at => redundant_note(suite, at, explained[at]))
@@ -124,9 +129,9 @@ fn entry_notes(suite: Suite, findings: Findings) -> List<Note> {
 pub fn is_clean(notes: [Note]) -> Bool { notes.all(note => not note.kind.is_problem) }
 
 // `file` is the name of the expectations file. The last line is a summary.
-pub fn lines(file: Str, suite: Suite, notes: [Note]) -> List<Text> {
+pub fn lines(file: Str, suite: Suite, notes: [Note], folder: Folder = folders.top) -> List<Text> {
   notes.map(note => "{file}:{note.line}: {note.kind.label}: {note.message()}")
-    + [summary(suite, notes)]
+    + [summary(suite, notes, folder)]
 }
 
 fn Note.message(self) -> Text {
@@ -262,9 +267,9 @@ fn line_list(suite: Suite, positions: [Int]) -> Text {
   "lines {numbers[..numbers.size - 1].join(", ")} and {numbers[numbers.size - 1]}"
 }
 
-fn summary(suite: Suite, notes: [Note]) -> Text {
-  entries = suite.entries.size.with_noun("entry", "entries")
-  tests = suite.tests.size.with_noun("test", "tests")
+fn summary(suite: Suite, notes: [Note], folder: Folder) -> Text {
+  entries = narrowing.entries_in(suite, folder).size.with_noun("entry", "entries")
+  tests = suite.tests.count(test => folder.holds(test)).with_noun("test", "tests")
   machines = suite.machines.size.with_noun("machine", "machines")
   counts = [
     count_of(notes, :conflict).with_noun("conflict", "conflicts"),
@@ -273,7 +278,8 @@ fn summary(suite: Suite, notes: [Note]) -> Text {
     "{count_of(notes, :never_run).with_commas()} never run",
   ]
   verdict = if is_clean(notes) { "no problems" } else { counts.join(", ") }
-  "Checked {entries}, {tests} and {machines}: {verdict}."
+  place = if folder.is_top() { "" } else { " in {folder.prefix.trim_suffix("/")}" }
+  "Checked {entries}, {tests} and {machines}{place}: {verdict}."
 }
 
 fn count_of(notes: [Note], kind: Kind) -> Int { notes.count(note => note.kind == kind) }
