@@ -2,14 +2,16 @@
 // The model is written from README.md and calls none of the program's code.
 import ./drawn_fleets { DrawnFleet, Picks }
 
-pub const tests: List<Text> = ["f/g/a", "f/g/a?v=1/2", "f/g/b#2", "f/gh", "top"]
+pub const tests: List<Text> = [
+  "f/g/a", "f/g/a?v=1/2", "f/g/b#2", "f/gh", "top", "u/g/a?v=2", "u/g/b",
+]
 
 const own = 9
 
 // These are worked out by hand. `rank` is the number of characters that count, or `own` for a
 // test's own entry, and `tests` has the positions of those that the path covers.
 pub table Place  | written: Str  | shown: Str    | rank: Int | tests: Str {
-  root           | "*"           | "*"           | 0         | "01234"
+  root           | "*"           | "*"           | 0         | "0123456"
   outer          | "f"           | "f"           | 2         | "0123"
   inner          | "f/g/"        | "f/g"         | 4         | "012"
   inner_again    | "./f/g/*"     | "f/g"         | 4         | "012"
@@ -17,11 +19,30 @@ pub table Place  | written: Str  | shown: Str    | rank: Int | tests: Str {
   variant        | "f/g/a?v=1/2" | "f/g/a?v=1/2" | own       | "1"
   second         | "f/g/b#2"     | "f/g/b#2"     | own       | "2"
   gone           | "f/g/a?v=1"   | "f/g/a?v=1"   | own       | ""
-  like_outer     | "*g/"         | "*g/*"        | 2         | "012"
+  like_outer     | "*g/"         | "*g/*"        | 2         | "01256"
   like_outer_too | "./f*2"       | "f*2"         | 2         | "12"
-  like_inner     | "*a?v=*"      | "*a?v=*"      | 4         | "1"
+  like_inner     | "*a?v=*"      | "*a?v=*"      | 4         | "15"
   like_first     | "f/g/a*"      | "f/g/a*"      | 5         | "01"
   unmatched      | "*/g"         | "*/g"         | 2         | ""
+  other          | "u/"          | "u"           | 2         | "56"
+  across         | "*/*2"        | "*/*2"        | 2         | "125"
+}
+
+// What --only may be given. `tests` has the positions of those in the folder.
+pub table Only | written: Str | shown: Str | tests: Str {
+  top          | "*"          | ""         | "0123456"
+  outer        | "f"          | " in f"    | "0123"
+  inner        | "./f/g/*"    | " in f/g"  | "012"
+  other        | "u/"         | " in u"    | "56"
+}
+
+pub fn Only.has_test(self, test: Int) -> Bool { @tests.contains("{test}") }
+
+// Whether it's one of the folder's entries. Of the paths that have vanished, `gone` is in f/g.
+pub fn Only.has_entry(self, place: Place) -> Bool {
+  self == :top
+    or place.tests.char_list().any(test => @tests.contains("{test}"))
+    or (place == :gone and self is :outer | :inner)
 }
 
 pub table Verdict | written: Str    | shown: Str {
@@ -141,7 +162,8 @@ pub fn Listing.never_run(self) -> Set<Int> {
 // Where two entries contradict each other. `test` is none if they have the same path.
 pub data Clash { test: Int?, machines: List<Int> }
 
-pub fn Listing.clash(self, line: Line, other: Line) -> Clash? {
+pub fn Listing.clash(self, line: Line, other: Line, only: Only = :top) -> Clash? {
+  if not only.has_entry(line.place) or not only.has_entry(other.place) { return none }
   if line.place.tests == "" or line.verdict.shown == other.verdict.shown { return none }
   shared_machines = line.machines.filter(machine => other.machines.has(machine))
   if shared_machines.is_empty() { return none }
@@ -150,6 +172,7 @@ pub fn Listing.clash(self, line: Line, other: Line) -> Clash? {
   }
 
   for test in 0..tests.size {
+    if not only.has_test(test) { continue }
     machines =
       shared_machines.filter(machine => [line, other].all(one => @deciding(test, machine).has(one)))
     if machines.size > 0 { return Clash { test, machines } }

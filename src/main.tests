@@ -1,7 +1,9 @@
 // These tests run the real main on a simulated machine.
 import server/scenarios { CommandResult, read_file, run_command, write_file }
 import ./drawn_fleets { DrawnFleet, Pick, Picks }
-import ./drawn_lists { Clash, DrawnEntries, DrawnEntry, Listing, Place, Verdict, listing, tests }
+import ./drawn_lists {
+  Clash, DrawnEntries, DrawnEntry, Listing, Only, Place, Verdict, listing, tests,
+}
 import ./samples
 
 const command = "list --tests tests --machines machines"
@@ -657,9 +659,10 @@ fn subsets_of(numbers: [Int]) -> List<List<Int>> {
 }
 
 // What the model would print, but for the redundant lines and the summary.
-fn model_notes(fleet: DrawnFleet, list: Listing, all_skips: Bool) -> List<Text> {
+fn model_notes(fleet: DrawnFleet, list: Listing, all_skips: Bool, only: Only) -> List<Text> {
   var notes = List<Text>()
   for at, line in list.entries {
+    if not only.has_entry(line.place) { continue }
     if line.place == :gone {
       notes.push("list:{line.number}: vanished: no test is at or under {line.place.shown}")
     }
@@ -669,7 +672,7 @@ fn model_notes(fleet: DrawnFleet, list: Listing, all_skips: Bool) -> List<Text> 
     }
 
     for other in list.entries[..at] {
-      Clash { test, machines } = list.clash(line, other) else continue
+      Clash { test, machines } = list.clash(line, other, only) else continue
       first = machines[0]
       rest = match machines.size {
         1 => ""
@@ -691,6 +694,7 @@ fn model_notes(fleet: DrawnFleet, list: Listing, all_skips: Bool) -> List<Text> 
   }
 
   for test, name in tests {
+    if not only.has_test(test) { continue }
     is_deliberate = list.is_deliberate(test)
     if not list.is_disabled(test) or (is_deliberate and not all_skips) { continue }
     deciding = List.filled_by(list.machine_count, machine => list.deciding(test, machine)).join([])
@@ -740,27 +744,68 @@ fn check_redundant_lines(list: Listing, output: Str) {
 
 fn check_report(fleet: DrawnFleet, list: Listing, all_skips: Bool) -> Text {
   result = run_on(fleet, list, if all_skips { " --all-skips" } else { "" })
+  check_notes(fleet, list, all_skips, :top, result)
+  check_redundant_lines(list, result.stdout)
+  result.stdout
+}
+
+// Checks all but which lines are called redundant.
+fn check_notes(
+  fleet: DrawnFleet,
+  list: Listing,
+  all_skips: Bool,
+  only: Only,
+  result: CommandResult,
+) {
   var notes = result.stdout.lines().map(line => "{line}")
   summary = notes.pop() else ""
   notes.retain(note => not note.contains(": redundant: "))
-  expect notes.sorted() == model_notes(fleet, list, all_skips).sorted()
-  check_redundant_lines(list, result.stdout)
+  expect notes.sorted() == model_notes(fleet, list, all_skips, only).sorted()
 
   counts = ["conflict", "vanished", "redundant", "never run"].map(
     kind => numbers_called(kind, result.stdout).size
   )
-  sizes = [list.entries.size, tests.size, list.machine_count]
+  sizes = [
+    list.entries.count(line => only.has_entry(line.place)),
+    only.tests.size,
+    list.machine_count,
+  ]
   is_sound = counts.sum() == 0
   expect summary.words().filter_map(word => word.to_int())
     == if is_sound { copy sizes[..] } else { sizes + counts }
+  expect summary.cut(':').0
+    .ends_with("{list.machine_count.with_noun("machine", "machines")}{only.shown}")
   expect result.exit_code == (if is_sound { 0 } else { 1 }) and result.stderr == ""
-  result.stdout
+}
+
+// `whole` is the report without --only, which has been checked against the model.
+fn check_folder(fleet: DrawnFleet, list: Listing, all_skips: Bool, only: Only, whole: Str) {
+  result =
+    run_on(fleet, list, " --only {only.written}" + if all_skips { " --all-skips" } else { "" })
+  check_notes(fleet, list, all_skips, only, result)
+  if only == :top { expect result.stdout == whole }
+
+  own = list.entries.filter(line => only.has_entry(line.place)).map(line => line.number)
+  expect numbers_called("redundant", result.stdout)
+    == numbers_called("redundant", whole).filter(number => own.has(number))
+
+  // The whole report has the same notes in the same order, but may name another test in a conflict.
+  notes = comparable_notes(result.stdout)
+  expect notes == comparable_notes(whole).filter(note => notes.has(note))
+}
+
+fn comparable_notes(output: Str) -> List<Text> {
+  output.lines()
+    .filter(line => line.starts_with("list:"))
+    .map(line => "{line.cut_text(" both decide ").0}")
 }
 
 // Does what a user would: deletes the lines that the report names, and runs it again.
 fn check_tidying(fleet: DrawnFleet, drawn: [DrawnEntry], all_skips: Bool) {
   list = listing(fleet, drawn)
   output = check_report(fleet, list, all_skips)
+  for only in Only.all { check_folder(fleet, list, all_skips, only, output) }
+
   tidied = list.without(numbers_called("redundant", output) + numbers_called("vanished", output))
   expect tidied.meaning() == list.meaning()
   _ = check_report(fleet, tidied, all_skips)
@@ -803,15 +848,26 @@ test "the printed report agrees with the model where different paths are equally
   tied: [(Picks, Verdict); 3],
 ) with scenarios {
   places: [Place; 3] = [:outer, :like_outer, :like_outer_too]
-  rivals = List.filled_by(3, at => DrawnEntry {
+  with_tool(() => check_tidying(fleet, drawn.first_items(4) + rivals(places, tied), false))
+}
+
+test "the printed report agrees with the model where paths conflict in several folders" (
+  fleet: DrawnFleet,
+  drawn: DrawnEntries,
+  tied: [(Picks, Verdict); 3],
+) with scenarios {
+  places: [Place; 3] = [:like_outer, :across, :other]
+  with_tool(() => check_tidying(fleet, drawn.first_items(4) + rivals(places, tied), false))
+}
+
+fn rivals(places: [Place; 3], tied: [(Picks, Verdict); 3]) -> List<DrawnEntry> {
+  List.filled_by(3, at => DrawnEntry {
     above: [],
     condition: tied[at].0,
     place: places[at],
     verdict: tied[at].1,
     style: :plain,
   })
-
-  with_tool(() => check_tidying(fleet, drawn.first_items(4) + rivals, false))
 }
 
 // Each of these replaces a part that every entry has.
