@@ -64,3 +64,16 @@ expect_summary patterns 20,000 '1,880 conflicts, 21 vanished, 8 redundant, 0 nev
 
 # It takes under a second. Trying every pattern on every test would take far longer.
 [ $(($(date +%s) - started)) -le 10 ] || { echo "the list with patterns took too long"; exit 1; }
+
+# Checks one folder of the first list, which has the entries and tests in $2, and $3 of each finding.
+expect_folder() {
+  code=0
+  "$PROGRAM" list --tests tests --machines machines --only "$1" > out || code=$?
+  [ "$code" = 1 ] || { echo "expected exit code 1, but got $code"; exit 1; }
+  echo "Checked $2 and 60 machines in $1: $3 conflicts, $3 vanished, $3 redundant, $3 never run." \
+    > expected
+  tail -n 1 out | diff expected -
+}
+
+expect_folder external/wpt/area1 '500 entries, 5,000 tests' 50
+expect_folder external '20,000 entries, 200,000 tests' 2,000
