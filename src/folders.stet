@@ -10,6 +10,18 @@ pub const top = Folder { prefix: "" }
 
 // Reads a folder that's spelled as in an entry. Any but the top one has to have a test in it.
 pub fn parse(written: Str, tests: Inventory) -> Folder {
+  claim succeeds
+    == (entry_path.parse(written) returns path
+      and path.pattern is none
+      and (path.text == "" or any test in tests { test != path.text and path.covers(test) }))
+
+  // It holds just the tests that lie under the path, as an entry's would.
+  claim if succeeds {
+    entry_path.parse(written) returns path
+      and result.is_top() == (path.text == "")
+      and every test in tests { test == path.text or result.holds(test) == path.covers(test) }
+  }
+
   refusal = Invalid { reason: "'{written}' isn't a folder with a test in it" }
   path = entry_path.parse(written) catch _ { fail refusal }
   if path.text.is_empty() { return top }

@@ -49,11 +49,15 @@ fn load<T: Owned>(file: cli.File, parse: fn(Str) -> T fails InvalidFile) -> T {
 }
 
 fn run(options: Options) -> Exit {
-  // The exit code says whether the list is sound, and what's printed is the whole report.
+  // What's printed is the whole report on the folder that was named, and the exit code goes by it.
+  // Without --only, that says whether the list is sound.
   claim if succeeds and result != :output_lost {
     any report.notes_on(checked, all_skips, reported) returned notes {
       all_skips == options.all_skips
-        and result == (if audit.is_sound(checked) { Exit.clean } else { :has_findings })
+        and folders.parse(options.only, checked.tests) returns named
+        and reported == named
+        and result == (if report.is_clean(notes) { Exit.clean } else { :has_findings })
+        and (options.only != "*" or (result == :clean) == audit.is_sound(checked))
         and any print(output) returned _ {
           output == report.lines(options.expectations.text(), checked, notes, reported)
         }

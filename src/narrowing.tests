@@ -1,9 +1,9 @@
 import ./samples
 
-const inventory = "css/a.html css/b.svg dom/a.html dom/b.svg dom/events/c.svg domino/a.html"
+const paths = "css/a.html css/b.svg dom/a.html dom/b.svg dom/events/c.svg domino/a.html"
 
 fn findings_in_dom(entries: [Str]) -> Findings {
-  sample = samples.suite_of(inventory, entries)
+  sample = samples.suite_of(paths, entries)
   narrow(sample, audit.run(sample), folders.parse("dom", sample.tests))
 }
 
@@ -11,7 +11,7 @@ test "a folder's entries cover a test in it, or have vanished from it" {
   own: List<Text> = ["*", "*.svg", "dom", "dom/events", "dom*", "./dom/gone/", "dom/*.png"]
   others: List<Text> = ["css", "domino", "*.png", "dom*.png", "dom.html", "domino/gone", "css/dom"]
   entries = (own + others).map(path => "{path} [ Crash ]")
-  sample = samples.suite_of(inventory, entries.map(entry => entry[..]))
+  sample = samples.suite_of(paths, entries.map(entry => entry[..]))
   expect entries_in(sample, folders.parse("dom", sample.tests)) == positions_in(own)
   expect entries_in(sample, folders.top) == positions_in(entries)
 }

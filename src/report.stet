@@ -2,10 +2,11 @@
 import ./audit { Findings }
 import ./conflicts { Conflict, are_in_conflict }
 import ./folders { Folder }
-import ./narrowing
+import ./narrowing { are_in_conflict_in, belongs_to }
 import ./never_run {
   NeverRun, is_disabled_by_accident, is_skipped_deliberately, never_runs, times_listed,
 }
+import ./precedence { dispute }
 import ./reasons { Reason }
 import ./redundancy { adds_no_conflict, is_harmless }
 import ./suite { Suite }
@@ -47,37 +48,82 @@ pub fn notes_on(suite: Suite, all_skips: Bool = false, folder: Folder = folders.
   }
 
   claim every entry in suite.entries {
-    has_note(result, :vanished, entry.line) == has_vanished(suite, entry.path)
+    has_note(result, :vanished, entry.line)
+      == (has_vanished(suite, entry.path) and folder.holds(entry.path.text))
+  }
+
+  // The folder's redundant lines are those of the whole audit.
+  claim every at, entry in suite.entries {
+    has_note(result, :redundant, entry.line)
+      == (audit.run(suite).redundant.has(at) and belongs_to(suite, folder, entry.path))
   }
 
   claim every later, entry in suite.entries {
     has_note(result, :conflict, entry.line)
-      == (not has_vanished(suite, entry.path)
-        and any earlier in 0..later { are_in_conflict(suite, earlier, later) })
+      == any earlier in 0..later { are_in_conflict_in(suite, folder, earlier, later) }
   }
 
-  // Each test that separate skips have disabled is shown once, and so is counted once.
+  claim if folder.is_top() {
+    every later, entry in suite.entries {
+      has_note(result, :conflict, entry.line)
+        == (not has_vanished(suite, entry.path)
+          and any earlier in 0..later { are_in_conflict(suite, earlier, later) })
+    }
+  }
+
+  // No test in the folder is left with two expectations on a machine without a word about it.
+  claim every test in suite.tests {
+    every machine in 0..suite.machines.size {
+      every later, entry in suite.entries {
+        every earlier in 0..later {
+          if folder.holds(test) and dispute(suite, [], earlier, later, test, machine) {
+            has_note(result, :conflict, entry.line)
+          }
+        }
+      }
+    }
+  } by {
+    narrowing.a_dispute_is_a_conflict_in(suite, folder, earlier, later, test, machine)
+  }
+
+  // Each of the folder's tests that separate skips have disabled is shown once, and no other is.
   claim every test: Text {
     times_noted(result, :never_run, test)
-      == Int(suite.tests.has(test) and is_disabled_by_accident(suite, test))
+      == Int(suite.tests.has(test) and folder.holds(test) and is_disabled_by_accident(suite, test))
   }
 
   claim every test: Text {
     times_noted(result, :skipped, test) == Int(
       all_skips
         and suite.tests.has(test)
+        and folder.holds(test)
         and never_runs(suite, test)
         and is_skipped_deliberately(suite, test)
     )
   }
 
-  claim is_clean(result) == audit.is_sound(suite)
+  claim if folder.is_top() { is_clean(result) == audit.is_sound(suite) }
+  claim is_clean(result)
+    == ((every at, entry in suite.entries {
+      not belongs_to(suite, folder, entry.path)
+        or (not has_vanished(suite, entry.path)
+          and not audit.run(suite).redundant.has(at)
+          and every earlier in 0..at { not are_in_conflict_in(suite, folder, earlier, at) })
+    })
+      and every test in suite.tests {
+        not (folder.holds(test) and is_disabled_by_accident(suite, test))
+      })
 
   whole = audit.run(suite)
+  proof conflicts.are_all_in_conflict(suite, whole.conflicts)
+  prove every test: Text {
+    times_listed(whole.never_run, test) == Int(suite.tests.has(test) and never_runs(suite, test))
+  }
 
   // A reason mustn't cite a redundant line, even another folder's, so it's found before narrowing.
   explained = reasons.explain(suite, whole.redundant)
   findings = narrowing.narrow(suite, whole, folder)
+  proof narrowing.only_accidents_in_the_folder_count(suite, folder, findings.never_run)
   on_entries = entry_notes(suite, findings, explained)
   on_tests = skip_notes(suite, findings.never_run, all_skips)
   spec notes = on_entries + on_tests
@@ -92,11 +138,6 @@ pub fn notes_on(suite: Suite, all_skips: Bool = false, folder: Folder = folders.
     times_noted(on_entries, :never_run, test) == 0 and times_noted(on_entries, :skipped, test) == 0
   }
 
-  prove every test: Text {
-    times_listed(findings.never_run, test) == Int(suite.tests.has(test) and never_runs(suite, test))
-  }
-
-  proof conflicts.are_all_in_conflict(suite, findings.conflicts)
   on_entries + on_tests
 }
 

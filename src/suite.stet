@@ -19,6 +19,7 @@ pub type Suite {
   claim @machines.size > 0
   claim every entry in @entries { entry.fits(@machines.size) }
   claim are_in_line_order(@entries)
+  claim every at in 1..@tests.size { @tests[at - 1] < @tests[at] }
   // No test is in two cohorts, or in one twice.
   claim every test: Text { @cohorts.sum(cohort => cohort.tests.count_of(test)) <= 1 }
   claim every test in @tests {
