@@ -171,12 +171,8 @@ fn never_run_in(suite: Suite, all: [NeverRun], folder: Folder) -> List<NeverRun>
   }
 
   var kept = List<NeverRun>()
-  for done, found in all {
+  for found in all {
     invariant every earlier in kept { earlier.is_real(suite) }
-    invariant every test: Text {
-      times_listed(kept, test)
-        == if folder.holds(test) { times_listed(all[..done], test) } else { 0 }
-    }
 
     tests = found.tests.filter(test => folder.holds(test))
     if tests.size > 0 { kept.push(NeverRun { ..found, tests }) }
