@@ -28,6 +28,30 @@ wrong, and 3 if the report couldn't be written. 20,000 entries, 200,000 tests an
 about a quarter of a second and 80 MB. If 2,000 of the entries are patterns, they take under a
 second, or 3 to 7 seconds and up to 200 MB where every test matches ten to a hundred of them.
 
+## Checking one folder
+`--only FOLDER` checks just the tests in that folder, at any depth. With `--only css`, the example
+prints:
+
+    TestExpectations:7: redundant: css/grid.html [ Pass Failure ] repeats line 6
+    TestExpectations:8: redundant: css/flexbox.html [ Crash ] matches no machine
+    Checked 3 entries, 2 tests and 4 machines in css: 0 conflicts, 0 vanished, 2 redundant, 0 never run.
+
+The folder is spelled as in an entry: `css`, `css/`, `css/*` or `./css`. `*` is the same as leaving
+the option out. Anything but a folder with a test in it is refused with 2, and so is a second
+`--only`.
+
+The folder's entries are those that cover a test in it, and the vanished ones whose paths begin with
+the folder and a slash. The summary counts those and the folder's tests, and the exit code goes by
+what's reported:
+- The conflicts between the folder's entries. Different paths count only if both decide a test in the
+  folder, and the first such test is named.
+- The folder's entries that are vanished or redundant. Both are judged on the whole inventory, so a
+  line such as `*.svg` that another folder needs is neither.
+- The folder's tests that are never run, and with `--all-skips`, its deliberate skips.
+
+All three files are still read and audited, so a mistyped line anywhere is refused. A small
+folder takes about as long as a whole run, and one with every test up to twice the time and memory.
+
 ## The files
 All three are UTF-8, with lines that end in LF or CR LF. Blank lines are ignored, and a word that
 begins with `#` begins a comment.
@@ -111,34 +135,47 @@ refused, which lines are named as folders or as not UTF-8, and that a well-forme
   skips that decide it on some machine. One counts as deliberate exactly when it would stay disabled
   without the skips that have a condition.
 
-**Reporting.** The report is a list of notes, each with a line number and a kind. It's proved that:
-- The line numbers that it calls redundant can be deleted, all or some, and those that it calls
-  vanished or conflicting are exactly the ones that are. A conflict goes by its later line.
-- Each test that separate skips have disabled has exactly one "never run" note, and no other test
-  has one. Deliberate skips have notes only with `--all-skips`.
-- Once the input is read and the report written, the run counts as clean exactly when no entry is
-  vanished, conflicting or redundant, and no test is disabled other than deliberately.
+**Narrowing to a folder.** Given how its path is read, which is only tested, it's proved that:
+- `--only` accepts exactly `*` and the folders with a test in them, and that's the folder reported.
+- The folder's entries are exactly those described above.
+- Its conflicts are exactly those described above, each once and in the order of the lines. One
+  between different paths comes with the folder's first such test, and exactly that test's machines.
+
+**Reporting.** The report is a list of notes, each with a line number and a kind. Without `--only`,
+the folder has every entry and every test. It's proved that:
+- The line numbers that it calls redundant are those of the folder's entries that the whole audit
+  found so. They can be deleted, all or some, without harm to any test in any folder.
+- Those that it calls vanished or conflicting are exactly the folder's that are. A conflict goes by
+  its later line, and there's one whenever two entries that decide a test in the folder disagree.
+- Each of the folder's tests that separate skips have disabled has exactly one "never run" note, and
+  no other test has one. Deliberate skips have notes only in the folder, and with `--all-skips`.
+- Once the input is read and the report written, the run counts as clean exactly when the folder has
+  no conflict, no vanished or redundant entry, and no test that's disabled other than deliberately.
 
 These stop at the notes. Turning them into text is only tested, including the test, the machine and
 the lines that a note names, the reason for a redundant line, a vanished path's variant, and the
 summary's counts. So are opening the inventory and the expectations and handing them whole to the
 audit, printing, and the exit codes' numbers. That a list without patterns gets the report that it
-did before there were any is only tested too.
+did before there were any is only tested too. So is that a run without `--only` prints what it did
+before that option, and that one with it keeps the whole report's wording and order.
 
 **The tests** have examples of all of those. Besides that, they:
 - Run the whole command on generated machines and lists, with comments and blank lines, and compare
   what it prints with a slow model. They then delete the lines that it calls redundant, by their
   printed numbers and in every combination, and compare the expectations, the conflicts and the
   tests never run.
+- Run each of those lists with `--only` on several folders, and compare what it prints with the model
+  and with the whole report.
 - Compare every short pattern with a model, on every short text.
 - Mistype generated lists, and try slips of one character at each place in a few entries.
 - Put hidden characters anywhere in generated lists and their inventory, and try words that could be
   either a bug or a path.
 - Compare the folders and variants that are named in generated inventories with a model.
 - Put bytes that aren't UTF-8 anywhere in each of the three files.
-- Run the built program on 20,000 entries and 200,000 tests, with and without patterns.
+- Run the built program on 20,000 entries and 200,000 tests, with and without patterns, and
+  with `--only`.
 
 The main claims are on `parse_all` in src/entry.stet, `parse` in src/inventory.stet, `Fleet` and
-`parse` in src/fleet.stet, `run` in src/audit.stet, `notes_on` in src/report.stet and `run` in
-src/main.stet. src/precedence.stet defines a test's expectation for them, and src/entry_path.stet
-what a path covers.
+`parse` in src/fleet.stet, `run` in src/audit.stet, `parse` in src/folders.stet, `narrow` in
+src/narrowing.stet, `notes_on` in src/report.stet and `run` in src/main.stet. src/precedence.stet
+defines a test's expectation for them, and src/entry_path.stet what a path covers.
