@@ -109,55 +109,64 @@ The proofs hold for any input, on runs that finish. They don't rule out a panic 
   machine has one tag of each dimension.
 - A condition matches exactly the machines that meet it, as described above.
 
-These stop at the words. Cutting a line into its bugs, condition, path and results, or into a
-declaration, is only tested. So are the spellings of a path, which of its stars are wildcards, how
-many of its characters count, telling a bug from a path, which line breaks and hidden characters are
-refused, which lines are named as folders or as not UTF-8, and that a well-formed line is accepted.
+These parts of reading are only tested:
+- Cutting a line into its comment, bugs, condition, path and results, or into a declaration, and
+  accepting every well-formed line.
+- The spellings of a path, which of its stars are wildcards, and how many of its characters count.
+- Which line breaks and hidden characters are refused, and which lines are named as folders or as not
+  UTF-8.
+- That the audit gets no machines but the file's, and gets them in the file's order.
 
 **Auditing.** For the entries, tests and machines that were read, it's proved that:
 - A pattern covers exactly the tests that its wildcards can be filled in to spell.
 - A test's own entry is more specific than any other path that covers the test.
 - Removing the lines found redundant, all or some, changes no test's expectation on any machine, and
   brings no new conflict or never-run finding.
-- None is missed. A line that's neither vanished, in a conflict nor redundant would change an
-  expectation or bring a never-run finding if it were removed, alone or along with some of the
-  redundant ones.
+- No redundant line is missed. A line that's neither vanished, in a conflict nor redundant would
+  change an expectation or bring a never-run finding if it were removed, alone or along with some of
+  the redundant ones.
 - Whenever two entries decide a test on a real machine and expect different things, they're found to
   conflict. Entries with different paths are found in no other case, and come with the first such
   test in byte order, and exactly that test's machines.
 - Entries with the same path conflict exactly when it still covers a test, their results differ and
   a real machine matches both. They come with exactly those machines.
-- Each conflicting pair is found once, in the order of the lines, with its machines in the order of
-  the machines file.
+- Each conflicting pair is found once, in the order of the lines, with its machines in the order in
+  which the audit got them.
 - An entry is found vanished exactly when it covers no test.
-- An entry gets at most one of those three kinds of finding.
+- An entry is at most one of vanished, conflicting and redundant.
 - The tests found to be skipped on every machine are exactly those that are, each with exactly the
   skips that decide it on some machine. One counts as deliberate exactly when it would stay disabled
   without the skips that have a condition.
 
-**Narrowing to a folder.** Given how its path is read, which is only tested, it's proved that:
-- `--only` accepts exactly `*` and the folders with a test in them, and that's the folder reported.
-- The folder's entries are exactly those described above.
-- Its conflicts are exactly those described above, each once and in the order of the lines. One
-  between different paths comes with the folder's first such test, and exactly that test's machines.
+**Narrowing to a folder.** It's proved that:
+- `--only` accepts `*`, or a folder that has a test in it and no `*` or `?` in its name, and nothing
+  else. The report is about the folder that was given.
+- The folder's entries and conflicts are exactly those described under "Checking one folder".
+- Each conflict is found once, in the order of the lines. One between different paths comes with the
+  folder's first test that both decide, and exactly the machines on which they do.
 
-**Reporting.** The report is a list of notes, each with a line number and a kind. Without `--only`,
-the folder has every entry and every test. It's proved that:
-- The line numbers that it calls redundant are those of the folder's entries that the whole audit
-  found so. They can be deleted, all or some, without harm to any test in any folder.
-- Those that it calls vanished or conflicting are exactly the folder's that are. A conflict goes by
-  its later line, and there's one whenever two entries that decide a test in the folder disagree.
-- Each of the folder's tests that separate skips have disabled has exactly one "never run" note, and
-  no other test has one. Deliberate skips have notes only in the folder, and with `--all-skips`.
+**Reporting.** Each finding becomes a note, with a line number and a kind, and is then put into
+words. Without `--only`, "the folder" here has every entry and every test. It's proved that:
+- The lines called redundant are exactly the folder's entries that are redundant in the whole list.
+  They can be deleted, all or some, without harm to any test in any folder.
+- The lines called vanished are exactly the folder's entries that cover no test.
+- A line has a conflict note exactly when it's the later line of one of the folder's conflicts. So
+  whenever two entries decide a test in the folder and disagree, the later one is reported.
+- Each of the folder's tests that no machine runs has exactly one "never run" note, unless it's
+  skipped deliberately. No other test has one. Deliberate skips have notes only in the folder, and
+  only with `--all-skips`.
 - Once the input is read and the report written, the run counts as clean exactly when the folder has
   no conflict, no vanished or redundant entry, and no test that's disabled other than deliberately.
 
-These stop at the notes. Turning them into text is only tested, including the test, the machine and
-the lines that a note names, the reason for a redundant line, a vanished path's variant, and the
-summary's counts. So are opening the inventory and the expectations and handing them whole to the
-audit, printing, and the exit codes' numbers. That a list without patterns gets the report that it
-did before there were any is only tested too. So is that a run without `--only` prints what it did
-before that option, and that one with it keeps the whole report's wording and order.
+These parts of a run are only tested:
+- Opening the inventory and the expectations, and handing them whole to the audit.
+- That a line in conflict with several earlier ones gets a note for each.
+- The report's words: the test, machine and other lines that a note names, the line at which a
+  skipped test is reported, a redundant line's reason, a vanished path's variant, and the counts.
+- Printing, and the exit codes' numbers.
+- That `--only` keeps the whole report's wording and order.
+- That a list without patterns, or a run without `--only`, gets the same report as it did before that
+  feature was added.
 
 **The tests** have examples of all of those. Besides that, they:
 - Run the whole command on generated machines and lists, with comments and blank lines, and compare
