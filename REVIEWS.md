@@ -30,8 +30,8 @@ No wrong finding, exit code or panic was seen. There's one minor bug, in time an
 Then run `tmp/main list --tests tests --machines machines`.
 - Right: "3 to 7 seconds and up to 200 MB where every test matches ten to a hundred" patterns, as
   README.md says. The ticket on wildcards asked for "a few seconds at most".
-- Seen: 13 seconds and 1.9 GB. With 20 matches to a test it's 3 seconds and 530 MB, and with 10 it's
-  within the figures.
+- Seen: 10 to 13 seconds and 1.9 GB. With 20 matches to a test it's 3 seconds and 530 MB, and with
+  10 it's within the figures.
 
 It's minor because few real lists would overlap so much. But it doesn't need such long names. On
 browser-like paths, 20,000 entries with 100 broad patterns such as `*flex*` and `*m*e*`, all
