@@ -151,6 +151,53 @@ fn run_on_mac_and_win(paths: Str, entries: [Str], options: Str = "") -> CommandR
   run_command(command + options)
 }
 
+test "an unseen character doesn't bring a commented-out entry to life" with scenarios {
+  with_tool(() => {
+    (unseen, code) =
+      each(("\u{a0}", "00A0"), ("\u{200b}", "200B"), ("\u{200d}", "200D"), ("\u{feff}", "FEFF"))
+    expect run_on_mac_and_win("dom/a.html", [
+      "crbug.com/2 dom/a.html [ Failure ]",
+      "{unseen}#{each("", "https://")}crbug.com/1 dom/a.html [ Failure ]",
+    ])
+      == CommandResult {
+        exit_code: 2,
+        stderr: "list:2: the bug has a character that can't be seen, U+{code}\n",
+      }
+  })
+}
+
+test "another language's comment mark isn't taken for the start of a bug" with scenarios {
+  with_tool(() => {
+    word = each("//crbug.com/1", ";crbug.com/1")
+    expect run_on_mac_and_win("dom/a.html", [
+      "[ Mac ] dom [ Skip ]",
+      "[ Win ] dom [ Skip ]",
+      "{word} dom [ Skip ]",
+    ])
+      == CommandResult {
+        exit_code: 2,
+        stderr: "list:3: '{word}' comes before the path, and isn't a bug\n",
+      }
+  })
+}
+
+test "a bug may have a # or an accent in it, and may begin with a digit" with scenarios {
+  with_tool(() => {
+    expect run_on_mac_and_win("dom/a.html", [
+      "\u{feff}#crbug.com/1 dom/a.html [ Crash ]",
+      "\t#crbug.com/1 dom [ Skip ]",
+      "https://crbug.com/1#c3 Bug(é) dom/a.html [ Failure ]",
+      "  b/7 2024/8 rdar://9 [ Mac ] dom/a.html [ Failure ]",
+    ])
+      == CommandResult {
+        exit_code: 1,
+        stdout: "list:4: redundant: dom/a.html [ Failure ] repeats line 3\n"
+          + "Checked 2 entries, 1 test and 2 machines: "
+          + "0 conflicts, 0 vanished, 1 redundant, 0 never run.\n",
+      }
+  })
+}
+
 test "a skip that makes a test's disabling deliberate isn't redundant" with scenarios {
   with_tool(() => {
     expect run_on_mac_and_win(
