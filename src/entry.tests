@@ -1,4 +1,6 @@
+import unicode
 import ./samples
+import ./suite { Suite }
 
 fn parse_line(text: Str) -> Entry { parse(1, text, fleet.parse(samples.machines), []) }
 
@@ -79,6 +81,37 @@ test "no slip of one character changes a line's machines or results, or hides it
         expect entries.map(entry => (slipped, entry.machines, entry.expectation))
           == [(slipped, meant.machines, meant.expectation)]
       }
+    }
+  }
+}
+
+// Nothing at all, and each control, space, joiner, filler, selector and tag that a line can have.
+fn unseen_texts() -> List<Text> {
+  var texts: List<Text> = ["", "\u{2800}", "\u{e0001}", "\u{e0100}", "\u{200d} \u{a0}"]
+  for code in 0..0x10000 {
+    char = Char.of(u32(code)) else continue
+    is_unseen = code < 0x20 or 0x7f <= code < 0xa0 or char.is_space()
+    if char != '\n' and (is_unseen or unicode.is_default_ignorable(char)) { texts.push("{char}") }
+  }
+
+  texts
+}
+
+test "a commented-out entry covers no test, whatever unseen text comes before the mark" {
+  builders = fleet.parse(samples.machines)
+  tests = inventory.parse("dom/a.html\ntop.html\n")
+  mark = each("#", "//", ";") + each("", " ")
+  bugs = each("", "crbug.com/1 ", "https://crbug.com/1#c3 b/2 ", "Bug(ann) ")
+  for unseen in unseen_texts() {
+    for rest in ["dom", "[ Mac ] dom/a.html", "[Mac] top.html", "*", "*.html", "./dom/*"] {
+      line = "{unseen}{mark}{bugs}{rest} [ Skip ]"
+      entries = parse_all("# top\n{line}\n", builders, tests) catch e {
+        expect e.mistakes is [lines.Mistake { line: 2, .. }]
+        continue
+      }
+
+      cohorts = Suite(entries, tests, builders.machines).cohorts
+      expect (line, cohorts.all(cohort => cohort.entries.is_empty())) == (line, true)
     }
   }
 }
