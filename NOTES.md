@@ -1,12 +1,9 @@
 # Notes
 
 ## Open questions about the spec
-The ticket on `--only` leaves these open. Each says what the program does for now.
-- Is a line redundant if it changes nothing in the folder, but does elsewhere? No, since deleting it
-  would break rule 1. The redundant lines and their reasons are those of the whole report, so a line
-  that's in a conflict only outside the folder gets no finding at all.
-- Should a mistyped line still stop the run if it looks like another team's? It does, by rule 5,
-  since nobody can tell which tests it was meant to cover.
+- Should a path that begins with `;`, or with a joiner and a comment's mark, be refused? The ticket
+  on slips refuses that only in a bug. So `;dom/a.html [ Skip ]` is an entry for `;dom/a.html`, and
+  is reported as vanished. It decides nothing, unless the inventory has a test of that very name.
 
 ## Rules that must always hold
 With `--only`, rules 2 to 4 are about the folder's entries and tests. The others stay about the whole
@@ -22,12 +19,19 @@ of the three files.
    disabled everywhere always is.
 5. A mistyped line is refused, with its place. It's never passed over, or called redundant.
 6. Every machine in the machines file is audited, or else the file is refused.
-7. A list that was accepted before there were patterns gets the same report as it did then.
+7. A list that was accepted before there were patterns gets the same report as it did then, unless
+   rule 12 refuses it.
 8. With `--only`, every conflict over a test in the folder is reported, and so is every test there
    that separate skips have disabled.
 9. No test outside the folder is reported as never run or skipped, or is named as the test that two
    entries both decide.
-10. Without `--only`, every report is as it was before there was such an option.
+10. Without `--only`, every report is as it was before there was such an option, unless rule 12
+    refuses the list.
+11. An entry that's commented out, by `#`, `//` or `;`, never decides a test, whatever unseen
+    character comes before the mark.
+12. A list that used to be accepted is refused only for a bug that doesn't begin with an ASCII letter
+    or digit, or has an unseen character. Any other keeps its report, with or without `--only`, and
+    ordinary lists are no slower.
 
 ## Other rules that a user would notice
 ### Settled by the owner
@@ -53,12 +57,16 @@ of the three files.
   a zero-width space, or a byte-order mark that isn't at the start of the file. Unassigned and
   private-use characters are refused too. Joiners and variation selectors are allowed.
 - A supposed bug is refused if it's a test, a folder of tests, or the first word of a test's path.
-  One such as `*/2` is still taken for a bug, even if it would cover a test as a pattern.
+  One such as `c*/2` is still taken for a bug, even if it would cover a test as a pattern.
 - A path's characters are Unicode code points, so `é` counts once, or twice if its accent is a code
   point of its own.
 - If a test has a `*` in its name, an entry that spells it out isn't the test's own where that `*` is
   a wildcard. It's a pattern like any other, and there's no way to escape a `*`.
 - A test's variant begins at its first `?`, since a variant has no variants.
+- With `--only`, a line isn't redundant if it changes nothing in the folder but does elsewhere. The
+  redundant lines and their reasons are those of the whole report, so a line that's in a conflict
+  only outside the folder gets no finding at all.
+- With `--only`, a mistyped line stops the run even if it looks like another team's.
 
 ### The rest
 - An entry gets at most one kind of finding: vanished, or else conflict, or else redundant.
@@ -86,6 +94,8 @@ of the three files.
   RetryOnFailure`, with any implied `Pass`.
 - Every line of the inventory that's a folder is named, even a repeated one, and without its `./`.
   A line that's itself refused makes no folder of another.
+- An unseen character in a word before the path is named by its code. So is a joiner or a variation
+  selector that begins such a word, though a bug may have one further in.
 - A leading `./` is dropped. A path that's absolute, or has `..`, `//` or a backslash, is refused,
   and so is such a pattern. `./` and `./*` are refused too.
 - A test with a space in its path can be covered only through a folder or a pattern. An entry that

@@ -74,8 +74,10 @@ retired platform's tag in its dimension for as long as entries mention it.
 
     crbug.com/101 [ Mac Win11 Debug ] dom/focus.html [ Failure Timeout ]
 
-- A bug is a URL, `Bug(name)`, or a word that ends in a slash and a number. If the inventory has a
-  test or a folder of that name, the line is refused. Write such a bug as `Bug(css/2)`.
+- A bug is a URL, `Bug(name)`, or a word that ends in a slash and a number. It begins with an ASCII
+  letter or digit, so `//` and `;` can't pass for part of one. Like a path, it can't have an unseen
+  character, such as a no-break space, a zero-width space or a byte-order mark. If the inventory has
+  a test or a folder of that name, the line is refused. Write such a bug as `Bug(css/2)`.
 - In a condition, tags of one dimension are alternatives, and different dimensions must all be met.
   The one above means a debug build on any Mac or on Win11.
 - A path is a test, a folder (`dom`, `dom/` or `dom/*`), `*` for every test, or a pattern.

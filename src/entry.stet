@@ -1,9 +1,11 @@
 // The lines of the expectations file: `BUG... [ TAG... ] PATH [ RESULT... ]`.
+import unicode
 import ./entry_path { EntryPath }
 import ./expectation { Expectation }
 import ./fleet { Fleet }
 import ./inventory { Inventory }
 import ./lines { Invalid, InvalidFile, content_of, has_stray_break, says_nothing }
+import ./test_paths
 
 pub data Entry {
   line: Int,
@@ -111,6 +113,7 @@ fn parts_of(text: Str) -> Parts {
   (bugs, condition) = cut_last_list(before_path) else (before_path, List<Str>())
   for word in bugs.words() {
     if word.has('[') or word.has(']') { fail malformed() }
+    if first_unseen(word) is some(char) { fail test_paths.unseen_in("bug", char) }
     if not is_bug(word) {
       fail Invalid { reason: "'{word}' comes before the path, and isn't a bug" }
     }
@@ -129,8 +132,18 @@ fn cut_last_list(text: Str) -> (Str, List<Str>)? {
   (before.trim(), (try list).words().list())
 }
 
-// If any word could be a bug, a tag without its brackets or a second path would go unnoticed.
+// A bug may have a joiner in it, as a path may. One at its start is named, or else the refusal
+// would seem to quote a good bug or a comment.
+fn first_unseen(word: Str) -> Char? {
+  if word.chars.first() is some(first) and unicode.is_default_ignorable(first) { return first }
+  word.chars.first_where(test_paths.is_hidden)
+}
+
+// If any word could be a bug, a tag without its brackets or a second path would go unnoticed. If
+// one could begin with any character, so would a comment's mark.
 fn is_bug(word: Str) -> Bool {
+  if word.get(0) is not some('a'..='z' | 'A'..='Z' | '0'..='9') { return false }
+
   (_, last_name) = word.cut_last('/')
   word.contains("://")
     or (word.starts_with("Bug(") and word.ends_with(")"))

@@ -1,4 +1,3 @@
-import unicode
 import ./samples
 import ./suite { Suite }
 
@@ -56,6 +55,23 @@ test "a mistyped word is refused" {
   }
 
   expect parse_line("a.html [ ]") fails Invalid { reason: "the list of results is empty" }
+}
+
+test "a bug begins with an ASCII letter or digit" {
+  word = each("*/2", "é/2", "_b/2", "-b/2", "(b/2", "/2", "://x")
+  expect parse_line("b/1 {word} a.html [ Skip ]") fails Invalid {
+    reason: "'{word}' comes before the path, and isn't a bug",
+  }
+}
+
+test "a bug has only the characters that a path may have" {
+  word = each("b\u{200b}/1", "b/1\u{200b}#b/2", "https://b/\u{200b}", "Bug(\u{200b})")
+  expect parse_line("{word} a.html [ Skip ]") fails Invalid {
+    reason: "the bug has a character that can't be seen, U+200B",
+  }
+
+  expect parse_line("Bug(می\u{200c}روم) Bug(❤\u{fe0f}\u{200d}🔥) a.html [ Skip ]").path.text
+    == "a.html"
 }
 
 // A slip in the path may leave another path, which is then reported as vanished.

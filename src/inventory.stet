@@ -86,10 +86,9 @@ fn folders_among(paths: Inventory) -> Set<Text> {
 
 // Whether `word` is a test, a folder with a test in it, or the first word of a test's path.
 pub fn begins_a_path(tests: Inventory, word: Str) -> Bool {
-  path = word.trim_prefix("./")
-  first_with(tests, path) == path
-    or is_folder(tests, path)
-    or first_with(tests, "{path} ") is not none
+  first_with(tests, word) == word
+    or is_folder(tests, word)
+    or first_with(tests, "{word} ") is not none
 }
 
 // The first test that's this file with a variant. A variant has no variants of its own.

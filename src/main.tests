@@ -1014,11 +1014,11 @@ test "a word before the path is refused exactly when it names tests, or begins o
   with_tool(() => {
     write_file("tests", "a.html\n{paths.join("\n")}")
     for before in [word, "./{word}", "crbug.com/1 {word}", "{word} crbug.com/1 [ Mac ]"] {
-      if before == "./Bug(x)" { continue }  // This is never a bug.
+      is_refused = is_path or before.starts_with("./")  // No bug begins with a dot.
       write_file("list", "{before} a.html [ Failure ]\n")
       result = run_command(command)
-      expect result.exit_code == if is_path { 2 } else { 0 }
-      expect result.stderr.starts_with("list:1: ") == is_path
+      expect result.exit_code == if is_refused { 2 } else { 0 }
+      expect result.stderr.starts_with("list:1: ") == is_refused
     }
   })
 }

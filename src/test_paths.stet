@@ -23,10 +23,7 @@ pub fn parse_test(written: Str) -> Text {
   claim if succeeds { result != "" }
 
   for char in written.chars {
-    if is_hidden(char) {
-      code = Int(char).hex(4).upper_ascii()
-      fail Invalid { reason: "the path has a character that can't be seen, U+{code}" }
-    }
+    if is_hidden(char) { fail unseen_in("path", char) }
   }
 
   path = written.trim_prefix("./")
@@ -40,8 +37,13 @@ pub fn parse_test(written: Str) -> Text {
 
 // With one of these, a path would look like a test's and not match it. The two joiners are allowed,
 // because Persian words and emoji are spelled with them.
-fn is_hidden(char: Char) -> Bool {
+pub fn is_hidden(char: Char) -> Bool {
   not unicode.is_printable(char) and char is not '\u{200c}' | '\u{200d}'
+}
+
+pub fn unseen_in(what: Str, char: Char) -> Invalid {
+  code = Int(char).hex(4).upper_ascii()
+  Invalid { reason: "the {what} has a character that can't be seen, U+{code}" }
 }
 
 expect parse_test("./fast/a.html") == "fast/a.html"
