@@ -198,6 +198,15 @@ test "a bug may have a # or an accent in it, and may begin with a digit" with sc
   })
 }
 
+test "a condition with no tag doesn't disable a folder in silence" with scenarios {
+  with_tool(() => {
+    expect run_on_mac_and_win("css/a.html dom/a.html", [
+      "[ Mac ] css [ Skip ]",
+      "{each("", "crbug.com/1 ")}{each("[ ]", "[]")} dom [ {each("Skip", "Failure")} ]",
+    ]) == CommandResult { exit_code: 2, stderr: "list:2: the condition has no tag\n" }
+  })
+}
+
 test "a skip that makes a test's disabling deliberate isn't redundant" with scenarios {
   with_tool(() => {
     expect run_on_mac_and_win(
