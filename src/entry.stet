@@ -76,13 +76,20 @@ fn parse(line: Int, text: Str, builders: Fleet, tests: Inventory) -> Entry {
   claim if succeeds { result.line == line and result.fits(builders.machines.size) }
   claim if succeeds {
     parts_of(text) returns parts
-      and result.has_condition == (parts.condition.size > 0)
-      and (every word in parts.condition { builders.knows(word) })
+      and result.has_condition == (parts.condition is not none)
+      and (every word in parts.tags() { builders.knows(word) })
       and (every at: Int {
-        result.machines.has(at) == builders.is_met_by(parts.condition, at)
+        result.machines.has(at) == builders.is_met_by(parts.tags(), at)
       })
       and result.path == entry_path.parse(parts.path)
       and result.expectation == expectation.parse(parts.results)
+  }
+
+  // A line with a condition applies only on machines that a word of it names.
+  claim if succeeds and parts_of(text) returns parts and parts.condition is some(words) {
+    every at in result.machines {
+      any word in words { builders.names(word, at) }
+    }
   }
 
   parts = parts_of(text)
@@ -95,13 +102,15 @@ fn parse(line: Int, text: Str, builders: Fleet, tests: Inventory) -> Entry {
   Entry {
     line,
     path: entry_path.parse(parts.path),
-    has_condition: not parts.condition.is_empty(),
-    machines: builders.matching(parts.condition),
+    has_condition: not parts.tags().is_empty(),
+    machines: builders.matching(parts.tags()),
     expectation: expectation.parse(parts.results),
   }
 }
 
-data Parts { bugs: List<Str>, condition: List<Str>, path: Str, results: List<Str> }
+data Parts { bugs: List<Str>, condition: List<Str>?, path: Str, results: List<Str> }
+
+fn Parts.tags(self) -> [Str] { @condition else [] }
 
 // This reads from the right, because a path may have brackets in it.
 fn parts_of(text: Str) -> Parts {
@@ -110,7 +119,8 @@ fn parts_of(text: Str) -> Parts {
   if path.starts_with("[") { fail malformed() }
 
   before_path = subject.trim_suffix(path).trim()
-  (bugs, condition) = cut_last_list(before_path) else (before_path, List<Str>())
+  listed = cut_last_list(before_path)
+  bugs = listed?.0 else before_path
   for word in bugs.words() {
     if word.has('[') or word.has(']') { fail malformed() }
     if first_unseen(word) is some(char) { fail test_paths.unseen_in("bug", char) }
@@ -119,7 +129,7 @@ fn parts_of(text: Str) -> Parts {
     }
   }
 
-  Parts { bugs: bugs.words().list(), condition, path, results }
+  Parts { bugs: bugs.words().list(), condition: listed?.1, path, results }
 }
 
 fn malformed() -> Invalid {

@@ -68,6 +68,12 @@ pub spec fn Fleet.is_met_by(self, condition: [Str], at: Int) -> Bool {
   }
 }
 
+// Whether the word is one of the machine's tags, or a group with one of them.
+pub spec fn Fleet.names(self, word: Str, at: Int) -> Bool {
+  0 <= at < @machines.size
+    and any tag in @machines[at].configuration { stands_for(@terms, word, tag) }
+}
+
 pub spec fn Fleet.knows(self, word: Str) -> Bool { @terms.has(word) }
 
 // Whether the line is a declaration, and the fleet has all that it declares.
