@@ -30,8 +30,8 @@ of the three files.
 11. An entry that's commented out, by `#`, `//` or `;`, never decides a test, whatever unseen
     character comes before the mark.
 12. A list that used to be accepted is refused only for a bug that doesn't begin with an ASCII letter
-    or digit, or has an unseen character. Any other keeps its report, with or without `--only`, and
-    ordinary lists are no slower.
+    or digit, or has an unseen character, or for a condition with no tag. Any other keeps its report,
+    with or without `--only`, and ordinary lists are no slower.
 
 ## Other rules that a user would notice
 ### Settled by the owner

@@ -79,7 +79,7 @@ retired platform's tag in its dimension for as long as entries mention it.
   character, such as a no-break space, a zero-width space or a byte-order mark. If the inventory has
   a test or a folder of that name, the line is refused. Write such a bug as `Bug(css/2)`.
 - In a condition, tags of one dimension are alternatives, and different dimensions must all be met.
-  The one above means a debug build on any Mac or on Win11.
+  The one above means a debug build on any Mac or on Win11. A condition with no tag is refused.
 - A path is a test, a folder (`dom`, `dom/` or `dom/*`), `*` for every test, or a pattern.
 - In a pattern, `*` stands for any run of characters, even none, including `/` and `?`. It covers
   the tests whose whole path it matches: `dom/fo*`, `a.html?*`, `*.svg`, `virtual/*/dom/*`. After a

@@ -99,10 +99,13 @@ fn parse(line: Int, text: Str, builders: Fleet, tests: Inventory) -> Entry {
     fail Invalid { reason: "'{word}' can't be a bug, since a test's path begins with it" }
   }
 
+  // Every machine would meet it, though its line was written for some of them.
+  if parts.condition is some([]) { fail Invalid { reason: "the condition has no tag" } }
+
   Entry {
     line,
     path: entry_path.parse(parts.path),
-    has_condition: not parts.tags().is_empty(),
+    has_condition: parts.condition is not none,
     machines: builders.matching(parts.tags()),
     expectation: expectation.parse(parts.results),
   }

@@ -17,7 +17,7 @@ test "every part of a line is read" {
 }
 
 test "an entry with no condition matches every machine" {
-  entry = parse_line(each("a.html [ Pass ]", "[ ] a.html [ Pass ]", "b/1\ta.html\t[Pass]"))
+  entry = parse_line(each("a.html [ Pass ]", "b/1\ta.html\t[Pass]"))
   expect entry.path.text == "a.html"
     and entry.machines == Set.of([0, 1, 2, 3])
     and not entry.has_condition
