@@ -207,6 +207,47 @@ test "a condition with no tag doesn't disable a folder in silence" with scenario
   })
 }
 
+test "a test that's spelled as a folder is refused" with scenarios {
+  with_tool(() => {
+    expect run_on_mac_and_win("dom/a.html dom/a.html?x=1", [
+      "{each("", "./")}dom/a.html{each("/*", "/")} [ Failure ]",
+      "dom/a.html [ Failure ]",
+    ]) == CommandResult { exit_code: 2, stderr: "list:1: 'dom/a.html' is a test, not a folder\n" }
+  })
+}
+
+test "a closing slash on a pattern, a variant or a file with only variants isn't refused"
+    with scenarios {
+  with_tool(() => {
+    expect run_on_mac_and_win("dom/a.html dom/a.html?p=x dom/v.html?x=1", [
+      "dom/v.html/* [ Failure ]",
+      "*/a.html/ [ Crash ]",
+      "dom/a.html?p=x/ [ Timeout ]",
+      "dom/ [ Slow ]",
+    ])
+      == CommandResult {
+        exit_code: 1,
+        stdout: "list:1: vanished: no test is at or under dom/v.html, "
+          + "but it has variants, such as dom/v.html?x=1\n"
+          + "list:2: vanished: no test matches */a.html/*\n"
+          + "list:3: vanished: no test is at or under dom/a.html?p=x/\n"
+          + "Checked 4 entries, 3 tests and 2 machines: "
+          + "0 conflicts, 3 vanished, 0 redundant, 0 never run.\n",
+      }
+
+    // That holds even where the inventory has a test of the same name.
+    expect run_on_mac_and_win("a?p=x/ s*r/* t*", [
+      "a?p=x/ [ Slow ]", "s*r/ [ Slow ]", "t*/ [ Slow ]",
+    ])
+      == CommandResult {
+        exit_code: 1,
+        stdout: "list:3: vanished: no test matches t*/*\n"
+          + "Checked 3 entries, 3 tests and 2 machines: "
+          + "0 conflicts, 1 vanished, 0 redundant, 0 never run.\n",
+      }
+  })
+}
+
 test "a skip that makes a test's disabling deliberate isn't redundant" with scenarios {
   with_tool(() => {
     expect run_on_mac_and_win(
