@@ -92,6 +92,15 @@ fn parse(line: Int, text: Str, builders: Fleet, tests: Inventory) -> Entry {
     }
   }
 
+  // A path that's written as a folder covers only what's inside that folder.
+  claim if succeeds and parts_of(text) returns parts and result.path.pattern is none {
+    if not parts.path.has('?') and (parts.path.ends_with("/") or parts.path.ends_with("/*")) {
+      every test in tests {
+        if result.path.covers(test) { test.starts_with(result.path.text + "/") }
+      }
+    }
+  }
+
   parts = parts_of(text)
 
   // A path such as css/2 looks like a bug. Taken for one, its tests would silently lose the entry.
