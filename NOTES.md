@@ -30,8 +30,9 @@ of the three files.
 11. An entry that's commented out, by `#`, `//` or `;`, never decides a test, whatever unseen
     character comes before the mark.
 12. A list that used to be accepted is refused only for a bug that doesn't begin with an ASCII letter
-    or digit, or has an unseen character, or for a condition with no tag. Any other keeps its report,
-    with or without `--only`, and ordinary lists are no slower.
+    or digit, or has an unseen character, for a condition with no tag, or for a test that's spelled
+    as a folder. Any other keeps its report, with or without `--only`, and ordinary lists are no
+    slower.
 
 ## Other rules that a user would notice
 ### Settled by the owner
@@ -49,7 +50,9 @@ of the three files.
   it. A mistyped path is reported as vanished, and so is one that only looks like a test's, as when
   an accent is encoded another way.
 - `a.html` doesn't cover its variants, such as `a.html?x=1`. If the inventory has only the variants,
-  the entry is reported as vanished, and the first of them in byte order is named.
+  the entry is reported as vanished, and the first of them in byte order is named. So is
+  `a.html/*`, which is refused only if `a.html` itself is a test. A pattern, or a path with a `?`, is
+  never refused for that.
 - The inventory may have a comment after a path, so it can't name a test with ` #` in it.
 - A lone CR, U+0085, U+2028 or U+2029 is refused in any of the files, even in a comment. Programs
   disagree on whether those end a line, and lines are deleted by the report's numbers.

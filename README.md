@@ -80,7 +80,8 @@ retired platform's tag in its dimension for as long as entries mention it.
   a test or a folder of that name, the line is refused. Write such a bug as `Bug(css/2)`.
 - In a condition, tags of one dimension are alternatives, and different dimensions must all be met.
   The one above means a debug build on any Mac or on Win11. A condition with no tag is refused.
-- A path is a test, a folder (`dom`, `dom/` or `dom/*`), `*` for every test, or a pattern.
+- A path is a test, a folder (`dom`, `dom/` or `dom/*`), `*` for every test, or a pattern. A test
+  that's spelled as a folder, such as `dom/a.html/*`, is refused.
 - In a pattern, `*` stands for any run of characters, even none, including `/` and `?`. It covers
   the tests whose whole path it matches: `dom/fo*`, `a.html?*`, `*.svg`, `virtual/*/dom/*`. After a
   `?`, only a final `*` is a wildcard. With no `?`, a closing `/` is short for `/*`. Two wildcards

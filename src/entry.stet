@@ -111,9 +111,16 @@ fn parse(line: Int, text: Str, builders: Fleet, tests: Inventory) -> Entry {
   // Every machine would meet it, though its line was written for some of them.
   if parts.condition is some([]) { fail Invalid { reason: "the condition has no tag" } }
 
+  // A folder's spelling loses its slash, so this would become the test's own entry.
+  path = entry_path.parse(parts.path)
+  is_folder = path.pattern is none and entry_path.before_closing_slash(parts.path) is not none
+  if is_folder and inventory.is_test(tests, path.text) {
+    fail Invalid { reason: "'{path}' is a test, not a folder" }
+  }
+
   Entry {
     line,
-    path: entry_path.parse(parts.path),
+    path,
     has_condition: parts.condition is not none,
     machines: builders.matching(parts.tags()),
     expectation: expectation.parse(parts.results),

@@ -28,16 +28,20 @@ pub fn parse(written: Str) -> EntryPath {
 fn spelling_of(written: Str) -> Text {
   if written == "*" { return "" }
 
-  (file, variant) = written.cut('?')
-  if file.contains("**") {
+  if written.cut('?').0.contains("**") {
     fail Invalid { reason: "'{written}' has two wildcards in a row" }
   }
 
-  if variant is none and (file.strip_suffix("/*") else file.strip_suffix("/")) is some(folder) {
+  if before_closing_slash(written) is some(folder) {
     return test_paths.parse_test(folder) + if folder.has('*') { "/*" } else { "" }
   }
 
   test_paths.parse_test(written)
+}
+
+// Returns none unless the path closes as a folder's may. A variant's slashes don't make folders.
+pub fn before_closing_slash(written: Str) -> Str? {
+  if written.has('?') { none } else { written.strip_suffix("/*") else written.strip_suffix("/") }
 }
 
 // Counts the characters other than wildcards. A folder counts with its closing slash. A test's own

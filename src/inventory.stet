@@ -86,9 +86,13 @@ fn folders_among(paths: Inventory) -> Set<Text> {
 
 // Whether `word` is a test, a folder with a test in it, or the first word of a test's path.
 pub fn begins_a_path(tests: Inventory, word: Str) -> Bool {
-  first_with(tests, word) == word
-    or is_folder(tests, word)
-    or first_with(tests, "{word} ") is not none
+  is_test(tests, word) or is_folder(tests, word) or first_with(tests, "{word} ") is not none
+}
+
+pub fn is_test(tests: Inventory, path: Str) -> Bool {
+  claim result == tests.has(path)
+
+  first_with(tests, path) == path
 }
 
 // The first test that's this file with a variant. A variant has no variants of its own.
