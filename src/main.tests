@@ -248,6 +248,17 @@ test "a closing slash on a pattern, a variant or a file with only variants isn't
   })
 }
 
+test "a malformed folder is quoted as it was written" with scenarios {
+  with_tool(() => {
+    written = each("dom//*", "/*", "dom//", "./")
+    expect run_on_mac_and_win("dom/a.html", ["dom/ [ Slow ]", "{written} [ Failure ]"])
+      == CommandResult {
+        exit_code: 2,
+        stderr: "list:2: '{written}' isn't a plain relative path, such as fast/dom/a.html\n",
+      }
+  })
+}
+
 test "a skip that makes a test's disabling deliberate isn't redundant" with scenarios {
   with_tool(() => {
     expect run_on_mac_and_win(
