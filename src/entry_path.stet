@@ -85,3 +85,16 @@ test "two wildcards in a row are refused, as is anything else that's refused in 
   expect parse(each("**", "a/**", "a/**/b", "a**?x", "a**/")) fails Invalid { .. }
   expect parse(each("/*", "./*", "*//", "*//a", "../*.a", "*/..", "a\\*", "?*", "*\u{a0}")) fails _
 }
+
+test "every short path that's refused is quoted as it was written" {
+  var paths: List<Text> = [""]
+  for _ in 0..5 {
+    paths = paths.flat_map(path => "a/*.?\\".char_list().map(char => "{path}{char}"))
+    for written in paths {
+      _ = parse(written) catch e {
+        expect e.reason.split('\'').get(1) == written
+        continue
+      }
+    }
+  }
+}
