@@ -33,7 +33,7 @@ fn spelling_of(written: Str) -> Text {
   }
 
   if before_closing_slash(written) is some(folder) {
-    return test_paths.parse_test(folder) + if folder.has('*') { "/*" } else { "" }
+    return test_paths.parse_start(folder, written) + if folder.has('*') { "/*" } else { "" }
   }
 
   test_paths.parse_test(written)

@@ -22,11 +22,16 @@ pub fn is_path_end(test: Str, end: Size) -> Bool {
 pub fn parse_test(written: Str) -> Text {
   claim if succeeds { result != "" }
 
-  for char in written.chars {
+  parse_start(written, written)
+}
+
+// Reads a path that's the start of what was written. A refusal quotes all of that.
+pub fn parse_start(start: Str, written: Str) -> Text {
+  for char in start.chars {
     if is_hidden(char) { fail unseen_in("path", char) }
   }
 
-  path = written.trim_prefix("./")
+  path = start.trim_prefix("./")
   (file, _) = path.cut('?')
   if file.has('\\') or file.split('/').any(name => name is "" | "." | "..") {
     fail Invalid { reason: "'{written}' isn't a plain relative path, such as fast/dom/a.html" }
