@@ -1,4 +1,5 @@
 // The lines of the expectations file: `BUG... [ TAG... ] PATH [ RESULT... ]`.
+import bitset { BitSet }
 import unicode
 import ./entry_path { EntryPath }
 import ./expectation { Expectation }
@@ -11,14 +12,15 @@ pub data Entry {
   line: Int,
   path: EntryPath,
   has_condition: Bool,
-  machines: Set<Int>,  // The positions in the fleet of those that meet the condition.
+  machines: BitSet,  // The positions in the fleet of those that meet the condition.
   expectation: Expectation,
 }
 
 // Whether it matches only real machines, and all of them if it has no condition.
 pub spec fn Entry.fits(self, machine_count: Int) -> Bool {
-  (every at in @machines { 0 <= at < machine_count })
-    and (@has_condition or every at in 0..machine_count { @machines.has(at) })
+  (every at: Int {
+    if @machines.has(at) { 0 <= at < machine_count }
+  }) and (@has_condition or every at in 0..machine_count { @machines.has(at) })
 }
 
 pub spec fn are_in_line_order(entries: [Entry]) -> Bool {
@@ -87,7 +89,7 @@ fn parse(line: Int, text: Str, builders: Fleet, tests: Inventory) -> Entry {
 
   // A line with a condition applies only on machines that a word of it names.
   claim if succeeds and parts_of(text) returns parts and parts.condition is some(words) {
-    every at in result.machines {
+    every at in result.machines.list() {
       any word in words { builders.names(word, at) }
     }
   }

@@ -10,7 +10,7 @@ test "every part of a line is read" {
       line: 3,
       path: entry_path.parse("fast/dom"),
       has_condition: true,
-      machines: Set.of([0, 2]),
+      machines: BitSet.of([0, 2]),
       expectation: :skip,
     },
   ]
@@ -19,7 +19,7 @@ test "every part of a line is read" {
 test "an entry with no condition matches every machine" {
   entry = parse_line(each("a.html [ Pass ]", "b/1\ta.html\t[Pass]"))
   expect entry.path.text == "a.html"
-    and entry.machines == Set.of([0, 1, 2, 3])
+    and entry.machines == BitSet.of([0, 1, 2, 3])
     and not entry.has_condition
 }
 

@@ -1,4 +1,5 @@
 // The build machines, and the tags and groups by which an entry's condition picks some of them.
+import bitset { BitSet }
 import ./lines { Invalid, InvalidFile, Mistake }
 
 part proofs/fleet
@@ -132,7 +133,7 @@ pub fn parse(text: Str) -> Fleet {
 }
 
 // Returns the positions of the machines that meet a condition.
-pub fn Fleet.matching(self, condition: [Str]) -> Set<Int> {
+pub fn Fleet.matching(self, condition: [Str]) -> BitSet {
   claim succeeds == every word in condition { @knows(word) }
   claim if succeeds {
     every at: Int { result.has(at) == @is_met_by(condition, at) }
@@ -143,7 +144,7 @@ pub fn Fleet.matching(self, condition: [Str]) -> Set<Int> {
     @terms.get(word) is some(term) and identical(term, terms[at])
   }
 
-  var found = Set<Int>()
+  var found = BitSet()
   for at, machine in @machines {
     is_met = machine.meets(terms)
     prove if is_met { @is_met_by(condition, at) }

@@ -3,7 +3,7 @@ import ./samples
 
 fn names_matching(condition: Str) -> Text {
   fleet = parse(samples.machines)
-  fleet.matching(condition.words().list()).map(at => fleet.machines[at].name).join(" ")
+  fleet.matching(condition.words().list()).list().map(at => fleet.machines[at].name).join(" ")
 }
 
 fn mistakes_in(text: Str) -> List<Mistake> {
@@ -33,7 +33,7 @@ test "conditions agree with the model on any fleet" (drawn: DrawnFleet, mixed: (
   // Each name alone, and then a mix of them.
   for picks in List<List<Pick>>.filled_by(14, at => [Pick(at)]) + [mixed.0 + mixed.1] {
     condition = drawn.condition(picks)
-    expect fleet.matching(condition.map(name => name.text[..])) == Set.of(drawn.matching(condition))
+    expect fleet.matching(condition.map(name => name.text[..])).list() == drawn.matching(condition)
   }
 }
 

@@ -99,7 +99,7 @@ pub fn find(suite: Suite, candidates: [Int]) -> List<Int> {
 // Where lines repeat each other, the most general one stays, or else the first.
 fn removal_order(suite: Suite, at: Int) -> (Int, Int, Bool, Int) {
   entry = suite.entries[at]
-  (-specificity(suite, at), entry.machines.size, not entry.has_condition, -at)
+  (-specificity(suite, at), entry.machines.count(), not entry.has_condition, -at)
 }
 
 // Returns the groups of entries in each of which one has to stay.

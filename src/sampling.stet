@@ -1,4 +1,5 @@
 // Picks a few machines to stand for all of them, since a test's entries can tell only a few apart.
+import bitset { BitSet }
 import ./entry { Entry }
 
 // Whether each of the entries at `positions` matches both machines or neither.
@@ -46,9 +47,9 @@ pub fn samples_for(entries: [Entry], positions: [Int], count: Size) -> List<Int>
 }
 
 // Gives the matching machines new labels, which they share only if they shared their old ones.
-fn tell_apart(edit labels: List<Label>, matching: Set<Int>, step: Int) {
+fn tell_apart(edit labels: List<Label>, matching: BitSet, step: Int) {
   proved require every label in labels { label.step < step }
-  proved require every machine in matching { 0 <= machine < labels.size }
+  proved require every machine in matching.list() { 0 <= machine < labels.size }
   claim labels.size == (old labels).size and every label in labels { label.step <= step }
   claim every one in 0..labels.size {
     every other in 0..labels.size {
@@ -59,13 +60,14 @@ fn tell_apart(edit labels: List<Label>, matching: Set<Int>, step: Int) {
   }
 
   var firsts = Map<Label, Int>()
-  for machine in matching {
+  machines = matching.list()
+  for done, machine in machines {
     invariant every label, first in firsts {
       0 <= first < labels.size and (old labels)[first] == label
     }
 
     invariant every at, label in labels {
-      if matching.has(at) and not _rest.has(at) {
+      if machines[..done].has(at) {
         label.step == step
           and 0 <= label.machine < labels.size
           and (old labels)[label.machine] == (old labels)[at]

@@ -89,7 +89,7 @@ proof fn some_skip_suffices(suite: Suite, removed: [Int], test: Str) {
     }
   } by {
     prove every other, rival in suite.entries {
-      every machine in rival.machines {
+      every machine in rival.machines.list() {
         if rival.path.covers(test) and rival.expectation != :skip {
           rival.path.specificity < entry.path.specificity
         }
