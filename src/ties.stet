@@ -1,13 +1,17 @@
 // Finds the conflicts between different paths, which arise only where both decide a test.
+import bitset { BitSet }
 import ./conflicts {
   Conflict, are_tied, has_no_pair_twice, is_tied_on_none_before, lists_pair, tie_on,
 }
-import ./positions { is_rising }
-import ./precedence { deciding, is_alike_on }
+import ./positions { positions_in }
 import ./suite { Cohort, Suite }
+import ./tiers { Tier, tiers_of }
 
 // Those found so far, by their `earlier` and `later`.
 type Ties = Map<(Int, Int), Conflict>
+
+// For the entries of a tier, the machines on which their pairs have been tried.
+type Tried = Map<List<Int>, BitSet>
 
 spec fn are_real(ties: Ties, suite: Suite) -> Bool {
   every pair, tie in ties {
@@ -23,15 +27,39 @@ spec fn has_ties_on(ties: Ties, suite: Suite, test: Str, machine: Int) -> Bool {
   }
 }
 
-// Whether `ties` has every pair that disagrees in each of these lists of deciding entries.
-spec fn has_ties_among(ties: Ties, suite: Suite, tried: Set<List<Int>>) -> Bool {
-  every winners in tried {
-    every earlier in winners {
-      every later in winners {
-        if disagree(suite, earlier, later) { ties.has((earlier, later)) }
+// Whether `ties` has every pair of these entries that disagree, and both match one of the machines.
+spec fn has_ties_among(ties: Ties, suite: Suite, positions: [Int], machines: BitSet) -> Bool {
+  every earlier in positions {
+    every later in positions {
+      every machine: Int {
+        if machines.has(machine) and disagree_on(suite, earlier, later, machine) {
+          ties.has((earlier, later))
+        }
       }
     }
   }
+}
+
+spec fn disagree_on(suite: Suite, earlier: Int, later: Int, machine: Int) -> Bool {
+  disagree(suite, earlier, later)
+    and suite.entries[earlier].machines.has(machine)
+    and suite.entries[later].machines.has(machine)
+}
+
+spec fn has_pair(ties: Ties, suite: Suite, tier: Tier, earlier: Int, later: Int) -> Bool {
+  ties.has((earlier, later)) or every machine: Int {
+    tier.overridden.has(machine) or not disagree_on(suite, earlier, later, machine)
+  }
+}
+
+spec fn has_ties_in(ties: Ties, suite: Suite, tier: Tier) -> Bool {
+  every earlier in tier.entries {
+    every later in tier.entries { has_pair(ties, suite, tier, earlier, later) }
+  }
+}
+
+spec fn has_all_tried(ties: Ties, suite: Suite, tried: Tried) -> Bool {
+  every positions, machines in tried { has_ties_among(ties, suite, positions, machines) }
 }
 
 spec fn has_ties_before(ties: Ties, suite: Suite, first: Str) -> Bool {
@@ -58,9 +86,9 @@ pub fn find(suite: Suite) -> List<Conflict> {
   }
 
   var ties: Ties = Map()
-  var tried = Set<List<Int>>()
+  var tried: Tried = Map()
   for done, cohort in suite.cohorts {
-    invariant are_real(ties, suite) and has_ties_among(ties, suite, tried)
+    invariant are_real(ties, suite) and has_all_tried(ties, suite, tried)
     invariant every earlier in suite.cohorts[..done] {
       every test in earlier.tests {
         every machine in 0..suite.machines.size { has_ties_on(ties, suite, test, machine) }
@@ -91,60 +119,79 @@ pub fn find(suite: Suite) -> List<Conflict> {
 }
 
 // The same entries often decide many cohorts, so `tried` keeps their pairs from being tried again.
-fn add_ties(edit ties: Ties, edit tried: Set<List<Int>>, suite: Suite, cohort: Cohort) {
+fn add_ties(edit ties: Ties, edit tried: Tried, suite: Suite, cohort: Cohort) {
   proved require suite.cohorts.has(cohort) and are_real(ties, suite)
-  proved require has_ties_before(ties, suite, cohort.tests[0])
-    and has_ties_among(ties, suite, tried)
-  claim are_real(ties, suite) and has_ties_among(ties, suite, tried)
+  proved require has_ties_before(ties, suite, cohort.tests[0]) and has_all_tried(ties, suite, tried)
+  claim are_real(ties, suite) and has_all_tried(ties, suite, tried)
   claim every pair, _ in old ties { ties.has(pair) }
   claim every test in cohort.tests {
     every machine in 0..suite.machines.size { has_ties_on(ties, suite, test, machine) }
   }
 
-  proof precedence.samples_suffice(suite, cohort)
-  for done, machine in cohort.samples {
-    invariant are_real(ties, suite) and has_ties_among(ties, suite, tried)
+  ranked = tiers_of(suite, cohort)
+  for next, tier in ranked {
+    invariant are_real(ties, suite) and has_all_tried(ties, suite, tried)
     invariant every pair, _ in old ties { ties.has(pair) }
-    invariant every test in cohort.tests {
-      every sample in cohort.samples[..done] { has_ties_on(ties, suite, test, sample) }
-    }
+    invariant every higher in ranked[..next] { has_ties_in(ties, suite, higher) }
 
-    winners = deciding(suite, cohort, machine)
-    prove every test in cohort.tests {
-      every later in 0..suite.entries.size {
-        every earlier in 0..later {
-          tie_on(suite, earlier, later, test, machine)
-            == (winners.has(earlier) and winners.has(later) and disagree(suite, earlier, later))
-        }
-      }
-    }
+    if not may_disagree(suite, tier.entries) { continue }
 
-    if not may_disagree(suite, winners) or tried.has(winners) { continue }
-
-    spec before = ties
-    pairs = disagreeing_pairs(suite, winners)
-    for next, pair in pairs {
-      invariant are_real(ties, suite)
-      invariant every known, _ in before { ties.has(known) }
-      invariant every added in pairs[..next] { ties.has(added) }
-
-      if ties.has(pair) { continue }
-      proof a_new_tie_is_first(old ties, suite, pair.0, pair.1, cohort.tests[0])
-      ties[pair] = describe_tie(suite, cohort, pair.0, pair.1)
-    }
-
-    tried.add(winners)
+    deciding = tier.overridden.complement(suite.machines.size)
+    edit done = tried.get_or_insert(tier.entries, BitSet())
+    if done.has_all(deciding) { continue }
+    add_pairs(edit ties, suite, cohort, tier)
+    done.add_all(deciding)
   }
 
   prove every test in cohort.tests {
-    every machine in 0..suite.machines.size {
-      every sample in cohort.samples {
-        if is_alike_on(suite, test, machine, sample) { has_ties_on(ties, suite, test, machine) }
-      }
-    }
+    every machine in 0..suite.machines.size { has_ties_on(ties, suite, test, machine) }
   } by {
-    precedence.the_same_entries_decide(suite, test, machine, sample)
-    prove has_ties_on(ties, suite, test, sample)
+    prove every later in 0..suite.entries.size {
+      every earlier in 0..later {
+        every tier in ranked {
+          if tie_on(suite, earlier, later, test, machine) and tier.entries.has(later) {
+            ties.has((earlier, later))
+          }
+        }
+      }
+    } by {
+      tiers.a_tier_decides_unless_overridden(suite, cohort, tier)
+      prove tier.entries.has(earlier) and disagree_on(suite, earlier, later, machine)
+    }
+  }
+}
+
+// Adds the tier's pairs that conflict over the cohort's tests, unless they did over an earlier one.
+fn add_pairs(edit ties: Ties, suite: Suite, cohort: Cohort, tier: Tier) {
+  proved require suite.cohorts.has(cohort) and tier.is_of(suite, cohort)
+  proved require are_real(ties, suite) and has_ties_before(ties, suite, cohort.tests[0])
+  claim are_real(ties, suite) and has_ties_in(ties, suite, tier)
+  claim every pair, _ in old ties { ties.has(pair) }
+
+  for done, later in tier.entries {
+    invariant are_real(ties, suite)
+    invariant every pair, _ in old ties { ties.has(pair) }
+    invariant every second in tier.entries[..done] {
+      every first in tier.entries { has_pair(ties, suite, tier, first, second) }
+    }
+
+    spec before = ties
+    var deciding = copy suite.entries[later].machines
+    deciding.remove_all(tier.overridden)
+    for next, earlier in tier.entries {
+      invariant are_real(ties, suite)
+      invariant every pair, _ in before { ties.has(pair) }
+      invariant every first in tier.entries[..next] { has_pair(ties, suite, tier, first, later) }
+
+      if not disagree(suite, earlier, later)
+          or not deciding.has_any(suite.entries[earlier].machines)
+          or ties.has((earlier, later)) {
+        continue
+      }
+
+      proof a_new_tie_is_first(old ties, suite, earlier, later, cohort.tests[0])
+      ties[(earlier, later)] = describe_tie(suite, cohort, tier, earlier, later)
+    }
   }
 }
 
@@ -155,50 +202,33 @@ fn disagree(suite: Suite, earlier: Int, later: Int) -> Bool {
 }
 
 // Hundreds of lines may repeat each other, so this rules out most lists without trying their pairs.
-fn may_disagree(suite: Suite, winners: [Int]) -> Bool {
-  claim result or every earlier in winners {
-    every later in winners { not disagree(suite, earlier, later) }
+fn may_disagree(suite: Suite, positions: [Int]) -> Bool {
+  claim result or every earlier in positions {
+    every later in positions { not disagree(suite, earlier, later) }
   }
 
-  first = suite.entries[winners.first() else return false]
-  winners.any(at => suite.entries[at].expectation != first.expectation)
-    and winners.any(at => suite.entries[at].path != first.path)
+  first = suite.entries[positions.first() else return false]
+  positions.any(at => suite.entries[at].expectation != first.expectation)
+    and positions.any(at => suite.entries[at].path != first.path)
 }
 
-fn disagreeing_pairs(suite: Suite, winners: [Int]) -> List<(Int, Int)> {
-  claim every pair: (Int, Int) {
-    result.has(pair)
-      == (winners.has(pair.0) and winners.has(pair.1) and disagree(suite, pair.0, pair.1))
-  }
-
-  winners.flat_map(
-    later => winners
-      .filter(earlier => disagree(suite, earlier, later))
-      .map(earlier => (earlier, later))
-  )
-}
-
-fn describe_tie(suite: Suite, cohort: Cohort, earlier: Int, later: Int) -> Conflict {
-  proved require suite.cohorts.has(cohort)
-  proved require any machine in 0..suite.machines.size {
-    tie_on(suite, earlier, later, cohort.tests[0], machine)
+fn describe_tie(suite: Suite, cohort: Cohort, tier: Tier, earlier: Int, later: Int) -> Conflict {
+  proved require suite.cohorts.has(cohort) and tier.is_of(suite, cohort)
+  proved require tier.entries.has(earlier) and tier.entries.has(later)
+  proved require any machine: Int {
+    disagree_on(suite, earlier, later, machine) and not tier.overridden.has(machine)
   }
 
   proved require is_tied_on_none_before(suite, earlier, later, cohort.tests[0])
   claim result.earlier == earlier and result.later == later and result.test is not none
   claim result.is_real(suite)
 
-  var machines = List<Int>()
-  for machine in 0..suite.machines.size {
-    invariant is_rising(machines)
-    invariant every done: Int {
-      machines.has(done)
-        == (done < machine and tie_on(suite, earlier, later, cohort.tests[0], done))
-    }
-
-    winners = deciding(suite, cohort, machine)
-    if winners.has(earlier) and winners.has(later) { machines.push(machine) }
-  }
-
+  machines = positions_in(suite.machines).filter(
+    machine => suite.entries[earlier].machines.has(machine)
+      and suite.entries[later].machines.has(machine)
+      and not tier.overridden.has(machine)
+  )
+  proof tiers.a_tier_decides_unless_overridden(suite, cohort, tier)
+  prove cohort.tests.has(cohort.tests[0])
   Conflict { earlier, later, test: cohort.tests[0], machines }
 }
