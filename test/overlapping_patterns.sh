@@ -23,3 +23,23 @@ awk 'BEGIN {
   for (w = 0; w < 100; w++) printf "%s*w%02d* [ Failure ]\n", w < 75 ? "[ O" w % 30 " ] " : "", w
 }' > agreeing
 expect_within agreeing 10 '0 conflicts, 0 vanished, 85 redundant, 0 never run'
+
+# It makes no difference that the conditions tell every machine from every other.
+awk "$random"'BEGIN {
+  for (w = 0; w < 100; w++) {
+    printf "[ %s", w % 3 == 0 ? "R" : w % 3 == 1 ? "D" : ""
+    for (n = below(15); n >= 0; n--) printf " O%d", below(30)
+    printf " ] *w%02d* [ Failure ]\n", w
+  }
+}' > conditions
+expect_within conditions 15 '0 conflicts, 0 vanished, 4 redundant, 0 never run'
+
+# Nor that the patterns skip their tests, or disagree, or aren't all equally specific.
+sed 's/Failure/Skip/' agreeing > skips
+expect_within skips 15 '0 conflicts, 0 vanished, 85 redundant, 0 never run'
+
+sed '/[13579]\*/s/Failure/Crash/' agreeing > disagreeing
+expect_within disagreeing 20 '1,094 conflicts, 0 vanished, 0 redundant, 0 never run'
+
+sed 's/\*w.[0-4]/dom&/' conditions > ranked
+expect_within ranked 20 '0 conflicts, 0 vanished, 4 redundant, 0 never run' --only dom
