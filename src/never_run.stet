@@ -1,9 +1,11 @@
 // Finds the tests that every machine skips.
+import bitset { BitSet }
 import ./expectation { Expectation, passes }
 import ./path_index { lists_covering }
 import ./positions { is_rising }
-import ./precedence { applies, decides, deciding, expects, some_entry_decides, specificity }
+import ./precedence { applies, decides, expects, some_entry_decides, specificity }
 import ./suite { Cohort, Suite }
+import ./tiers { machines_of, tiers_of }
 
 part proofs/never_run
 
@@ -130,42 +132,9 @@ fn is_skipped_everywhere(suite: Suite, cohort: Cohort) -> Bool {
   proved require suite.cohorts.has(cohort)
   claim every test in cohort.tests { result == never_runs(suite, test) }
 
-  for machine in cohort.samples {
-    if not is_skipped_on(suite, cohort, machine) { return false }
-  }
-
-  proof precedence.samples_suffice(suite, cohort)
-  prove every test in cohort.tests {
-    every machine in 0..suite.machines.size {
-      every sample in cohort.samples {
-        if precedence.is_alike_on(suite, test, machine, sample) {
-          is_skipped(suite, [], test, machine)
-        }
-      }
-    }
-  } by {
-    precedence.the_same_entries_decide(suite, test, machine, sample)
-  }
-
-  true
-}
-
-fn is_skipped_on(suite: Suite, cohort: Cohort, machine: Int) -> Bool {
-  proved require suite.cohorts.has(cohort)
-  claim every test in cohort.tests { result == is_skipped(suite, [], test, machine) }
-
-  winners = deciding(suite, cohort, machine)
-  prove every test in cohort.tests {
-    if winners.is_empty() { expects(suite, [], test, machine, passes) }
-  }
-
-  prove every test in cohort.tests {
-    every at in winners {
-      expects(suite, [], test, machine, suite.entries[at].expectation)
-    }
-  }
-
-  winners.size > 0 and winners.all(at => suite.entries[at].expectation == :skip)
+  skips = cohort.entries.filter(at => suite.entries[at].expectation == :skip)
+  machines_of(suite, skips).has_all(BitSet().complement(suite.machines.size))
+    and deciding_anywhere(suite, cohort).all(at => suite.entries[at].expectation == :skip)
 }
 
 fn deciding_anywhere(suite: Suite, cohort: Cohort) -> List<Int> {
@@ -174,37 +143,10 @@ fn deciding_anywhere(suite: Suite, cohort: Cohort) -> List<Int> {
   claim every test in cohort.tests { lists_deciding(result, suite, test) }
 
   var winners = Set<Int>()
-  for next, machine in cohort.samples {
-    invariant every test in cohort.tests {
-      every at: Int {
-        winners.has(at) == any done in cohort.samples[..next] { decides(suite, [], at, test, done) }
-      }
-    }
-
-    winners.extend(deciding(suite, cohort, machine))
-  }
-
-  proof precedence.samples_suffice(suite, cohort)
-  prove every test in cohort.tests {
-    every machine in 0..suite.machines.size {
-      every sample in cohort.samples {
-        if precedence.is_alike_on(suite, test, machine, sample) {
-          every at: Int {
-            if decides(suite, [], at, test, machine) { winners.has(at) }
-          }
-        }
-      }
-    }
-  } by {
-    precedence.the_same_entries_decide(suite, test, machine, sample)
-  }
-
-  // Without this, the search is near its limit.
-  prove every test in cohort.tests {
-    every at: Int {
-      winners.has(at)
-        == any machine in 0..suite.machines.size { decides(suite, [], at, test, machine) }
-    }
+  for tier in tiers_of(suite, cohort) {
+    winners.extend(
+      tier.entries.filter(at => not tier.overridden.has_all(suite.entries[at].machines))
+    )
   }
 
   winners.keys().sorted()

@@ -69,32 +69,4 @@ pub fn applying(suite: Suite, cohort: Cohort, machine: Int) -> List<Int> {
   cohort.entries.filter(at => suite.entries[at].machines.has(machine))
 }
 
-// Returns the entries that decide the expectation of a cohort's tests on a machine.
-pub fn deciding(suite: Suite, cohort: Cohort, machine: Int) -> List<Int> {
-  proved require suite.cohorts.has(cohort)
-  claim every test in cohort.tests {
-    every at: Int { result.has(at) == decides(suite, [], at, test, machine) }
-  }
-
-  claim every test in cohort.tests {
-    every at in 0..suite.entries.size {
-      if applies(suite, at, test, machine) { result.size > 0 }
-    }
-  }
-
-  most_specific(suite, applying(suite, cohort, machine))
-}
-
 pub fn specificity(suite: Suite, at: Int) -> Int { suite.entries[at].path.specificity }
-
-pub fn most_specific(suite: Suite, positions: [Int]) -> List<Int> {
-  claim result.is_empty() == positions.is_empty()
-  claim every at: Int {
-    result.has(at)
-      == (positions.has(at)
-        and every other in positions { specificity(suite, other) <= specificity(suite, at) })
-  }
-
-  winner = positions.max_by(at => specificity(suite, at)) else return []
-  positions.filter(at => specificity(suite, at) == specificity(suite, winner))
-}
