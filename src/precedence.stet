@@ -4,7 +4,7 @@
 // They try every entry, and share nothing with the code but each path's `specificity`, and
 // `covers` for a test or a folder.
 import ./expectation { Expectation, passes }
-import ./suite { Cohort, Suite }
+import ./suite { Suite }
 
 part proofs/precedence
 
@@ -54,19 +54,6 @@ pub spec fn expects(
   } else {
     expected == passes
   }
-}
-
-// Whether `positions` are those of exactly the entries that apply.
-pub spec fn lists_applying(positions: [Int], suite: Suite, test: Str, machine: Int) -> Bool {
-  every at: Int { positions.has(at) == applies(suite, at, test, machine) }
-}
-
-// Returns the entries that apply to a cohort's tests on a machine.
-pub fn applying(suite: Suite, cohort: Cohort, machine: Int) -> List<Int> {
-  proved require suite.cohorts.has(cohort)
-  claim every test in cohort.tests { lists_applying(result, suite, test, machine) }
-
-  cohort.entries.filter(at => suite.entries[at].machines.has(machine))
 }
 
 pub fn specificity(suite: Suite, at: Int) -> Int { suite.entries[at].path.specificity }

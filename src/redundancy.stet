@@ -1,19 +1,16 @@
 // Finds lines that can be removed, in any combination, without changing an expectation or
 // bringing a new conflict or never-run finding.
 //
-// It isn't enough that each line could go alone: of two duplicates, one has to stay. So this lists
-// the *anchors* of each test on each machine. Those are the entries that apply, and that nothing as
-// specific contradicts. While any one of them stays, the expectation holds, whatever else goes.
-// In the same way, a test that's skipped deliberately has to keep one of the skips that make it so.
+// It isn't enough that each line could go alone: of two duplicates, one has to stay. So this leaves
+// an entry in each of the groups that anchors.stet describes.
+import ./anchors { is_anchor, is_in_group, only_passes }
 import ./conflicts { is_in_conflict }
 import ./expectation { Expectation, passes }
 import ./never_run { adds_no_accident, is_disabled, lists_sole_skips, never_runs }
 import ./positions { is_rising }
-import ./precedence {
-  applies, applying, decides, dispute, expects, some_entry_decides, specificity,
-}
-import ./suite { Cohort, Suite }
-import ./thinning
+import ./precedence { applies, decides, dispute, expects, some_entry_decides, specificity }
+import ./suite { Suite }
+import ./thinning { is_sole_survivor, keeps_groups }
 
 part proofs/redundancy
 
@@ -63,8 +60,9 @@ pub spec fn is_needed(suite: Suite, redundant: [Int], at: Int) -> Bool {
 // Returns the positions of the candidates that are redundant, in their given order.
 pub fn find(suite: Suite, candidates: [Int]) -> List<Int> {
   proved require every at in candidates { not is_in_conflict(suite, at) }
+  proved require is_rising(candidates)
   claim every at in result { candidates.has(at) }
-  claim if is_rising(candidates) { is_rising(result) }
+  claim is_rising(result)
   claim every removed: List<Int> {
     if every at in removed { result.has(at) } {
       is_harmless(suite, removed) and adds_no_conflict(suite, removed)
@@ -73,24 +71,27 @@ pub fn find(suite: Suite, candidates: [Int]) -> List<Int> {
 
   claim every at in candidates { result.has(at) or is_needed(suite, result, at) }
 
-  groups = groups_to_keep(suite)
-  spare = thinning.thin(groups, candidates.sorted_by(at => removal_order(suite, at)))
+  spare = thinning.thin(suite, candidates.sorted_by(at => removal_order(suite, at)))
   prove every removed: List<Int> {
     if every at in removed { spare.has(at) } {
       is_harmless(suite, removed) and adds_no_conflict(suite, removed)
     }
   } by {
-    removal_is_safe(suite, groups, spare, removed)
-    removal_adds_no_accident(suite, groups, spare, removed)
+    removal_is_safe(suite, spare, removed)
+    removal_adds_no_accident(suite, spare, removed)
     removal_adds_no_conflict(suite, removed)
   }
 
   redundant = candidates.filter(at => spare.has(at))
   prove every at in spare { redundant.has(at) }
   prove every at in candidates {
-    every group in groups {
-      if thinning.is_sole_survivor(group, spare, at) { is_needed(suite, redundant, at) }
+    every test in suite.tests {
+      every group: Int {
+        if is_sole_survivor(suite, test, group, spare, at) { is_needed(suite, redundant, at) }
+      }
     }
+  } by {
+    a_sole_survivor_is_needed(suite, test, group, spare, redundant, at)
   }
 
   redundant
@@ -100,99 +101,4 @@ pub fn find(suite: Suite, candidates: [Int]) -> List<Int> {
 fn removal_order(suite: Suite, at: Int) -> (Int, Int, Bool, Int) {
   entry = suite.entries[at]
   (-specificity(suite, at), entry.machines.count(), not entry.has_condition, -at)
-}
-
-// Returns the groups of entries in each of which one has to stay.
-fn groups_to_keep(suite: Suite) -> List<List<Int>> {
-  claim every test in suite.tests { is_anchored(result, suite, test) }
-  claim every test in suite.tests { has_sole_skips(result, suite, test) }
-  claim are_essential(result, suite)
-
-  all_anchors(suite) + all_sole_skips(suite)
-}
-
-// Returns the skips that make each test's disabling deliberate, without repeating a group.
-fn all_sole_skips(suite: Suite) -> List<List<Int>> {
-  claim every test in suite.tests { has_sole_skips(result, suite, test) }
-  claim are_essential(result, suite)
-
-  var groups = Set<List<Int>>()
-  for done, cohort in suite.cohorts {
-    invariant are_essential(groups.keys(), suite)
-    invariant every earlier in suite.cohorts[..done] {
-      every test in earlier.tests { has_sole_skips(groups.keys(), suite, test) }
-    }
-
-    skips = never_run.sole_skips(suite, cohort)
-    proof sole_skips_are_essential(suite, skips, cohort.tests[0])
-    groups.put(skips)
-  }
-
-  groups.keys()
-}
-
-// Returns the anchors of each test on each machine, without repeating a group.
-fn all_anchors(suite: Suite) -> List<List<Int>> {
-  claim every test in suite.tests { is_anchored(result, suite, test) }
-  claim are_essential(result, suite)
-
-  var groups = Set<List<Int>>()
-  for done, cohort in suite.cohorts {
-    invariant are_anchored(groups.keys(), suite, suite.cohorts[..done])
-    invariant are_essential(groups.keys(), suite)
-
-    for next, machine in cohort.samples {
-      invariant are_essential(groups.keys(), suite)
-      invariant are_anchored(groups.keys(), suite, suite.cohorts[..done])
-      invariant every test in cohort.tests {
-        every sample in cohort.samples[..next] {
-          is_anchored_on(groups.keys(), suite, test, sample)
-        }
-      }
-
-      groups.put(anchors(suite, cohort, machine))
-    }
-
-    proof samples_anchor_all(groups.keys(), suite, cohort)
-  }
-
-  groups.keys()
-}
-
-// This is empty where no anchor has to be kept: if every entry only repeats the default, or if the
-// deciding ones conflict, since those are never candidates.
-fn anchors(suite: Suite, cohort: Cohort, machine: Int) -> List<Int> {
-  proved require suite.cohorts.has(cohort) and 0 <= machine < suite.machines.size
-  claim every test in cohort.tests { are_anchors(result, suite, test, machine) }
-  claim result.is_empty() or not changes_nothing(suite, result)
-
-  positions = applying(suite, cohort, machine)
-  winner = positions.max_by(at => specificity(suite, at)) else return []
-  expected = suite.entries[winner].expectation
-  dissenters = positions.filter(at => suite.entries[at].expectation != expected)
-  dissenter = dissenters.max_by(at => specificity(suite, at)) else {
-    if expected == passes { return [] }
-    proof the_default_takes_over(suite, positions, cohort.tests[0], machine)
-    return positions
-  }
-
-  prove every test in cohort.tests {
-    specificity(suite, winner) > specificity(suite, dissenter)
-      or dispute(suite, [], winner, dissenter, test, machine)
-  }
-
-  prove every test in cohort.tests {
-    every at in positions {
-      if specificity(suite, at) > specificity(suite, dissenter) {
-        is_anchor(suite, at, test, machine)
-      }
-    }
-  }
-
-  group = positions.filter(at => specificity(suite, at) > specificity(suite, dissenter))
-  prove if not group.is_empty() { not changes_nothing(suite, group) } by {
-    a_dissenter_takes_over(suite, group, dissenter, cohort.tests[0], machine)
-  }
-
-  group
 }

@@ -3,12 +3,10 @@ import ./entry { Entry, are_in_line_order }
 import ./fleet { Machine }
 import ./inventory { Inventory }
 import ./path_index { PathIndex, lists_covering }
-import ./sampling { are_samples }
 
 // Tests that the same entries cover. They have the same expectations, so each audit looks at a
-// cohort once, however many tests it has. `entries` are positions in the suite's list. In the same
-// way, it looks only at the `samples`, since those entries treat every machine like one of them.
-pub data Cohort { entries: List<Int>, tests: List<Text>, samples: List<Int> }
+// cohort once, however many tests it has. `entries` are positions in the suite's list.
+pub data Cohort { entries: List<Int>, tests: List<Text> }
 
 pub type Suite {
   pub readonly entries: List<Entry>,
@@ -30,9 +28,6 @@ pub type Suite {
     every test in cohort.tests {
       @tests.has(test) and lists_covering(cohort.entries, @entries, test)
     }
-  }
-  claim every cohort in @cohorts {
-    are_samples(cohort.samples, @entries, cohort.entries, @machines.size)
   }
   claim are_led_in_order(@cohorts.map(cohort => cohort.tests))
 
@@ -84,11 +79,8 @@ pub fn Suite.new(
     groups.get_or_insert(index.covering(entries, test), []).push(test)
   }
 
-  cohorts = groups.entry_list().map(group => Cohort {
-    entries: group.key,
-    tests: group.value,
-    samples: sampling.samples_for(entries, group.key, machines.size),
-  })
+  var cohorts = List<Cohort>()
+  for covering, group in take groups { cohorts.push(Cohort { entries: covering, tests: group }) }
 
   prove every name: Text { tests.count_of(name) <= 1 } by { none_repeats(tests, name) }
   Suite { entries, tests, machines, cohorts }

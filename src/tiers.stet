@@ -30,10 +30,35 @@ pub fn tiers_of(suite: Suite, cohort: Cohort) -> List<Tier> {
   }
 
   groups = cohort.entries.group_by(at => specificity(suite, at))
+  levels = groups.keys().sorted_by(level => -level)
+  prove every later, level in levels {
+    every earlier in levels[..later] { earlier > level }
+  }
+
+  prove every at in cohort.entries { levels.has(specificity(suite, at)) }
+
   var tiers = List<Tier>(), overridden = BitSet()
-  for level in groups.keys().sorted_by(level => -level) {
-    tiers.push(Tier { specificity: level, entries: groups[level], overridden })
-    overridden.add_all(machines_of(suite, groups[level]))
+  for done, level in levels {
+    invariant tiers.size == done
+      and every at, tier in tiers { tier.specificity == levels[at] and tier.is_of(suite, cohort) }
+
+    invariant every machine: Int {
+      overridden.has(machine) == any at in cohort.entries {
+        levels[..done].has(specificity(suite, at)) and suite.entries[at].machines.has(machine)
+      }
+    }
+
+    entries = groups[level]
+    prove every at: Int {
+      entries.has(at) == (cohort.entries.has(at) and specificity(suite, at) == level)
+    }
+
+    prove every at in cohort.entries {
+      levels[..done].has(specificity(suite, at)) == (specificity(suite, at) > level)
+    }
+
+    tiers.push(Tier { specificity: level, entries, overridden })
+    overridden.add_all(machines_of(suite, entries))
   }
 
   tiers

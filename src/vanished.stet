@@ -25,7 +25,9 @@ pub fn find(suite: Suite) -> List<Int> {
       and lists_covering(cohort.entries, suite.entries, cohort.tests[0])
   }
 
-  covering = Set.of(suite.cohorts.flat_map(cohort => cohort.entries))
+  var covering = Set<Int>()
+  for cohort in suite.cohorts { covering.extend(cohort.entries) }
+
   positions_in(suite.entries).filter(at => not covering.has(at))
 }
 

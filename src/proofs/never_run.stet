@@ -3,7 +3,7 @@
 part of never_run
 
 // Whether it's a skip with no condition, and is more specific than any line that runs the test.
-spec fn is_sole_skip(suite: Suite, at: Int, test: Str) -> Bool {
+pub spec fn is_sole_skip(suite: Suite, at: Int, test: Str) -> Bool {
   0 <= at < suite.entries.size
     and suite.entries[at].path.covers(test)
     and suite.entries[at].expectation == :skip

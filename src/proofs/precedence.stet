@@ -1,4 +1,4 @@
-// Why some entry decides wherever any applies, and why a few machines can stand for all.
+// Why some entry decides wherever any applies.
 part of precedence
 
 pub proof fn some_entry_decides(suite: Suite, removed: [Int], test: Str, machine: Int) {
@@ -37,32 +37,4 @@ spec fn best_before(suite: Suite, removed: [Int], test: Str, machine: Int, end: 
   }
 
   last
-}
-
-// Whether the same entries apply to the test on both machines.
-pub spec fn is_alike_on(suite: Suite, test: Str, machine: Int, sample: Int) -> Bool {
-  every at in 0..suite.entries.size {
-    applies(suite, at, test, machine) == applies(suite, at, test, sample)
-  }
-}
-
-pub proof fn samples_suffice(suite: Suite, cohort: Cohort) {
-  require suite.cohorts.has(cohort)
-  claim every sample in cohort.samples { 0 <= sample < suite.machines.size }
-  claim every test in cohort.tests {
-    every machine in 0..suite.machines.size {
-      any sample in cohort.samples { is_alike_on(suite, test, machine, sample) }
-    }
-  }
-}
-
-pub proof fn the_same_entries_decide(suite: Suite, test: Str, machine: Int, sample: Int) {
-  require is_alike_on(suite, test, machine, sample)
-  claim every at: Int {
-    decides(suite, [], at, test, machine) == decides(suite, [], at, test, sample)
-  }
-
-  claim every expected: Expectation {
-    expects(suite, [], test, machine, expected) == expects(suite, [], test, sample, expected)
-  }
 }

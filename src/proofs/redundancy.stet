@@ -2,75 +2,51 @@
 // needed.
 part of redundancy
 
-spec fn is_anchor(suite: Suite, at: Int, test: Str, machine: Int) -> Bool {
-  applies(suite, at, test, machine) and every other, entry in suite.entries {
-    if applies(suite, other, test, machine)
-        and entry.path.specificity >= suite.entries[at].path.specificity {
-      entry.expectation == suite.entries[at].expectation
-    }
-  }
-}
-
-spec fn only_passes(suite: Suite, test: Str, machine: Int) -> Bool {
-  every at, entry in suite.entries {
-    if applies(suite, at, test, machine) { entry.expectation == passes }
-  }
-}
-
 spec fn is_disputed(suite: Suite, test: Str, machine: Int) -> Bool {
   any at in 0..suite.entries.size {
     any other in 0..suite.entries.size { dispute(suite, [], at, other, test, machine) }
   }
 }
 
-spec fn are_anchors(group: [Int], suite: Suite, test: Str, machine: Int) -> Bool {
-  opaque
-  (every at in group { is_anchor(suite, at, test, machine) })
-    and (group.size > 0 or only_passes(suite, test, machine) or is_disputed(suite, test, machine))
+spec fn members_of(suite: Suite, test: Str, group: Int) -> [Int] {
+  claim every at: Int { result.has(at) == is_in_group(suite, test, group, at) }
+
+  range_list(0, suite.entries.size).filter(at => is_in_group(suite, test, group, at))
 }
 
-spec fn is_anchored_on(groups: [List<Int>], suite: Suite, test: Str, machine: Int) -> Bool {
-  any group in groups { are_anchors(group, suite, test, machine) }
-}
-
-spec fn is_anchored(groups: [List<Int>], suite: Suite, test: Str) -> Bool {
-  every machine in 0..suite.machines.size { is_anchored_on(groups, suite, test, machine) }
-}
-
-spec fn are_anchored(groups: [List<Int>], suite: Suite, cohorts: [Cohort]) -> Bool {
-  every cohort in cohorts {
-    every test in cohort.tests { is_anchored(groups, suite, test) }
-  }
-}
-
-spec fn has_sole_skips(groups: [List<Int>], suite: Suite, test: Str) -> Bool {
-  any group in groups { lists_sole_skips(group, suite, test) }
-}
-
-// Whether each group, if it has anyone in it, can't be removed whole.
-spec fn are_essential(groups: [List<Int>], suite: Suite) -> Bool {
-  every group in groups { group.is_empty() or not is_harmless(suite, group) }
-}
-
-proof fn removal_is_safe(suite: Suite, groups: [List<Int>], spare: Set<Int>, removed: [Int]) {
-  require every test in suite.tests { is_anchored(groups, suite, test) }
-  require every group in groups { thinning.has_survivor(group, spare) }
+proof fn removal_is_safe(suite: Suite, spare: Set<Int>, removed: [Int]) {
+  require every test in suite.tests { keeps_groups(suite, test, spare) }
   require every at in removed { spare.has(at) and not is_in_conflict(suite, at) }
   claim changes_nothing(suite, removed)
 
   prove every test in suite.tests {
-    every machine in 0..suite.machines.size {
-      every group in groups {
-        if are_anchors(group, suite, test, machine) { is_unchanged(suite, removed, test, machine) }
-      }
-    }
+    every machine in 0..suite.machines.size { is_unchanged(suite, removed, test, machine) }
   } by {
-    if group.first_where(at => not spare.has(at)) is some(anchor) {
+    if members_of(suite, test, machine).first_where(at => not spare.has(at)) is some(anchor) {
       an_anchor_holds(suite, removed, anchor, test, machine)
     } else if only_passes(suite, test, machine) {
       the_default_holds(suite, removed, test, machine)
     } else {
+      prove every at: Int { not is_in_group(suite, test, machine, at) }
+      prove every at: Int { not is_anchor(suite, at, test, machine) } by {
+        prove not is_in_group(suite, test, machine, at)
+      }
+
+      only_a_dispute_has_no_anchor(suite, test, machine)
       a_dispute_remains(suite, removed, test, machine)
+    }
+  }
+}
+
+proof fn only_a_dispute_has_no_anchor(suite: Suite, test: Str, machine: Int) {
+  require not only_passes(suite, test, machine)
+  require every at: Int { not is_anchor(suite, at, test, machine) }
+  claim is_disputed(suite, test, machine)
+
+  some_entry_decides(suite, [], test, machine)
+  prove every at in 0..suite.entries.size {
+    if decides(suite, [], at, test, machine) {
+      not is_anchor(suite, at, test, machine) and is_disputed(suite, test, machine)
     }
   }
 }
@@ -138,28 +114,65 @@ proof fn removal_adds_no_conflict(suite: Suite, removed: [Int]) {
   }
 }
 
-proof fn samples_anchor_all(groups: [List<Int>], suite: Suite, cohort: Cohort) {
-  require suite.cohorts.has(cohort)
-  require every test in cohort.tests {
-    every sample in cohort.samples { is_anchored_on(groups, suite, test, sample) }
+proof fn a_sole_survivor_is_needed(
+  suite: Suite,
+  test: Str,
+  group: Int,
+  spare: Set<Int>,
+  redundant: [Int],
+  at: Int,
+) {
+  require suite.tests.has(test), is_sole_survivor(suite, test, group, spare, at)
+  require every other in spare { redundant.has(other) }
+  claim is_needed(suite, redundant, at)
+
+  members = members_of(suite, test, group)
+  prove members.has(at)
+  prove every other in members {
+    is_in_group(suite, test, group, other) and (other == at or redundant.has(other))
   }
 
-  claim every test in cohort.tests { is_anchored(groups, suite, test) }
+  if group == suite.machines.size {
+    sole_skips_are_essential(suite, members, test)
+  } else {
+    anchors_are_essential(suite, members, at, test, group)
+  }
 
-  precedence.samples_suffice(suite, cohort)
-  prove every test in cohort.tests {
-    every machine in 0..suite.machines.size {
-      every sample in cohort.samples {
-        every group in groups {
-          if precedence.is_alike_on(suite, test, machine, sample)
-              and are_anchors(group, suite, test, sample) {
-            are_anchors(group, suite, test, machine)
-          }
+  prove not is_harmless(suite, members)
+}
+
+// Without its anchors, a test is left to the most specific entry that expects something else.
+proof fn anchors_are_essential(suite: Suite, group: [Int], anchor: Int, test: Str, machine: Int) {
+  require suite.tests.has(test), group.has(anchor), not only_passes(suite, test, machine)
+  require every at in group { is_anchor(suite, at, test, machine) }
+  require every at in 0..suite.entries.size {
+    group.has(at) or not is_anchor(suite, at, test, machine)
+  }
+
+  claim not changes_nothing(suite, group)
+
+  expected = suite.entries[anchor].expectation
+  prove every at in group { suite.entries[at].expectation == expected }
+  if every at in 0..suite.entries.size { group.has(at) or not applies(suite, at, test, machine) } {
+    the_default_takes_over(suite, group, test, machine)
+  } else {
+    some_entry_decides(suite, group, test, machine)
+    prove every at in 0..suite.entries.size {
+      if decides(suite, group, at, test, machine) {
+        not is_anchor(suite, at, test, machine) and any other, entry in suite.entries {
+          decides(suite, group, other, test, machine) and entry.expectation != expected
         }
       }
     }
-  } by {
-    precedence.the_same_entries_decide(suite, test, machine, sample)
+
+    prove every at, entry in suite.entries {
+      if decides(suite, group, at, test, machine) and entry.expectation != expected {
+        expects(suite, group, test, machine, entry.expectation)
+          and not expects(suite, [], test, machine, entry.expectation)
+      }
+    }
+
+    prove not is_unchanged(suite, group, test, machine)
   }
 }
 
@@ -176,44 +189,8 @@ proof fn the_default_takes_over(suite: Suite, group: [Int], test: Str, machine: 
     and not expects(suite, [], test, machine, passes)
 }
 
-proof fn a_dissenter_takes_over(
-  suite: Suite,
-  group: [Int],
-  dissenter: Int,
-  test: Str,
-  machine: Int,
-) {
-  require suite.tests.has(test), 0 <= machine < suite.machines.size, group.size > 0
-  require applies(suite, dissenter, test, machine)
-  require every at in group {
-    applies(suite, at, test, machine)
-      and suite.entries[at].path.specificity > suite.entries[dissenter].path.specificity
-  }
-
-  require every at, entry in suite.entries {
-    if applies(suite, at, test, machine)
-        and entry.path.specificity > suite.entries[dissenter].path.specificity {
-      group.has(at) and entry.expectation != suite.entries[dissenter].expectation
-    }
-  }
-
-  claim not changes_nothing(suite, group)
-
-  prove applies(suite, group[0], test, machine) and decides(suite, group, dissenter, test, machine)
-
-  // What the dissenter expects is the change, since the group overrode it before.
-  prove expects(suite, group, test, machine, suite.entries[dissenter].expectation)
-    and not expects(suite, [], test, machine, suite.entries[dissenter].expectation)
-}
-
-proof fn removal_adds_no_accident(
-  suite: Suite,
-  groups: [List<Int>],
-  spare: Set<Int>,
-  removed: [Int],
-) {
-  require every test in suite.tests { has_sole_skips(groups, suite, test) }
-  require every group in groups { thinning.has_survivor(group, spare) }
+proof fn removal_adds_no_accident(suite: Suite, spare: Set<Int>, removed: [Int]) {
+  require every test in suite.tests { keeps_groups(suite, test, spare) }
   require every at in removed { spare.has(at) }
   require changes_nothing(suite, removed)
   claim adds_no_accident(suite, removed)
@@ -221,13 +198,18 @@ proof fn removal_adds_no_accident(
   prove every test in suite.tests { is_disabled(suite, removed, test) == never_runs(suite, test) }
 
   prove every test in suite.tests {
-    every group in groups {
-      if lists_sole_skips(group, suite, test) and never_run.is_skipped_deliberately(suite, test) {
-        never_run.stays_deliberate(suite, removed, test)
-      }
+    if never_run.is_skipped_deliberately(suite, test) {
+      never_run.stays_deliberate(suite, removed, test)
     }
   } by {
-    never_run.a_sole_skip_holds(suite, removed, group, test)
+    skips = members_of(suite, test, suite.machines.size)
+    prove every at: Int { skips.has(at) == never_run.is_sole_skip(suite, at, test) } by {
+      unfold is_in_group(suite, test, suite.machines.size, at)
+    }
+
+    prove skips.is_empty() or is_in_group(suite, test, suite.machines.size, skips[0])
+    prove skips.is_empty() or any at in skips { not spare.has(at) }
+    never_run.a_sole_skip_holds(suite, removed, skips, test)
   }
 }
 
