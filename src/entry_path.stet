@@ -26,6 +26,8 @@ pub fn parse(written: Str) -> EntryPath {
 // A folder may be written as `a/b`, `a/b/` or `a/b/*`, and the top one as `*`. A pattern's closing
 // slash is short for `/*`.
 fn spelling_of(written: Str) -> Text {
+  claim if succeeds { (result == "") == (written == "*") }
+
   if written == "*" { return "" }
 
   if written.cut('?').0.contains("**") {

@@ -1,5 +1,4 @@
 // Finds the tests that every machine skips.
-import bitset { BitSet }
 import ./expectation { Expectation, passes }
 import ./path_index { lists_covering }
 import ./positions { is_rising }
@@ -62,11 +61,13 @@ spec fn is_skipped(suite: Suite, removed: [Int], test: Str, machine: Int) -> Boo
   }
 }
 
+spec fn decides_anywhere(suite: Suite, at: Int, test: Str) -> Bool {
+  any machine in 0..suite.machines.size { decides(suite, [], at, test, machine) }
+}
+
 // Whether `skips` are exactly the entries that decide the test on some machine.
 spec fn lists_deciding(skips: [Int], suite: Suite, test: Str) -> Bool {
-  every at: Int {
-    skips.has(at) == any machine in 0..suite.machines.size { decides(suite, [], at, test, machine) }
-  }
+  every at: Int { skips.has(at) == decides_anywhere(suite, at, test) }
 }
 
 pub spec fn NeverRun.is_real(self, suite: Suite) -> Bool {
@@ -133,8 +134,39 @@ fn is_skipped_everywhere(suite: Suite, cohort: Cohort) -> Bool {
   claim every test in cohort.tests { result == never_runs(suite, test) }
 
   skips = cohort.entries.filter(at => suite.entries[at].expectation == :skip)
-  machines_of(suite, skips).has_all(BitSet().complement(suite.machines.size))
-    and deciding_anywhere(suite, cohort).all(at => suite.entries[at].expectation == :skip)
+  unskipped = machines_of(suite, skips).complement(suite.machines.size)
+  if unskipped.first_from(0) is some(machine) {
+    prove every test in cohort.tests {
+      not expects(suite, [], test, machine, :skip) and not is_skipped(suite, [], test, machine)
+    }
+
+    return false
+  }
+
+  winners = deciding_anywhere(suite, cohort)
+  prove every test in cohort.tests {
+    if never_runs(suite, test) {
+      every at in winners { suite.entries[at].expectation == :skip }
+    }
+  } by {
+    only_skips_decide(suite, winners, test)
+  }
+
+  prove every test in cohort.tests {
+    every machine in 0..suite.machines.size {
+      if every at in winners { suite.entries[at].expectation == :skip } {
+        is_skipped(suite, [], test, machine)
+      }
+    }
+  } by {
+    prove not unskipped.has(machine) and any at in skips { applies(suite, at, test, machine) }
+    some_entry_decides(suite, [], test, machine)
+    prove every at in 0..suite.entries.size {
+      if decides(suite, [], at, test, machine) { winners.has(at) }
+    }
+  }
+
+  winners.all(at => suite.entries[at].expectation == :skip)
 }
 
 fn deciding_anywhere(suite: Suite, cohort: Cohort) -> List<Int> {
@@ -143,10 +175,27 @@ fn deciding_anywhere(suite: Suite, cohort: Cohort) -> List<Int> {
   claim every test in cohort.tests { lists_deciding(result, suite, test) }
 
   var winners = Set<Int>()
-  for tier in tiers_of(suite, cohort) {
-    winners.extend(
-      tier.entries.filter(at => not tier.overridden.has_all(suite.entries[at].machines))
-    )
+  ranked = tiers_of(suite, cohort)
+  for done, tier in ranked {
+    invariant every test in cohort.tests {
+      every at: Int {
+        winners.has(at)
+          == ((any higher in ranked[..done] { higher.entries.has(at) })
+            and decides_anywhere(suite, at, test))
+      }
+    }
+
+    own = tier.entries.filter(at => not tier.overridden.has_all(suite.entries[at].machines))
+    proof tiers.a_tier_decides_unless_overridden(suite, cohort, tier)
+    prove every test in cohort.tests {
+      every at in tier.entries { own.has(at) == decides_anywhere(suite, at, test) }
+    }
+
+    winners.extend(own)
+  }
+
+  prove every test in cohort.tests {
+    every at: Int { winners.has(at) == decides_anywhere(suite, at, test) }
   }
 
   winners.keys().sorted()

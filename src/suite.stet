@@ -79,9 +79,11 @@ pub fn Suite.new(
     groups.get_or_insert(index.covering(entries, test), []).push(test)
   }
 
+  spec grouped = groups.entry_list()
   var cohorts = List<Cohort>()
   for covering, group in take groups { cohorts.push(Cohort { entries: covering, tests: group }) }
 
+  prove cohorts == grouped.map(group => Cohort { entries: group.key, tests: group.value })
   prove every name: Text { tests.count_of(name) <= 1 } by { none_repeats(tests, name) }
   Suite { entries, tests, machines, cohorts }
 }

@@ -27,6 +27,8 @@ pub fn parse_test(written: Str) -> Text {
 
 // Reads a path that's the start of what was written. A refusal quotes all of that.
 pub fn parse_start(start: Str, written: Str) -> Text {
+  claim if succeeds { result != "" }
+
   for char in start.chars {
     if is_hidden(char) { fail unseen_in("path", char) }
   }

@@ -26,7 +26,13 @@ pub fn find(suite: Suite) -> List<Int> {
   }
 
   var covering = Set<Int>()
-  for cohort in suite.cohorts { covering.extend(cohort.entries) }
+  for done, cohort in suite.cohorts {
+    invariant every at: Int {
+      covering.has(at) == any earlier in suite.cohorts[..done] { earlier.entries.has(at) }
+    }
+
+    covering.extend(cohort.entries)
+  }
 
   positions_in(suite.entries).filter(at => not covering.has(at))
 }
