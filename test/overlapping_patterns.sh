@@ -24,6 +24,10 @@ awk 'BEGIN {
 }' > agreeing
 expect_within agreeing 10 '0 conflicts, 0 vanished, 85 redundant, 0 never run'
 
+# The rest get a quarter of those tests.
+head -n 50000 tests > quarter
+mv quarter tests
+
 # It makes no difference that the conditions tell every machine from every other.
 awk "$random"'BEGIN {
   for (w = 0; w < 100; w++) {
@@ -32,14 +36,14 @@ awk "$random"'BEGIN {
     printf " ] *w%02d* [ Failure ]\n", w
   }
 }' > conditions
-expect_within conditions 15 '0 conflicts, 0 vanished, 4 redundant, 0 never run'
+expect_within conditions 4 '0 conflicts, 0 vanished, 8 redundant, 0 never run'
 
 # Nor that the patterns skip their tests, or disagree, or aren't all equally specific.
 sed 's/Failure/Skip/' agreeing > skips
-expect_within skips 15 '0 conflicts, 0 vanished, 85 redundant, 0 never run'
+expect_within skips 4 '0 conflicts, 0 vanished, 87 redundant, 0 never run'
 
 sed '/[13579]\*/s/Failure/Crash/' agreeing > disagreeing
-expect_within disagreeing 20 '1,094 conflicts, 0 vanished, 0 redundant, 0 never run'
+expect_within disagreeing 4 '1,094 conflicts, 0 vanished, 0 redundant, 0 never run'
 
 sed 's/\*w.[0-4]/dom&/' conditions > ranked
-expect_within ranked 20 '0 conflicts, 0 vanished, 4 redundant, 0 never run' --only dom
+expect_within ranked 6 '0 conflicts, 0 vanished, 7 redundant, 0 never run' --only dom

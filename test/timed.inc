@@ -8,10 +8,23 @@ awk 'BEGIN {
   for (os = 0; os < 30; os++) print "machine r" os " = O" os " R\nmachine d" os " = O" os " D"
 }' > machines
 
-# Audits the list $1 against the files tests and machines, and expects the summary to end with $3.
-# Any other arguments are options. It gets $2 seconds of CPU time, which a busy machine doesn't use up.
+# An ordinary list takes 0.2 seconds where the limits were chosen. They grow in step with its time,
+# to allow for a slower machine, or for the development build that's tested without --thorough.
+awk 'BEGIN {
+  for (t = 0; t < 200000; t++) {
+    print "dom/" t % 2000 "/" t ".html" > "tests"
+    if (t % 10 == 0) print "[ O" t % 30 " ] dom/" t % 2000 "/" t ".html [ Crash ]"
+  }
+}' > ordinary
+percent=$( ("$PROGRAM" ordinary --tests tests --machines machines; times) | awk -F '[ms ]+' 'END {
+  percent = int((($1 + $3) * 60 + $2 + $4) / 0.2 * 100)
+  print (percent < 100 ? 100 : percent)
+}')
+
+# Audits the list $1 against the files tests and machines, within $2 seconds of CPU time, and expects
+# the summary to end with $3. Any other arguments are options.
 expect_within() {
-  list=$1 seconds=$2 verdict=$3
+  list=$1 seconds=$(($2 * percent / 100)) verdict=$3
   shift 3
   code=0
   (ulimit -t "$seconds"; exec "$PROGRAM" "$list" --tests tests --machines machines "$@") > out \
