@@ -16,6 +16,12 @@ awk 'BEGIN {
 }' > flags
 expect_within flags 3 'no problems'
 
+# It makes no difference that they've vanished, and so are tried again without the tests' variants.
+sed 's/?/-/' tests | sed 's/$/?v/' > renamed
+mv renamed tests
+sed 's/?/-/; s/\* \[/size=0 [/' flags > vanished
+expect_within vanished 4 '0 conflicts, 2,000 vanished, 0 redundant, 0 never run'
+
 # These have a wildcard between each two characters.
 awk 'BEGIN {
   for (f = 0; f < 2000; f++) {
@@ -27,3 +33,15 @@ awk 'BEGIN {
   }
 }' > wildcards
 expect_within wildcards 4 '0 conflicts, 0 vanished, 1,990 redundant, 0 never run'
+
+# Nor does it matter that there are only two digits, that many runs of them are alike, and that the
+# patterns' beginnings are all different.
+awk 'function bits(n, count, text) {
+  for (text = ""; count-- > 0; n = int(n / 2)) text = text n % 2
+  return text
+}
+BEGIN {
+  for (t = 0; t < 200000; t++) print "dom/" bits(t * 7919, 24) "-" bits(t, 18) ".html" > "tests"
+  for (p = 0; p < 2000; p++) print "*" bits(p * 7919, 24) "*" bits(p, 12) "* [ Failure ]"
+}' > digits
+expect_within digits 4 'no problems'
