@@ -28,7 +28,7 @@ pub spec fn Pattern.can_spell(self, text: Str) -> Bool {
 }
 
 // Whether the pieces appear one after another between two places, with anything around them.
-spec fn appear_in_turn(pieces: [Text], text: Str, from: Int, to: Int) -> Bool {
+pub spec fn appear_in_turn(pieces: [Text], text: Str, from: Int, to: Int) -> Bool {
   decreases pieces.size
 
   if pieces.is_empty() { return from <= to }

@@ -2,13 +2,15 @@
 //
 // Each is filed under a *key*, which is a few bytes of one of its pieces, and is only tried on
 // texts that have those bytes. Any key would give the right answer, but a rare one saves the most
-// work.
+// work. Patterns that have no rare key are much like each other, and go in a tree instead.
 import ./entry { Entry }
 import ./pattern { Pattern }
+import ./piece_tree { PieceTree, Rest }
 
 const max_key_size = 4
+const max_key_uses = 32  // A key that more patterns have than this isn't rare.
 
-pub type PatternIndex { by_key: Map<List<u8>, List<Int>>, key_sizes: Set<Int> }
+pub type PatternIndex { by_key: Map<List<u8>, List<Int>>, key_sizes: Set<Int>, alike: PieceTree }
 
 // Whether every text that the pattern matches has these bytes in it.
 spec fn is_key_of(key: [u8], own: Pattern) -> Bool {
@@ -23,9 +25,13 @@ pub spec fn PatternIndex.is_of(self, entries: [Entry]) -> Bool {
   })
     and every at, entry in entries {
       if entry.path.pattern is some(own) {
-        any key, positions in @by_key { positions.has(at) and is_key_of(key, own) }
+        is_filed(@by_key, at, own) or @alike.holds(at, own.pieces())
       }
     }
+}
+
+spec fn is_filed(by_key: Map<List<u8>, List<Int>>, at: Int, own: Pattern) -> Bool {
+  any key, positions in by_key { positions.has(at) and is_key_of(key, own) }
 }
 
 pub fn PatternIndex.new(entries: [Entry]) -> PatternIndex {
@@ -37,17 +43,34 @@ pub fn PatternIndex.new(entries: [Entry]) -> PatternIndex {
     for key in possible_keys(own) { uses.increment(key) }
   }
 
-  var index = PatternIndex { by_key: Map(), key_sizes: Set() }
+  var by_key = Map<List<u8>, List<Int>>(), key_sizes = Set<Int>(), alike = List<(Int, List<Text>)>()
   for at, entry in entries {
-    invariant index.is_of(entries[..at])
+    invariant every key, positions in by_key {
+      key_sizes.has(key.size) and every done in positions { 0 <= done < entries.size }
+    }
+
+    invariant every done, earlier in entries[..at] {
+      if earlier.path.pattern is some(own) {
+        is_filed(by_key, done, own) or alike.has((done, own.pieces()))
+      }
+    }
 
     own = entry.path.pattern else continue
     key = rarest_key(own, uses)
-    index.key_sizes.add(key.size)
-    index.by_key.get_or_insert(key, []).push(at)
+    if uses[key] > max_key_uses {
+      alike.push((at, own.pieces()))
+      continue
+    }
+
+    key_sizes.add(key.size)
+    by_key.get_or_insert(key, []).push(at)
   }
 
-  index
+  PatternIndex {
+    by_key,
+    key_sizes,
+    alike: PieceTree(alike.map(((at, pieces)) => Rest { at, pieces })),
+  }
 }
 
 fn rarest_key(own: Pattern, uses: Map<List<u8>, Int>) -> List<u8> {
@@ -93,9 +116,22 @@ pub fn PatternIndex.matching(self, entries: [Entry], text: Str) -> List<Int> {
   claim every at: Int { result.has(at) == has_match(entries, at, text) }
 
   var found = List<Int>()
+  @alike.search(text, 0, edit found)
+  found.retain(at => entries[at].path.pattern is some(own) and own.matches(text))
+
+  prove every at, entry in entries {
+    if entry.path.pattern is some(own) and own.can_spell(text) and @alike.holds(at, own.pieces()) {
+      found.has(at)
+    }
+  } by {
+    if entry.path.pattern is some(mine) { pattern.a_match_has_its_pieces_in_turn(mine, text) }
+  }
+
+  spec from_tree = found
   keys = @keys_in(text).keys()
   for done, key in keys {
     invariant every at in found { has_match(entries, at, text) }
+    invariant every at in from_tree { found.has(at) }
     invariant every tried, positions in @by_key {
       every at in positions {
         if keys[..done].has(tried) and has_match(entries, at, text) { found.has(at) }

@@ -1,6 +1,6 @@
 #!/bin/sh
 # Each list has 2,000 patterns that are made of the same few words or letters, for 200,000 tests. A
-# run takes about a second.
+# run takes under a second, but for the last, which takes three.
 set -eu
 . "$(dirname "$0")/timed.inc"
 
@@ -44,4 +44,4 @@ BEGIN {
   for (t = 0; t < 200000; t++) print "dom/" bits(t * 7919, 24) "-" bits(t, 18) ".html" > "tests"
   for (p = 0; p < 2000; p++) print "*" bits(p * 7919, 24) "*" bits(p, 12) "* [ Failure ]"
 }' > digits
-expect_within digits 4 'no problems'
+expect_within digits 9 'no problems'

@@ -1,4 +1,4 @@
-// Why a text that matches a pattern has each of its pieces, and at least as many characters.
+// Why a text that matches a pattern has its pieces in turn, and at least as many characters.
 part of pattern
 
 proof fn all_appear(pieces: [Text], text: Str, from: Int, to: Int) {
@@ -24,6 +24,33 @@ pub proof fn a_match_has_every_piece(own: Pattern, text: Str) {
   claim every piece in own.pieces() { text.contains(piece) }
 
   all_appear(own.middle, text, own.start.size, text.size - own.end.size)
+}
+
+proof fn the_end_follows(pieces: [Text], end: Text, text: Str, from: Int) {
+  require text.ends_with(end), appear_in_turn(pieces, text, from, text.size - end.size)
+  claim appear_in_turn(pieces + [end], text, from, text.size)
+  decreases pieces.size
+
+  if pieces.size > 0 {
+    prove (pieces + [end])[1..] == pieces[1..] + [end]
+    prove every at in from..text.size - end.size + 1 {
+      if appear_in_turn(pieces[1..], text, at + pieces[0].size, text.size - end.size) {
+        appear_in_turn(pieces[1..] + [end], text, at + pieces[0].size, text.size)
+      }
+    } by {
+      the_end_follows(pieces[1..], end, text, at + pieces[0].size)
+    }
+  } else {
+    prove appears_at(text, end, text.size - end.size)
+  }
+}
+
+pub proof fn a_match_has_its_pieces_in_turn(own: Pattern, text: Str) {
+  require own.can_spell(text)
+  claim appear_in_turn(own.pieces(), text, 0, text.size)
+
+  the_end_follows(own.middle, own.end, text, own.start.size)
+  prove own.pieces()[1..] == own.middle + [own.end] and appears_at(text, own.start, 0)
 }
 
 proof fn characters_add_up(text: [u8], from: Int, middle: Int, to: Int) {
