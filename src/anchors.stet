@@ -122,10 +122,6 @@ fn anchors_of(suite: Suite, cohort: Cohort) -> List<Member> {
       }
     }
 
-    invariant every test in cohort.tests {
-      every member in found { has_its_anchorage(member, suite, test) }
-    }
-
     invariant every higher in ranked[..done] {
       every at in higher.entries {
         any member in found { member.id == at }

@@ -159,11 +159,7 @@ fn is_skipped_everywhere(suite: Suite, cohort: Cohort) -> Bool {
       }
     }
   } by {
-    prove not unskipped.has(machine) and any at in skips { applies(suite, at, test, machine) }
     some_entry_decides(suite, [], test, machine)
-    prove every at in 0..suite.entries.size {
-      if decides(suite, [], at, test, machine) { winners.has(at) }
-    }
   }
 
   winners.all(at => suite.entries[at].expectation == :skip)

@@ -94,21 +94,7 @@ pub fn PieceTree.search(self, text: Str, from: Int, edit found: List<Int>) {
   }
 
   found.extend(@positions)
-  for done, branch in @branches {
-    invariant every at in old found { found.has(at) }
-    invariant every at in @positions { found.has(at) }
-    invariant every earlier in @branches[..done] {
-      every at: Int {
-        every pieces: List<Text> {
-          if earlier.holds(at, pieces) and appear_in_turn(pieces, text, from, text.size) {
-            found.has(at)
-          }
-        }
-      }
-    }
-
-    branch.search(text, from, edit found)
-  }
+  for branch in @branches { branch.search(text, from, edit found) }
 }
 
 // The first place of a piece, or of its start, leaves the most room for what follows.

@@ -103,10 +103,6 @@ proof fn another_survives(suite: Suite, test: Str, before: Set<Int>, after: Set<
   require keeps_groups(suite, test, before), not has_to_stay(suite, test, before, id)
   require every gone in after { gone == id or before.has(gone) }
   claim keeps_groups(suite, test, after)
-
-  prove every group: Int {
-    if is_in_group(suite, test, group, id) { not is_sole_survivor(suite, test, group, before, id) }
-  }
 }
 
 // An entry that isn't a candidate never has a turn.
@@ -133,10 +129,6 @@ fn cohorts_at_stake(suite: Suite, turns: Turns) -> Map<Int, List<Int>> {
 
   var at_stake = Map<Int, List<Int>>()
   for at, cohort in suite.cohorts {
-    invariant every _, own in at_stake {
-      every done in own { 0 <= done < suite.cohorts.size }
-    }
-
     invariant every done in 0..at {
       every test in suite.cohorts[done].tests {
         every id: Int {
@@ -229,12 +221,6 @@ fn is_last_left(suite: Suite, cohort: Cohort, removed: Set<Int>, id: Int) -> Boo
       own.add_all(member.groups)
     } else if not removed.has(member.id) {
       others.add_all(member.groups)
-    }
-  }
-
-  prove every member in members {
-    every group: Int {
-      if member.groups.has(group) { is_in(members, group, member.id) }
     }
   }
 

@@ -131,7 +131,6 @@ fn add_ties(edit ties: Ties, edit tried: Tried, suite: Suite, cohort: Cohort) {
   ranked = tiers_of(suite, cohort)
   for next, tier in ranked {
     invariant are_real(ties, suite) and has_all_tried(ties, suite, tried)
-    invariant every pair, _ in old ties { ties.has(pair) }
     invariant every higher in ranked[..next] { has_ties_in(ties, suite, higher) }
 
     if not may_disagree(suite, tier.entries) { continue }
@@ -169,7 +168,6 @@ fn add_pairs(edit ties: Ties, suite: Suite, cohort: Cohort, tier: Tier) {
   claim every pair, _ in old ties { ties.has(pair) }
 
   for done, later in tier.entries {
-    invariant are_real(ties, suite)
     invariant every pair, _ in old ties { ties.has(pair) }
     invariant every second in tier.entries[..done] {
       every first in tier.entries { has_pair(ties, suite, tier, first, second) }

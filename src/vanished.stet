@@ -20,9 +20,6 @@ pub fn find(suite: Suite) -> List<Int> {
     every at in cohort.entries {
       0 <= at < suite.entries.size and not has_vanished(suite, suite.entries[at].path)
     }
-  } by {
-    prove suite.tests.has(cohort.tests[0])
-      and lists_covering(cohort.entries, suite.entries, cohort.tests[0])
   }
 
   var covering = Set<Int>()

@@ -57,7 +57,6 @@ proof fn the_uncontested_are_anchors(
   claim has_its_anchorage(member, suite, test)
 
   prove every at, entry in suite.entries { cohort.entries.has(at) == entry.path.covers(test) }
-  prove every machine: Int { at_risk.has(machine) != only_passes(suite, test, machine) }
   prove every machine: Int {
     every at, entry in suite.entries {
       if applies(suite, at, test, machine)

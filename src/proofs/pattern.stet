@@ -32,7 +32,6 @@ proof fn the_end_follows(pieces: [Text], end: Text, text: Str, from: Int) {
   decreases pieces.size
 
   if pieces.size > 0 {
-    prove (pieces + [end])[1..] == pieces[1..] + [end]
     prove every at in from..text.size - end.size + 1 {
       if appear_in_turn(pieces[1..], text, at + pieces[0].size, text.size - end.size) {
         appear_in_turn(pieces[1..] + [end], text, at + pieces[0].size, text.size)
@@ -50,7 +49,6 @@ pub proof fn a_match_has_its_pieces_in_turn(own: Pattern, text: Str) {
   claim appear_in_turn(own.pieces(), text, 0, text.size)
 
   the_end_follows(own.middle, own.end, text, own.start.size)
-  prove own.pieces()[1..] == own.middle + [own.end] and appears_at(text, own.start, 0)
 }
 
 proof fn characters_add_up(text: [u8], from: Int, middle: Int, to: Int) {

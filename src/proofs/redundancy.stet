@@ -28,9 +28,7 @@ proof fn removal_is_safe(suite: Suite, spare: Set<Int>, removed: [Int]) {
       the_default_holds(suite, removed, test, machine)
     } else {
       prove every at: Int { not is_in_group(suite, test, machine, at) }
-      prove every at: Int { not is_anchor(suite, at, test, machine) } by {
-        prove not is_in_group(suite, test, machine, at)
-      }
+      prove every at: Int { not is_anchor(suite, at, test, machine) }
 
       only_a_dispute_has_no_anchor(suite, test, machine)
       a_dispute_remains(suite, removed, test, machine)
@@ -44,11 +42,6 @@ proof fn only_a_dispute_has_no_anchor(suite: Suite, test: Str, machine: Int) {
   claim is_disputed(suite, test, machine)
 
   some_entry_decides(suite, [], test, machine)
-  prove every at in 0..suite.entries.size {
-    if decides(suite, [], at, test, machine) {
-      not is_anchor(suite, at, test, machine) and is_disputed(suite, test, machine)
-    }
-  }
 }
 
 proof fn an_anchor_holds(suite: Suite, removed: [Int], anchor: Int, test: Str, machine: Int) {
@@ -203,9 +196,7 @@ proof fn removal_adds_no_accident(suite: Suite, spare: Set<Int>, removed: [Int])
     }
   } by {
     skips = members_of(suite, test, suite.machines.size)
-    prove every at: Int { skips.has(at) == never_run.is_sole_skip(suite, at, test) } by {
-      unfold is_in_group(suite, test, suite.machines.size, at)
-    }
+    prove every at: Int { skips.has(at) == never_run.is_sole_skip(suite, at, test) }
 
     prove skips.is_empty() or is_in_group(suite, test, suite.machines.size, skips[0])
     prove skips.is_empty() or any at in skips { not spare.has(at) }
