@@ -100,7 +100,7 @@ of the three files.
 - An unseen character in a word before the path is named by its code. So is a joiner or a variation
   selector that begins such a word, though a bug may have one further in.
 - A leading `./` is dropped. A path that's absolute, or has `..`, `//` or a backslash, is refused,
-  and so is such a pattern. `./` and `./*` are refused too.
+  and so is such a pattern. `./` and `./*` are refused too. The message quotes the path as written.
 - A test with a space in its path can be covered only through a folder or a pattern. An entry that
   spells it out is refused. A test that's listed twice counts once.
 - Paths, tags and results are case-sensitive.

@@ -24,9 +24,20 @@ That prints:
 | never run | Every machine skips the test. If a skip with no condition would do that alone, it's deliberate, and is listed only with `--all-skips`. |
 
 It exits with 0 if it finds nothing, 1 if it finds something, 2 if the input or the command line is
-wrong, and 3 if the report couldn't be written. 20,000 entries, 200,000 tests and 60 machines take
-about a quarter of a second and 80 MB. If 2,000 of the entries are patterns, they take under a
-second, or 3 to 7 seconds and up to 200 MB where every test matches ten to a hundred of them.
+wrong, and 3 if the report couldn't be written.
+
+With 200,000 tests and 60 machines, a run takes about this long:
+
+| The list | Time | Memory |
+|-|-|-|
+| 20,000 entries | a quarter of a second | 50 MB |
+| The same, where 2,000 are patterns | under a second | 80 MB |
+| 2,000 patterns that are made of the same few words, or have a wildcard between each two characters | under a second | 130 MB |
+| 2,000 patterns whose beginnings nearly match every test, as long runs of 0 and 1 do | 3 seconds | 60 MB |
+| 100 patterns, of which each test matches 50 | 3 to 6 seconds | 210 MB |
+| The same, where they skip their tests or disagree | 4 to 7 seconds | 350 MB |
+
+Conflicts add to that. 250,000 of them take under a second and 300 MB, on one path or between many.
 
 ## Checking one folder
 `--only FOLDER` checks just the tests in that folder, at any depth. With `--only css`, the example
@@ -110,11 +121,16 @@ The proofs hold for any input, on runs that finish. They don't rule out a panic 
   is a skip, and any other has just the results that it lists, and any implied `Pass`.
 - A group stands for exactly the tags that its members do, and no later line changes that. Every
   machine has one tag of each dimension.
-- A condition matches exactly the machines that meet it, as described above.
+- A condition matches exactly the machines that meet it, as described above. An entry that has one
+  applies only on machines that some word of it names, so an empty one never means every machine.
+- A path that's spelled as a folder covers only tests inside that folder, and never one of its name.
 
 These parts of reading are only tested:
 - Cutting a line into its comment, bugs, condition, path and results, or into a declaration, and
   accepting every well-formed line.
+- Which words are bugs, and that an entry that's commented out by `//`, `;`, or a `#` after an
+  unseen character, covers no test.
+- What a refusal says and quotes.
 - The spellings of a path, which of its stars are wildcards, and how many of its characters count.
 - Which line breaks and hidden characters are refused, and which lines are named as folders or as not
   UTF-8.
@@ -167,6 +183,7 @@ These parts of a run are only tested:
 - The report's words: the test, machine and other lines that a note names, the line at which a
   skipped test is reported, a redundant line's reason, a vanished path's variant, and the counts.
 - Printing, and the exit codes' numbers.
+- How long it takes. Its memory was measured by hand.
 - That `--only` keeps the whole report's wording and order.
 - That a list without patterns, or a run without `--only`, gets the same report as it did before that
   feature was added.
@@ -182,12 +199,15 @@ These parts of a run are only tested:
 - Mistype generated lists, and try slips of one character at each place in a few entries.
 - Put hidden characters anywhere in generated lists and their inventory, and try words that could be
   either a bug or a path.
+- Comment out each shape of entry with each mark, after each unseen character.
 - Compare the folders and variants that are named in generated inventories with a model.
 - Put bytes that aren't UTF-8 anywhere in each of the three files.
 - Run the built program on 20,000 entries and 200,000 tests, with and without patterns, and
   with `--only`.
+- Time it on many conflicts between paths, on patterns that overlap, and on patterns that are alike.
 
-The main claims are on `parse_all` in src/entry.stet, `parse` in src/inventory.stet, `Fleet` and
-`parse` in src/fleet.stet, `run` in src/audit.stet, `parse` in src/folders.stet, `narrow` in
-src/narrowing.stet, `notes_on` in src/report.stet and `run` in src/main.stet. src/precedence.stet
-defines a test's expectation for them, and src/entry_path.stet what a path covers.
+The main claims are on `parse_all` and `parse` in src/entry.stet, `parse` in src/inventory.stet,
+`Fleet` and `parse` in src/fleet.stet, `run` in src/audit.stet, `parse` in src/folders.stet,
+`narrow` in src/narrowing.stet, `notes_on` in src/report.stet and `run` in src/main.stet.
+src/precedence.stet defines a test's expectation for them, and src/entry_path.stet what a path
+covers.

@@ -21,8 +21,8 @@ percent=$( ("$PROGRAM" ordinary --tests tests --machines machines; times) | awk 
   print (percent < 100 ? 100 : percent)
 }')
 
-# Audits the list $1 against the files tests and machines, within $2 seconds of CPU time, and expects
-# the summary to end with $3. Any other arguments are options.
+# Audits the list $1 against the files tests and machines, within $2 seconds of CPU time, and
+# expects the summary to end with $3. Any other arguments are options.
 expect_within() {
   list=$1 seconds=$(($2 * percent / 100)) verdict=$3
   shift 3
