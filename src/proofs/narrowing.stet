@@ -33,6 +33,7 @@ proof fn the_inner_conflicts_are_the_folders(
       and is_real_in(conflict, suite, folder)
   } by {
     a_pair_conflicts_alike(suite, folder, inner, conflict.earlier, conflict.later)
+    a_real_conflict_is_real_in(suite, folder, inner, conflict)
   }
 
   prove every later in 0..suite.entries.size {
@@ -41,6 +42,31 @@ proof fn the_inner_conflicts_are_the_folders(
     }
   } by {
     a_pair_conflicts_alike(suite, folder, inner, earlier, later)
+  }
+}
+
+// Without this lemma, the search is near its limit.
+proof fn a_real_conflict_is_real_in(
+  suite: Suite,
+  folder: Folder,
+  inner: Suite,
+  conflict: Conflict,
+) {
+  require is_cut_from(inner, suite, folder), conflict.is_real(inner)
+  require 0 <= conflict.earlier < conflict.later < suite.entries.size
+  claim is_real_in(conflict, suite, folder)
+
+  a_pair_conflicts_alike(suite, folder, inner, conflict.earlier, conflict.later)
+  if conflict.test is some(first) {
+    prove every test in suite.tests {
+      every machine in 0..suite.machines.size {
+        if folder.holds(test) and tie_on(suite, conflict.earlier, conflict.later, test, machine) {
+          inner.tests.has(test)
+            and tie_on(inner, conflict.earlier, conflict.later, test, machine)
+            and first <= test
+        }
+      }
+    }
   }
 }
 
