@@ -2,10 +2,11 @@
 // bringing a new conflict or never-run finding.
 //
 // It isn't enough that each line could go alone: of two duplicates, one has to stay. So this leaves
-// an entry in each of the groups that anchors.stet describes.
-import ./anchors { is_anchor, is_in_group, only_passes }
+// an entry in each of the groups that groups.stet describes.
+import ./anchors { is_anchor, only_passes }
 import ./conflicts { is_in_conflict }
 import ./expectation { Expectation, passes }
+import ./groups { Group, is_in_group }
 import ./never_run { adds_no_accident, is_disabled, lists_sole_skips, never_runs }
 import ./positions { is_rising }
 import ./precedence { applies, decides, dispute, expects, some_entry_decides, specificity }
@@ -86,7 +87,7 @@ pub fn find(suite: Suite, candidates: [Int]) -> List<Int> {
   prove every at in spare { redundant.has(at) }
   prove every at in candidates {
     every test in suite.tests {
-      every group: Int {
+      every group: Group {
         if is_sole_survivor(suite, test, group, spare, at) { is_needed(suite, redundant, at) }
       }
     }

@@ -33,13 +33,13 @@ test "a candidate stays exactly if it's the last of some group when its turn com
   drawn: List<List<Few>>,
   picks: List<Few>,
 ) {
-  tests = drawn.map(ids => "t" + ids.map(id => "{id}").join(""))
-  written = List.filled_by(5, id => "{conditions[id].text} *{id}* [ Crash ]")
+  tests = drawn.map(digits => "t" + digits.map(at => "{at}").join(""))
+  written = List.filled_by(5, at => "{conditions[at].text} *{at}* [ Crash ]")
   groups = drawn.flat_map(
-    ids => List.filled_by(
+    digits => List.filled_by(
       4,
       machine => Set.of(
-        ids.map(id => Int(id)).filter(id => conditions[id].machines.contains("{machine}"))
+        digits.map(at => Int(at)).filter(at => conditions[at].machines.contains("{machine}"))
       ),
     )
   )

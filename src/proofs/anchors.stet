@@ -1,14 +1,6 @@
 // Why an entry is an anchor on just those machines where nothing as specific expects another thing.
 part of anchors
 
-// Whether its groups are the machines on which it's an anchor, and one has to be kept.
-spec fn has_its_anchorage(member: Member, suite: Suite, test: Str) -> Bool {
-  every machine: Int {
-    member.groups.has(machine)
-      == (is_anchor(suite, member.id, test, machine) and not only_passes(suite, test, machine))
-  }
-}
-
 spec fn says(suite: Suite, at: Int, expected: Expectation, machine: Int) -> Bool {
   0 <= at < suite.entries.size
     and suite.entries[at].expectation == expected
@@ -30,10 +22,10 @@ proof fn the_uncontested_are_anchors(
   cohort: Cohort,
   expecting: Expecting,
   at_risk: BitSet,
-  member: Member,
+  anchor: Anchor,
   test: Str,
 ) {
-  require suite.cohorts.has(cohort), cohort.tests.has(test), cohort.entries.has(member.id)
+  require suite.cohorts.has(cohort), cohort.tests.has(test), cohort.entries.has(anchor.at)
   require every machine: Int {
     at_risk.has(machine) == any at in cohort.entries {
       suite.entries[at].expectation != passes and suite.entries[at].machines.has(machine)
@@ -43,24 +35,24 @@ proof fn the_uncontested_are_anchors(
   require every expected: Expectation {
     every machine: Int {
       is_expected(expecting, expected, machine) == any at in cohort.entries {
-        specificity(suite, at) >= specificity(suite, member.id)
+        specificity(suite, at) >= specificity(suite, anchor.at)
           and says(suite, at, expected, machine)
       }
     }
   }
 
   require every machine: Int {
-    member.groups.has(machine)
-      == (at_risk.has(machine) and is_uncontested(suite.entries[member.id], expecting, machine))
+    anchor.machines.has(machine)
+      == (at_risk.has(machine) and is_uncontested(suite.entries[anchor.at], expecting, machine))
   }
 
-  claim has_its_anchorage(member, suite, test)
+  claim anchor.is_real(suite, test)
 
   prove every at, entry in suite.entries { cohort.entries.has(at) == entry.path.covers(test) }
   prove every machine: Int {
     every at, entry in suite.entries {
       if applies(suite, at, test, machine)
-          and specificity(suite, at) >= specificity(suite, member.id) {
+          and specificity(suite, at) >= specificity(suite, anchor.at) {
         says(suite, at, entry.expectation, machine)
           and is_expected(expecting, entry.expectation, machine)
       }

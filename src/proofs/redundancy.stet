@@ -8,7 +8,7 @@ spec fn is_disputed(suite: Suite, test: Str, machine: Int) -> Bool {
   }
 }
 
-spec fn members_of(suite: Suite, test: Str, group: Int) -> [Int] {
+spec fn entries_in_group(suite: Suite, test: Str, group: Group) -> [Int] {
   claim every at: Int { result.has(at) == is_in_group(suite, test, group, at) }
 
   range_list(0, suite.entries.size).filter(at => is_in_group(suite, test, group, at))
@@ -22,12 +22,13 @@ proof fn removal_is_safe(suite: Suite, spare: Set<Int>, removed: [Int]) {
   prove every test in suite.tests {
     every machine in 0..suite.machines.size { is_unchanged(suite, removed, test, machine) }
   } by {
-    if members_of(suite, test, machine).first_where(at => not spare.has(at)) is some(anchor) {
+    holding = entries_in_group(suite, test, :anchors_on(machine))
+    if holding.first_where(at => not spare.has(at)) is some(anchor) {
       an_anchor_holds(suite, removed, anchor, test, machine)
     } else if only_passes(suite, test, machine) {
       the_default_holds(suite, removed, test, machine)
     } else {
-      prove every at: Int { not is_in_group(suite, test, machine, at) }
+      prove every at: Int { not is_in_group(suite, test, :anchors_on(machine), at) }
       prove every at: Int { not is_anchor(suite, at, test, machine) }
 
       only_a_dispute_has_no_anchor(suite, test, machine)
@@ -110,7 +111,7 @@ proof fn removal_adds_no_conflict(suite: Suite, removed: [Int]) {
 proof fn a_sole_survivor_is_needed(
   suite: Suite,
   test: Str,
-  group: Int,
+  group: Group,
   spare: Set<Int>,
   redundant: [Int],
   at: Int,
@@ -119,66 +120,67 @@ proof fn a_sole_survivor_is_needed(
   require every other in spare { redundant.has(other) }
   claim is_needed(suite, redundant, at)
 
-  members = members_of(suite, test, group)
-  prove members.has(at)
-  prove every other in members {
+  entries = entries_in_group(suite, test, group)
+  prove entries.has(at)
+  prove every other in entries {
     is_in_group(suite, test, group, other) and (other == at or redundant.has(other))
   }
 
-  if group == suite.machines.size {
-    sole_skips_are_essential(suite, members, test)
-  } else {
-    anchors_are_essential(suite, members, at, test, group)
+  match group {
+    :anchors_on(machine) => anchors_are_essential(suite, entries, at, test, machine)
+    :sole_skips => sole_skips_are_essential(suite, entries, test)
   }
 
-  prove not is_harmless(suite, members)
+  prove not is_harmless(suite, entries)
 }
 
 // Without its anchors, a test is left to the most specific entry that expects something else.
-proof fn anchors_are_essential(suite: Suite, group: [Int], anchor: Int, test: Str, machine: Int) {
-  require suite.tests.has(test), group.has(anchor), not only_passes(suite, test, machine)
-  require every at in group { is_anchor(suite, at, test, machine) }
+proof fn anchors_are_essential(suite: Suite, removed: [Int], anchor: Int, test: Str, machine: Int) {
+  require suite.tests.has(test), removed.has(anchor), not only_passes(suite, test, machine)
+  require every at in removed { is_anchor(suite, at, test, machine) }
   require every at in 0..suite.entries.size {
-    group.has(at) or not is_anchor(suite, at, test, machine)
+    removed.has(at) or not is_anchor(suite, at, test, machine)
   }
 
-  claim not changes_nothing(suite, group)
+  claim not changes_nothing(suite, removed)
 
   expected = suite.entries[anchor].expectation
-  prove every at in group { suite.entries[at].expectation == expected }
-  if every at in 0..suite.entries.size { group.has(at) or not applies(suite, at, test, machine) } {
-    the_default_takes_over(suite, group, test, machine)
+  prove every at in removed { suite.entries[at].expectation == expected }
+  if every at in 0..suite.entries.size {
+    removed.has(at) or not applies(suite, at, test, machine)
+  } {
+    the_default_takes_over(suite, removed, test, machine)
   } else {
-    some_entry_decides(suite, group, test, machine)
+    some_entry_decides(suite, removed, test, machine)
     prove every at in 0..suite.entries.size {
-      if decides(suite, group, at, test, machine) {
+      if decides(suite, removed, at, test, machine) {
         not is_anchor(suite, at, test, machine) and any other, entry in suite.entries {
-          decides(suite, group, other, test, machine) and entry.expectation != expected
+          decides(suite, removed, other, test, machine) and entry.expectation != expected
         }
       }
     }
 
     prove every at, entry in suite.entries {
-      if decides(suite, group, at, test, machine) and entry.expectation != expected {
-        expects(suite, group, test, machine, entry.expectation)
+      if decides(suite, removed, at, test, machine) and entry.expectation != expected {
+        expects(suite, removed, test, machine, entry.expectation)
           and not expects(suite, [], test, machine, entry.expectation)
       }
     }
 
-    prove not is_unchanged(suite, group, test, machine)
+    prove not is_unchanged(suite, removed, test, machine)
   }
 }
 
-proof fn the_default_takes_over(suite: Suite, group: [Int], test: Str, machine: Int) {
-  require suite.tests.has(test), 0 <= machine < suite.machines.size, group.size > 0
-  require every at in group { applies(suite, at, test, machine) }
+proof fn the_default_takes_over(suite: Suite, removed: [Int], test: Str, machine: Int) {
+  require suite.tests.has(test), 0 <= machine < suite.machines.size, removed.size > 0
+  require every at in removed { applies(suite, at, test, machine) }
   require every at, entry in suite.entries {
-    if applies(suite, at, test, machine) { group.has(at) and entry.expectation != passes }
+    if applies(suite, at, test, machine) { removed.has(at) and entry.expectation != passes }
   }
 
-  claim not changes_nothing(suite, group)
+  claim not changes_nothing(suite, removed)
 
-  prove expects(suite, group, test, machine, passes)
+  prove expects(suite, removed, test, machine, passes)
     and not expects(suite, [], test, machine, passes)
 }
 
@@ -195,10 +197,10 @@ proof fn removal_adds_no_accident(suite: Suite, spare: Set<Int>, removed: [Int])
       never_run.stays_deliberate(suite, removed, test)
     }
   } by {
-    skips = members_of(suite, test, suite.machines.size)
+    skips = entries_in_group(suite, test, :sole_skips)
     prove every at: Int { skips.has(at) == never_run.is_sole_skip(suite, at, test) }
 
-    prove skips.is_empty() or is_in_group(suite, test, suite.machines.size, skips[0])
+    prove skips.is_empty() or is_in_group(suite, test, :sole_skips, skips[0])
     prove skips.is_empty() or any at in skips { not spare.has(at) }
     never_run.a_sole_skip_holds(suite, removed, skips, test)
   }
