@@ -1,9 +1,7 @@
 // These tests run the real main on a simulated machine.
 import server/scenarios { CommandResult, run_command }
-import ./drawn_fleets { DrawnFleet, Pick, Picks }
-import ./drawn_lists {
-  Clash, DrawnEntries, DrawnEntry, Listing, Only, Place, Verdict, listing, tests,
-}
+import ./drawn_fleets { DrawnFleet }
+import ./drawn_lists { Listing }
 import ./samples
 
 with scenarios
@@ -22,9 +20,9 @@ pub const mac_and_win = "dimension os = Mac Win\nmachine mac = Mac\nmachine win 
 
 const command = "list --tests tests --machines machines"
 
-fn run_tool(arguments: Str, list: [u8], inventory: [u8], machines: [u8]) -> CommandResult {
+fn run_tool(arguments: Str, list: [u8], tests: [u8], machines: [u8]) -> CommandResult {
   var result = CommandResult {}
-  files = [("list", list), ("tests", inventory), ("machines", machines)]
+  files = [("list", list), ("tests", tests), ("machines", machines)]
   scenarios.run(main, autostart: false, files: files, () => { result = run_command(arguments) })
   result
 }
@@ -55,6 +53,14 @@ pub fn run_on_mac_and_win(paths: Str, entries: [Str], options: Str = "") -> Comm
   Files { list: entries.join("\n"), tests: paths.replace(" ", "\n"), machines: mac_and_win }.run(
     options
   )
+}
+
+pub fn files_of(fleet: DrawnFleet, list: Listing) -> Files {
+  Files {
+    list: list.text.map(line => "{line}\n").join(""),
+    tests: "# All tests\n\n{drawn_lists.tests.reversed().join("\r\n")}\n./top\n",
+    machines: fleet.text(),
+  }
 }
 
 test "a sound list exits with 0" {
@@ -683,366 +689,4 @@ test "the last machine of a long file is audited" {
   expect files.run() == CommandResult {
     stdout: "Checked 1 entry, 1 test and {(macs + 1).with_commas()} machines: no problems.\n",
   }
-}
-
-pub fn files_of(fleet: DrawnFleet, list: Listing) -> Files {
-  Files {
-    list: list.text.map(line => "{line}\n").join(""),
-    tests: "# All tests\n\n{drawn_lists.tests.reversed().join("\r\n")}\n./top\n",
-    machines: fleet.text(),
-  }
-}
-
-// The numbers that begin the report's lines of one kind.
-fn numbers_called(kind: Str, output: Str) -> List<Int> {
-  output.lines()
-    .filter(line => line.contains(": {kind}: "))
-    .filter_map(line => line.split(':').get(1)?.to_int())
-}
-
-fn subsets_of(numbers: [Int]) -> List<List<Int>> {
-  first = numbers.first() else return [[]]
-  subsets_of(numbers[1..]).flat_map(rest => [rest, rest + [first]])
-}
-
-// What the model would print, but for the redundant lines and the summary.
-fn model_notes(fleet: DrawnFleet, list: Listing, all_skips: Bool, only: Only) -> List<Text> {
-  var notes = List<Text>()
-  for at, line in list.entries {
-    if not only.has_entry(line.place) { continue }
-    if line.place == :gone {
-      notes.push("list:{line.number}: vanished: no test is at or under {line.place.shown}")
-    }
-
-    if line.place == :unmatched {
-      notes.push("list:{line.number}: vanished: no test matches {line.place.shown}")
-    }
-
-    for other in list.entries[..at] {
-      Clash { test, machines } = list.clash(line, other, only) else continue
-      first = machines[0]
-      rest = match machines.size {
-        1 => ""
-        2 => " and 1 other machine"
-        else => " and {machines.size - 1} other machines"
-      }
-
-      cited = "{other.verdict.shown} on line {other.number}, and both"
-      overlap = match test {
-        some(decided) => "{other.place.shown} is {cited} decide {tests[decided]} on"
-        none => "{cited} match"
-      }
-
-      notes.push(
-        "list:{line.number}: conflict: {line.place.shown} is {line.verdict.shown} here but "
-          + "{overlap} m{first} ({fleet.configuration(first)}){rest}"
-      )
-    }
-  }
-
-  for test, name in tests {
-    if not only.has_test(test) { continue }
-    is_deliberate = list.is_deliberate(test)
-    if not list.is_disabled(test) or (is_deliberate and not all_skips) { continue }
-    deciding = List.filled_by(list.machine_count, machine => list.deciding(test, machine)).join([])
-    var numbers =
-      Set.of(deciding.map(line => line.number)).keys().sorted().map(number => "{number}")
-    last = numbers.pop() else panic("some line skips it")
-    cited = if numbers.is_empty() { "line {last}" } else { "lines {numbers.join(", ")} and {last}" }
-    kind = if is_deliberate { "skipped" } else { "never run" }
-    notes.push("list:{last}: {kind}: {name} is skipped on every machine, by {cited}")
-  }
-
-  notes
-}
-
-fn is_safe_to_delete(list: Listing, numbers: [Int]) -> Bool {
-  rest = list.without(numbers)
-  rest.meaning() == list.meaning() and list.never_run().has_all(rest.never_run())
-}
-
-fn check_redundant_lines(list: Listing, output: Str) {
-  redundant = numbers_called("redundant", output)
-  expect redundant == list.entries.map(line => line.number).filter(number => redundant.has(number))
-
-  choices = subsets_of(redundant)
-  for deleted in choices {
-    expect is_safe_to_delete(list, deleted)
-    expect list.without(deleted).clashes() == list.clashes()
-  }
-
-  for line in list.entries {
-    is_reported =
-      line.place.tests == "" or list.entries.any(other => list.clash(line, other) is not none)
-    is_spare = choices.all(deleted => is_safe_to_delete(list, deleted + [line.number]))
-    expect redundant.has(line.number) == (is_spare and not is_reported)
-    if not redundant.has(line.number) { continue }
-
-    // The note quotes its own line, and cites only entries that stay.
-    start = "list:{line.number}: redundant: {line.place.shown} {line.verdict.shown} "
-    reason = output.lines().filter_map(note => note.strip_prefix(start))[0]
-    expect (reason == "matches no machine") == line.machines.is_empty()
-    for cited in reason.replace(",", "").words().filter_map(word => word.to_int()) {
-      expect reason.contains(" more")
-        or (list.entries.any(other => other.number == cited) and not redundant.has(cited))
-    }
-  }
-}
-
-fn check_report(fleet: DrawnFleet, list: Listing, all_skips: Bool) -> Text {
-  result = files_of(fleet, list).run(if all_skips { " --all-skips" } else { "" })
-  check_notes(fleet, list, all_skips, :top, result)
-  check_redundant_lines(list, result.stdout)
-  result.stdout
-}
-
-// Checks all but which lines are called redundant.
-fn check_notes(
-  fleet: DrawnFleet,
-  list: Listing,
-  all_skips: Bool,
-  only: Only,
-  result: CommandResult,
-) {
-  var notes = result.stdout.lines().map(line => "{line}")
-  summary = notes.pop() else ""
-  notes.retain(note => not note.contains(": redundant: "))
-  expect notes.sorted() == model_notes(fleet, list, all_skips, only).sorted()
-
-  counts = ["conflict", "vanished", "redundant", "never run"].map(
-    kind => numbers_called(kind, result.stdout).size
-  )
-  sizes = [
-    list.entries.count(line => only.has_entry(line.place)),
-    only.tests.size,
-    list.machine_count,
-  ]
-  is_sound = counts.sum() == 0
-  expect summary.words().filter_map(word => word.to_int())
-    == if is_sound { copy sizes[..] } else { sizes + counts }
-  expect summary.cut(':').0
-    .ends_with("{list.machine_count.with_noun("machine", "machines")}{only.shown}")
-  expect result.exit_code == (if is_sound { 0 } else { 1 }) and result.stderr == ""
-}
-
-// `whole` is the report without --only, which has been checked against the model.
-fn check_folder(fleet: DrawnFleet, list: Listing, all_skips: Bool, only: Only, whole: Str) {
-  result = files_of(fleet, list)
-    .run(" --only {only.written}" + if all_skips { " --all-skips" } else { "" })
-  check_notes(fleet, list, all_skips, only, result)
-  if only == :top { expect result.stdout == whole }
-
-  own = list.entries.filter(line => only.has_entry(line.place)).map(line => line.number)
-  expect numbers_called("redundant", result.stdout)
-    == numbers_called("redundant", whole).filter(number => own.has(number))
-
-  // The whole report has the same notes in the same order, but may name another test in a conflict.
-  notes = comparable_notes(result.stdout)
-  expect notes == comparable_notes(whole).filter(note => notes.has(note))
-}
-
-fn comparable_notes(output: Str) -> List<Text> {
-  output.lines()
-    .filter(line => line.starts_with("list:"))
-    .map(line => "{line.cut_text(" both decide ").0}")
-}
-
-// Does what a user would: deletes the lines that the report names, and runs it again.
-fn check_tidying(fleet: DrawnFleet, drawn: [DrawnEntry], all_skips: Bool) {
-  list = listing(fleet, drawn)
-  output = check_report(fleet, list, all_skips)
-  for only in Only.all { check_folder(fleet, list, all_skips, only, output) }
-
-  tidied = list.without(numbers_called("redundant", output) + numbers_called("vanished", output))
-  expect tidied.meaning() == list.meaning()
-  _ = check_report(fleet, tidied, all_skips)
-}
-
-test "the printed report agrees with the model, before and after its lines are deleted" (
-  fleet: DrawnFleet,
-  drawn: DrawnEntries,
-  all_skips: Bool,
-) {
-  check_tidying(fleet, drawn, all_skips)
-}
-
-// Random lists seldom disable a test everywhere, so these skip on each tag of a dimension in turn.
-test "the printed report agrees with the model where separate skips meet" (
-  fleet: DrawnFleet,
-  drawn: DrawnEntries,
-  places: [Place; 3],
-  deliberate: Place?,
-  all_skips: Bool,
-) {
-  var skips = List.filled_by(3, at => DrawnEntry {
-    above: [],
-    condition: [Pick(fleet.groups.size + at)],
-    place: places[at],
-    verdict: :skip,
-    style: :plain,
-  })
-
-  if deliberate is some(place) {
-    skips.push(DrawnEntry { above: [], condition: [], place, verdict: :skip, style: :plain })
-  }
-
-  check_tidying(fleet, drawn.first_items(4) + skips, all_skips)
-}
-
-test "the printed report agrees with the model where different paths are equally specific" (
-  fleet: DrawnFleet,
-  drawn: DrawnEntries,
-  tied: [(Picks, Verdict); 3],
-) {
-  places: [Place; 3] = [:outer, :like_outer, :like_outer_too]
-  check_tidying(fleet, drawn.first_items(4) + rivals(places, tied), false)
-}
-
-test "the printed report agrees with the model where paths conflict in several folders" (
-  fleet: DrawnFleet,
-  drawn: DrawnEntries,
-  tied: [(Picks, Verdict); 3],
-) {
-  places: [Place; 3] = [:like_outer, :across, :other]
-  check_tidying(fleet, drawn.first_items(4) + rivals(places, tied), false)
-}
-
-fn rivals(places: [Place; 3], tied: [(Picks, Verdict); 3]) -> List<DrawnEntry> {
-  List.filled_by(3, at => DrawnEntry {
-    above: [],
-    condition: tied[at].0,
-    place: places[at],
-    verdict: tied[at].1,
-    style: :plain,
-  })
-}
-
-// Each of these replaces a part that every entry has.
-table Typo      | was: Str | now: Str {
-  lost_opening  | "["      | ""
-  lost_closing  | "]"      | ""
-  unknown_word  | "["      | "[ Fail "
-  extra_list    | "]"      | "] [ Skip ]"
-  stray_word    | "]"      | "] oops"
-  early_comment | "]"      | " # ]"
-  lone_return   | "]"      | "] # why\r"
-  hidden_entry  | "]"      | "] # why\u{2028}"
-}
-
-type Typos = List<Typo?> where it.size <= 7
-
-test "exactly the mistyped lines are named, and nothing is audited" (
-  fleet: DrawnFleet,
-  drawn: DrawnEntries,
-  typos: Typos,
-) {
-  var list = listing(fleet, drawn), mistyped = List<Text>()
-  for at, line in copy list.entries {
-    some(some(typo)) = typos.get(at) else continue
-    list.text[line.number - 1] = list.text[line.number - 1].replace(typo.was, typo.now) + " "
-    mistyped.push("list:{line.number}")
-  }
-
-  if mistyped.is_empty() { return }
-  result = files_of(fleet, list).run()
-  expect result.exit_code == 2 and result.stdout == ""
-  expect result.stderr.lines().map(line => "{line.cut_text(": ").0}") == mistyped
-}
-
-// Controls, spaces other than ASCII's, and marks that take no room.
-const hidden_chars = "\u{0}\u{8}\u{1b}\u{1f}\u{7f}\u{9b}\u{a0}\u{ad}\u{2003}\u{200b}\u{200e}"
-  + "\u{202e}\u{202f}\u{2060}\u{3000}\u{feff}\u{e0001}"
-
-test "a hidden character anywhere in a file changes nothing, or its line is refused" (
-  fleet: DrawnFleet,
-  drawn: DrawnEntries,
-  is_in_inventory: Bool,
-  char_pick: Pick,
-  place_pick: u16,
-) {
-  choices = hidden_chars.char_list()
-  hidden = choices[Int(char_pick) % choices.size]
-  file = if is_in_inventory { File.tests } else { File.list }
-  files = files_of(fleet, listing(fleet, drawn))
-  text = files.text_of(file)
-  at = Int(place_pick) % (text.size + 1)
-  result = files.run_with(file, "{text[..at]}{hidden}{text[at..]}")
-  if result == files.run() { return }
-  expect result.exit_code == 2 and result.stdout == ""
-  expect result.stderr.lines().map(line => "{line.cut_text(": ").0}")
-    == ["{file.name}:{text[..at].count("\n") + 1}"]
-}
-
-// Each is a path if the inventory has it, and otherwise a bug.
-const bug_like: List<Text> = ["css/2", "css/20", "css/2/1", "b/1", "Bug(x)", "u?at=http://x"]
-
-// What may follow one of those in a test's path, and whether it's still a word or a folder there.
-table Ending | text: Str | keeps_it_whole: Bool {
-  nothing    | ""        | true
-  folder     | "/x"      | true
-  space      | " a.html" | true
-  extension  | ".html"   | false
-  dash       | "-1/x"    | false
-  variant    | "?v"      | false
-}
-
-type Named = List<(Pick, Ending)> where it.size <= 5
-
-test "a word before the path is refused exactly when it names tests, or begins one's name" (
-  drawn: Named,
-  word_pick: Pick,
-) {
-  word = bug_like[Int(word_pick) % bug_like.size]
-  named = drawn.map(((pick, ending)) => (bug_like[Int(pick) % bug_like.size], ending))
-  is_path = named.any(((start, ending)) => {
-    if start != word { return word == "css/2" and start == "css/2/1" }
-
-    // A variant's slashes don't make folders.
-    ending.keeps_it_whole and not (ending == :folder and word.has('?'))
-  })
-
-  // A folder can't be listed, but the tests in it still make it one.
-  listed = named.map(((start, ending)) => "{start}{ending.text}")
-  paths =
-    listed.filter(path => path.has('?') or not listed.any(other => other.starts_with("{path}/")))
-  files = Files { ..sound, tests: "a.html\n{paths.join("\n")}" }
-  for before in [word, "./{word}", "crbug.com/1 {word}", "{word} crbug.com/1 [ Mac ]"] {
-    is_refused = is_path or before.starts_with("./")  // No bug begins with a dot.
-    result = files.run_with(:list, "{before} a.html [ Failure ]\n")
-    expect result.exit_code == if is_refused { 2 } else { 0 }
-    expect result.stderr.starts_with("list:1: ") == is_refused
-  }
-}
-
-// Latin-1, a stray continuation, cut-off characters, an overlong LF, a surrogate, a code point
-// that's too large, and UTF-16's byte-order mark.
-const bad_bytes: List<List<u8>> = [
-  [0xe9],
-  [0x80],
-  [0xc3],
-  [0xf0, 0x9f, 0x94],
-  [0xc0, 0x8a],
-  [0xed, 0xa0, 0x80],
-  [0xf4, 0x90, 0x80, 0x80],
-  [0xff, 0xfe],
-]
-
-test "bad bytes anywhere in any file are refused at the line that has the first" (
-  fleet: DrawnFleet,
-  drawn: DrawnEntries,
-  file: File,
-  bytes_pick: Pick,
-  place_picks: (u16, u16),
-) {
-  bad = bad_bytes[Int(bytes_pick) % bad_bytes.size]
-  files = files_of(fleet, listing(fleet, drawn))
-  text = files.text_of(file)
-  first = Int(place_picks.0) % (text.size + 1)
-  second = first + Int(place_picks.1) % (text.size - first + 1)
-  damaged =
-    concat(["\u{feff}# é字🔥\n", text[..first], bad, text[first..second], bad, text[second..]])
-
-  line = text[..first].count("\n") + 2
-  expect files.run_with(file, damaged)
-    == CommandResult { exit_code: 2, stderr: "{file.name}:{line}: it isn't UTF-8 text\n" }
 }
