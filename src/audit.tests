@@ -1,18 +1,6 @@
 // Compares the audit with a slow model on small generated lists. The model is written from
 // README.md and calls none of the program's code, which gets each list as text.
-import ./samples
-
-// The machines are the four of `samples.machines`, worked out by hand.
-table Condition | text: Str       | machines: Str {
-  always        | ""              | "0123"
-  mac           | "[ Mac ]"       | "01"
-  not_mac       | "[ Win Linux ]" | "23"
-  debug         | "[ Debug ]"     | "13"
-  release       | "[ Release ]"   | "02"
-  mac_debug     | "[ Debug Mac ]" | "1"
-  nowhere       | "[ Win Debug ]" | ""
-  everywhere    | "[ Posix Win ]" | "0123"
-}
+import ./samples { Condition }
 
 const tests: List<Text> = ["f/g/a", "f/g/b", "f/gh", "top"]
 
@@ -43,7 +31,7 @@ table Verdict | text: Str {
 data Line { condition: Condition, place: Place, verdict: Verdict }
 type Lines = List<Line> where it.size <= 8
 
-fn Line.matches(self, machine: Int) -> Bool { @condition.machines.contains("{machine}") }
+fn Line.matches(self, machine: Int) -> Bool { @condition.matches(machine) }
 
 fn Line.applies(self, test: Int, machine: Int) -> Bool {
   @place.tests.contains("{test}") and @matches(machine)

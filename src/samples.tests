@@ -17,6 +17,21 @@ pub const machines = """
   machine linux-dbg = Linux Debug
   """
 
+// Conditions for the slow models, with the positions of the machines above that meet them. Those
+// are worked out by hand.
+pub table Condition | text: Str       | machines: Str {
+  always            | ""              | "0123"
+  mac               | "[ Mac ]"       | "01"
+  not_mac           | "[ Win Linux ]" | "23"
+  debug             | "[ Debug ]"     | "13"
+  release           | "[ Release ]"   | "02"
+  mac_debug         | "[ Debug Mac ]" | "1"
+  nowhere           | "[ Win Debug ]" | ""
+  everywhere        | "[ Posix Win ]" | "0123"
+}
+
+pub fn Condition.matches(self, machine: Int) -> Bool { @machines.contains("{machine}") }
+
 pub fn entries(text: Str) -> List<Entry> { entry.parse_all(text, fleet.parse(machines), []) }
 
 // `tests` are separated by spaces.

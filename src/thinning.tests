@@ -1,4 +1,4 @@
-import ./samples
+import ./samples { Condition }
 
 test "earlier candidates go first, and the last of a group stays" {
   // The groups are 0 and 1, and 1 and 2: first on two machines, and then on two tests.
@@ -17,15 +17,6 @@ test "earlier candidates go first, and the last of a group stays" {
 
 type Few = Int where 0 <= it < 5
 
-// The machines are the four of `samples.machines`, worked out by hand.
-table Condition | text: Str       | machines: Str {
-  always        | ""              | "0123"
-  mac           | "[ Mac ]"       | "01"
-  not_mac       | "[ Win Linux ]" | "23"
-  debug         | "[ Debug ]"     | "13"
-  mac_debug     | "[ Debug Mac ]" | "1"
-}
-
 // The entries are *0* to *4*, and agree. So a group has all those that apply to a test on a
 // machine.
 test "a candidate stays exactly if it's the last of some group when its turn comes" (
@@ -38,9 +29,7 @@ test "a candidate stays exactly if it's the last of some group when its turn com
   groups = drawn.flat_map(
     digits => List.filled_by(
       4,
-      machine => Set.of(
-        digits.map(at => Int(at)).filter(at => conditions[at].machines.contains("{machine}"))
-      ),
+      machine => Set.of(digits.map(at => Int(at)).filter(at => conditions[at].matches(machine))),
     )
   )
 
