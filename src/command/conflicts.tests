@@ -1,6 +1,7 @@
 // Which entries decide a test, and when they conflict.
 import server/scenarios { CommandResult }
 import ../main { Files, mac_and_win, run_on_mac_and_win }
+import ../samples
 
 with scenarios
 
@@ -81,4 +82,31 @@ test "a more specific line settles a conflict between paths, and so is needed" {
     "*.svg [ Timeout ]",
     "dom/*.svg [ Failure ]",
   ]) == CommandResult { stdout: "Checked 3 entries, 3 tests and 2 machines: no problems.\n" }
+}
+
+test "conditions conflict, or disable a test, only by the machines that there are" {
+  entries = [
+    "[ Win ] a.html [ Failure ]",
+    "[ Debug ] a.html [ Timeout ]",
+    "[ Posix Debug ] b.html [ Crash ]",
+    "[ Linux Win ] b.html [ Failure ]",
+    "[ Win7 ] c.html [ Skip ]",
+    "[ Posix ] c.html [ Skip ]",
+    "[ Win Release ] c.html [ Skip ]",
+  ]
+  files = Files {
+    list: entries.join("\n"),
+    tests: "a.html\nb.html\nc.html\n",
+    machines: samples.machines.replace("Linux Debug", "Debug Linux"),
+  }
+
+  expect files.run() == CommandResult {
+    exit_code: 1,
+    stdout: "list:4: conflict: b.html is [ Failure ] here but [ Crash ] on line 3, "
+      + "and both match linux-dbg (Debug Linux)\n"
+      + "list:5: redundant: c.html [ Skip ] matches no machine\n"
+      + "list:7: never run: c.html is skipped on every machine, by lines 6 and 7\n"
+      + "Checked 7 entries, 3 tests and 4 machines: "
+      + "1 conflict, 0 vanished, 1 redundant, 1 never run.\n",
+  }
 }

@@ -1,6 +1,6 @@
 // How an entry is read: its bugs, condition, path and results, and what's refused in each.
 import server/scenarios { CommandResult }
-import ../main { Files, run_on_mac_and_win }
+import ../main { Files, mac_and_win, run_on_mac_and_win }
 import ../samples
 
 with scenarios
@@ -125,4 +125,19 @@ test "two wildcards in a row are refused, and so is an unknown result beside Ski
       stderr: "list:2: 'Slwo' isn't Pass, Failure, ImageOnlyFailure, Timeout, Crash, Slow, "
         + "RetryOnFailure, Skip or WontFix\n",
     }
+}
+
+test "./ lets a path begin with # or [, and a ; is part of the path that it's joined to" {
+  files = Files {
+    list: "./#odd.html [ Failure ]\r\n./[x].html [ Crash ]\r\n;dom/a.html [ Skip ]\r\n",
+    tests: "./#odd.html\r\n#gone.html\r\n[x].html\r\ndom/a.html\r\n",
+    machines: mac_and_win.replace("\n", "\r\n"),
+  }
+
+  expect files.run(" --all-skips") == CommandResult {
+    exit_code: 1,
+    stdout: "list:3: vanished: no test is at or under ;dom/a.html\n"
+      + "Checked 3 entries, 3 tests and 2 machines: "
+      + "0 conflicts, 1 vanished, 0 redundant, 0 never run.\n",
+  }
 }

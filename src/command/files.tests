@@ -71,3 +71,13 @@ test "the last machine of a long file is audited" {
     stdout: "Checked 1 entry, 1 test and {(macs + 1).with_commas()} machines: no problems.\n",
   }
 }
+
+test "a machine that lacks a dimension is refused" {
+  machines = "dimension os = Mac Win\ndimension build = Release Debug\n"
+    + "machine mac = Mac Release\nmachine win = Win\n"
+  expect Files { list: "a.html [ Failure ]\n", tests: "a.html\n", machines }.run()
+    == CommandResult {
+      exit_code: 2,
+      stderr: "machines:4: machine 'win' needs exactly one tag of build\n",
+    }
+}

@@ -175,3 +175,11 @@ test "with --only, a reason doesn't cite another folder's redundant line" {
         + "0 conflicts, 0 vanished, 1 redundant, 0 never run.\n",
     }
 }
+
+test "a line that another folder needs isn't reported, nor is one that's in no folder" {
+  expect run_on_mac_and_win(
+    "css/a.svg dom/a.svg",
+    ["*.svg [ Crash ]", "dom/*.svg [ Slow ]", "*.png [ Failure ]"],
+    " --only dom",
+  ) == CommandResult { stdout: "Checked 2 entries, 1 test and 2 machines in dom: no problems.\n" }
+}

@@ -95,3 +95,20 @@ test "patterns take part in skips, whatever results are beside them" {
         + "0 conflicts, 0 vanished, 1 redundant, 1 never run.\n",
     }
 }
+
+test "a deliberate skip stays when the machines just fill a word of bits" {
+  macs = List.filled_by(63, at => "machine mac{at + 1} = Mac\n").join("")
+  files = Files {
+    list: "[ Mac ] f [ Skip ]\n[ Win ] f [ Skip ]\nf/a.html [ Skip ]\nf/a.html [ WontFix ]\n",
+    tests: "f/a.html\nf/b.html\n",
+    machines: "dimension os = Mac Win\n{macs}machine win = Win\n",
+  }
+
+  expect files.run() == CommandResult {
+    exit_code: 1,
+    stdout: "list:4: redundant: f/a.html [ Skip ] repeats line 3\n"
+      + "list:2: never run: f/b.html is skipped on every machine, by lines 1 and 2\n"
+      + "Checked 4 entries, 2 tests and 64 machines: "
+      + "0 conflicts, 0 vanished, 1 redundant, 1 never run.\n",
+  }
+}

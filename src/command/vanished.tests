@@ -51,3 +51,29 @@ test "a pattern that covers nothing has vanished" {
         + "0 conflicts, 7 vanished, 0 redundant, 0 never run.\n",
     }
 }
+
+test "of many patterns that are alike, just those with no test have vanished" {
+  numbers = List.filled_by(64, number => number.to_radix(2, 6))
+  entries =
+    numbers.map(digits => digits.char_list().map(digit => "*{digit}").join("") + " [ Failure ]")
+  paths = numbers.filter(digits => digits != "000101").map(digits => "t/{digits}")
+  expect run_on_mac_and_win("{paths.join(" ")}?v", entries.map(entry => entry[..]))
+    == CommandResult {
+      exit_code: 1,
+      stdout: "list:6: vanished: no test matches *0*0*0*1*0*1\n"
+        + "list:64: vanished: no test matches *1*1*1*1*1*1, "
+        + "but it has variants, such as t/111111?v\n"
+        + "Checked 64 entries, 63 tests and 2 machines: "
+        + "0 conflicts, 2 vanished, 0 redundant, 0 never run.\n",
+    }
+}
+
+test "with an empty inventory, even * has vanished, and is in no conflict" {
+  expect run_on_mac_and_win("", ["* [ Crash ]", "[ Mac ] * [ Failure ]"]) == CommandResult {
+    exit_code: 1,
+    stdout: "list:1: vanished: no test is at or under *\n"
+      + "list:2: vanished: no test is at or under *\n"
+      + "Checked 2 entries, 0 tests and 2 machines: "
+      + "0 conflicts, 2 vanished, 0 redundant, 0 never run.\n",
+  }
+}
