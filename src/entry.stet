@@ -1,12 +1,11 @@
 // The lines of the expectations file: `BUG... [ TAG... ] PATH [ RESULT... ]`.
 import bitset { BitSet }
-import unicode
 import ./entry_path { EntryPath }
 import ./expectation { Expectation }
 import ./fleet { Fleet }
 import ./inventory { Inventory }
 import ./lines { Invalid, InvalidFile, content_of, has_stray_break, says_nothing }
-import ./test_paths
+import ./unseen
 
 pub data Entry {
   line: Int,
@@ -114,15 +113,16 @@ fn parse(line: Int, text: Str, builders: Fleet, tests: Inventory) -> Entry {
   if parts.condition is some([]) { fail Invalid { reason: "the condition has no tag" } }
 
   // A folder's spelling loses its slash, so this would become the test's own entry.
-  path = entry_path.parse(parts.path)
-  is_folder = path.pattern is none and entry_path.before_closing_slash(parts.path) is not none
-  if is_folder and inventory.is_test(tests, path.text) {
-    fail Invalid { reason: "'{path}' is a test, not a folder" }
+  spelling = entry_path.spelling_of(parts.path)
+  if spelling.is_folder and inventory.is_test(tests, spelling.text) {
+    fail Invalid { reason: "'{spelling.text}' is a test, not a folder" }
   }
 
+  // Without this step, the search is near its limit.
+  proof fleet.a_condition_names_its_machines(builders, parts.tags())
   Entry {
     line,
-    path,
+    path: EntryPath(spelling),
     has_condition: parts.condition is not none,
     machines: builders.matching(parts.tags()),
     expectation: expectation.parse(parts.results),
@@ -142,13 +142,7 @@ fn parts_of(text: Str) -> Parts {
   before_path = subject.trim_suffix(path).trim()
   listed = cut_last_list(before_path)
   bugs = listed?.0 else before_path
-  for word in bugs.words() {
-    if word.has('[') or word.has(']') { fail malformed() }
-    if first_unseen(word) is some(char) { fail test_paths.unseen_in("bug", char) }
-    if not is_bug(word) {
-      fail Invalid { reason: "'{word}' comes before the path, and isn't a bug" }
-    }
-  }
+  for word in bugs.words() { check_bug(word) }
 
   Parts { bugs: bugs.words().list(), condition: listed?.1, path, results }
 }
@@ -163,11 +157,16 @@ fn cut_last_list(text: Str) -> (Str, List<Str>)? {
   (before.trim(), (try list).words().list())
 }
 
-// A bug may have a joiner in it, as a path may. One at its start is named, or else the refusal
-// would seem to quote a good bug or a comment.
-fn first_unseen(word: Str) -> Char? {
-  if word.chars.first() is some(first) and unicode.is_default_ignorable(first) { return first }
-  word.chars.first_where(test_paths.is_hidden)
+// Refuses a word before the path, unless it's a bug.
+fn check_bug(word: Str) {
+  if word.has('[') or word.has(']') { fail malformed() }
+  if (unseen.at_start_of(word) else unseen.first_in(word)) is some(char) {
+    fail unseen.refusal("bug", char)
+  }
+
+  if not is_bug(word) {
+    fail Invalid { reason: "'{word}' comes before the path, and isn't a bug" }
+  }
 }
 
 // If any word could be a bug, a tag without its brackets or a second path would go unnoticed. If

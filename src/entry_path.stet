@@ -17,32 +17,40 @@ pub EntryPath is Shown {
   }
 }
 
-pub fn parse(written: Str) -> EntryPath {
-  text = spelling_of(written)
+// A path as it was written. Whether that was as a folder isn't part of an EntryPath, since `a` and
+// `a/` are the same path.
+pub type Spelling { pub readonly text: Text, pub readonly is_folder: Bool = false }
+
+pub fn parse(written: Str) -> EntryPath { EntryPath(spelling_of(written)) }
+
+pub fn EntryPath.new(take spelling: Spelling) -> EntryPath {
+  text = take spelling.text
   parsed = pattern.parse(text)
   EntryPath { specificity: specificity_of(text, parsed), text, pattern: parsed }
 }
 
 // A folder may be written as `a/b`, `a/b/` or `a/b/*`, and the top one as `*`. A pattern's closing
 // slash is short for `/*`.
-fn spelling_of(written: Str) -> Text {
-  claim if succeeds { (result == "") == (written == "*") }
+pub fn spelling_of(written: Str) -> Spelling {
+  claim if succeeds { (result.text == "") == (written == "*") }
 
-  if written == "*" { return "" }
+  if written == "*" { return Spelling { text: "", is_folder: true } }
 
   if written.cut('?').0.contains("**") {
     fail Invalid { reason: "'{written}' has two wildcards in a row" }
   }
 
-  if before_closing_slash(written) is some(folder) {
-    return test_paths.parse_start(folder, written) + if folder.has('*') { "/*" } else { "" }
+  folder = before_closing_slash(written)
+  text = test_paths.parse(folder else written) catch flaw { fail flaw.refusal(written) }
+  match folder {
+    none => Spelling { text }
+    some(start) if start.has('*') => Spelling { text: text + "/*" }
+    some(_) => Spelling { text, is_folder: true }
   }
-
-  test_paths.parse_test(written)
 }
 
 // Returns none unless the path closes as a folder's may. A variant's slashes don't make folders.
-pub fn before_closing_slash(written: Str) -> Str? {
+fn before_closing_slash(written: Str) -> Str? {
   if written.has('?') { none } else { written.strip_suffix("/*") else written.strip_suffix("/") }
 }
 
@@ -69,6 +77,8 @@ pub proof fn a_tests_own_entry_wins(own: EntryPath, other: EntryPath) {
 }
 
 expect parse(each("a/b", "a/b/", "a/b/*", "./a/b/")).text == "a/b"
+expect spelling_of(each("a/", "./a/*", "*")).is_folder
+expect not spelling_of(each("a", "a*/", "*/*", "a?x/")).is_folder
 expect parse("*").text == ""
 expect parse("a.html?only=(.*)/").text == "a.html?only=(.*)/"
 expect parse(each("*", "a/*", "a.html?only=(.*)/")).pattern is none

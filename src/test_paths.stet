@@ -1,8 +1,8 @@
 // The paths of tests and of their folders. Each has one spelling, so that they compare as text.
 //
 // What follows a ? is a test's variant, as in `play.html?type=video/mp4`, and is taken literally.
-import unicode
 import ./lines { Invalid }
+import ./unseen
 
 // Whether `path` names the test itself, or a folder that it's in. `a/b` doesn't cover `a/bc.html`.
 pub fn covers(path: Str, test: Str) -> Bool {
@@ -19,38 +19,35 @@ pub fn is_path_end(test: Str, end: Size) -> Bool {
   end == 0 or end == test.size or (test[end] == '/' and not test[..end].has('?'))
 }
 
-pub fn parse_test(written: Str) -> Text {
-  claim if succeeds { result != "" }
+// Why a path was refused.
+pub type Flaw = has_unseen(Char) | not_plain
 
-  parse_start(written, written)
+// `written` is quoted. For a folder, that may be more than was parsed.
+pub fn Flaw.refusal(self, written: Str) -> Invalid {
+  match self {
+    :has_unseen(char) => unseen.refusal("path", char)
+    :not_plain => Invalid {
+      reason: "'{written}' isn't a plain relative path, such as fast/dom/a.html",
+    }
+  }
 }
 
-// Reads a path that's the start of what was written. A refusal quotes all of that.
-pub fn parse_start(start: Str, written: Str) -> Text {
+// Returns the one spelling of a path that has no closing slash, or fails with its flaw.
+pub fn parse(written: Str) -> Text {
   claim if succeeds { result != "" }
 
-  for char in start.chars {
-    if is_hidden(char) { fail unseen_in("path", char) }
-  }
+  if unseen.first_in(written) is some(char) { fail Flaw.has_unseen(char) }
 
-  path = start.trim_prefix("./")
+  path = written.trim_prefix("./")
   (file, _) = path.cut('?')
-  if file.has('\\') or file.split('/').any(name => name is "" | "." | "..") {
-    fail Invalid { reason: "'{written}' isn't a plain relative path, such as fast/dom/a.html" }
-  }
-
+  if file.has('\\') or file.split('/').any(name => name is "" | "." | "..") { fail Flaw.not_plain }
   path
 }
 
-// With one of these, a path would look like a test's and not match it. The two joiners are allowed,
-// because Persian words and emoji are spelled with them.
-pub fn is_hidden(char: Char) -> Bool {
-  not unicode.is_printable(char) and char is not '\u{200c}' | '\u{200d}'
-}
+pub fn parse_test(written: Str) -> Text {
+  claim if succeeds { result != "" }
 
-pub fn unseen_in(what: Str, char: Char) -> Invalid {
-  code = Int(char).hex(4).upper_ascii()
-  Invalid { reason: "the {what} has a character that can't be seen, U+{code}" }
+  parse(written) catch flaw { fail flaw.refusal(written) }
 }
 
 expect parse_test("./fast/a.html") == "fast/a.html"

@@ -39,23 +39,23 @@ test "exactly the mistyped lines are named, and nothing is audited" (
 }
 
 // Controls, spaces other than ASCII's, and marks that take no room.
-const hidden_chars = "\u{0}\u{8}\u{1b}\u{1f}\u{7f}\u{9b}\u{a0}\u{ad}\u{2003}\u{200b}\u{200e}"
+const unseen_chars = "\u{0}\u{8}\u{1b}\u{1f}\u{7f}\u{9b}\u{a0}\u{ad}\u{2003}\u{200b}\u{200e}"
   + "\u{202e}\u{202f}\u{2060}\u{3000}\u{feff}\u{e0001}"
 
-test "a hidden character anywhere in a file changes nothing, or its line is refused" (
+test "an unseen character anywhere in a file changes nothing, or its line is refused" (
   fleet: DrawnFleet,
   drawn: DrawnEntries,
   is_in_inventory: Bool,
   char_pick: Pick,
   place_pick: u16,
 ) {
-  choices = hidden_chars.char_list()
-  hidden = choices[Int(char_pick) % choices.size]
+  choices = unseen_chars.char_list()
+  unseen = choices[Int(char_pick) % choices.size]
   file = if is_in_inventory { File.tests } else { File.list }
   files = files_of(fleet, listing(fleet, drawn))
   text = files.text_of(file)
   at = Int(place_pick) % (text.size + 1)
-  result = files.run_with(file, "{text[..at]}{hidden}{text[at..]}")
+  result = files.run_with(file, "{text[..at]}{unseen}{text[at..]}")
   if result == files.run() { return }
   expect result.exit_code == 2 and result.stdout == ""
   expect result.stderr.lines().map(line => "{line.cut_text(": ").0}")

@@ -1,4 +1,5 @@
-// Why a fleet still has what an earlier line declared, after a later one has added to it.
+// Why a fleet still has what an earlier line declared, after a later one has added to it, and why a
+// condition names each machine that meets it.
 part of fleet
 
 proof fn declarations_last(before: Fleet, after: Fleet, line: Str) {
@@ -11,5 +12,13 @@ proof fn declarations_last(before: Fleet, after: Fleet, line: Str) {
 
   prove every name: Text {
     if before.terms.has(name) { identical(after.terms.get(name), before.terms.get(name)) }
+  }
+}
+
+pub proof fn a_condition_names_its_machines(fleet: Fleet, condition: [Str]) {
+  claim every at: Int {
+    if condition.size > 0 and fleet.knows(condition[0]) and fleet.is_met_by(condition, at) {
+      any word in condition { fleet.names(word, at) }
+    }
   }
 }
