@@ -1,12 +1,15 @@
 // Runs every check on a suite. The claims on `run` are the checker's promises.
+import ./clashes
 import ./conflicts {
-  Conflict, are_in_conflict, are_in_order, is_in_conflict, lists_conflicts_of, lists_pair,
+  Conflict, are_in_conflict, are_in_order, clash_on, is_in_conflict, lists_conflicts_of, lists_pair,
+  tie_on,
 }
 import ./never_run { NeverRun, is_disabled_by_accident, never_runs }
 import ./positions { is_rising, positions_in, without }
 import ./precedence { dispute }
 import ./redundancy { is_needed }
 import ./suite { Suite }
+import ./ties
 import ./vanished { has_vanished }
 
 // Entries and machines are given by their positions in the suite.
@@ -96,13 +99,13 @@ pub fn run(suite: Suite) -> Findings {
 
   gone = vanished.find(suite)
   current = without(positions_in(suite.entries), gone)
-  clashes = conflicts.find(suite, current)
-  proof conflicts.are_all_in_conflict(suite, clashes)
-  undisputed = undisputed_among(suite, current, clashes)
+  conflicting = find_conflicts(suite, current)
+  proof conflicts.are_all_in_conflict(suite, conflicting)
+  undisputed = undisputed_among(suite, current, conflicting)
   redundant = redundancy.find(suite, undisputed)
   disabled = never_run.find(suite)
   prove if gone.size > 0 { gone.has(gone[0]) and not is_sound(suite) }
-  prove if clashes.size > 0 { is_in_conflict(suite, clashes[0].later) }
+  prove if conflicting.size > 0 { is_in_conflict(suite, conflicting[0].later) }
 
   prove if redundant.size > 0 {
     redundant.has(redundant[0]) and not is_needed(suite, [], redundant[0])
@@ -113,12 +116,47 @@ pub fn run(suite: Suite) -> Findings {
       or (suite.tests.has(found.tests[0]) and is_disabled_by_accident(suite, found.tests[0]))
   }
 
-  Findings { conflicts: clashes, vanished: gone, redundant, never_run: disabled }
+  Findings { conflicts: conflicting, vanished: gone, redundant, never_run: disabled }
 }
 
-fn undisputed_among(suite: Suite, current: [Int], clashes: [Conflict]) -> List<Int> {
-  proved require every clash in clashes { clash.is_real(suite) }
-  proved require every at in current { lists_conflicts_of(clashes, suite, at) }
+// `current` has the positions of the entries that haven't vanished.
+pub fn find_conflicts(suite: Suite, current: [Int]) -> List<Conflict> {
+  proved require is_rising(current)
+  proved require every at, entry in suite.entries {
+    has_vanished(suite, entry.path) or current.has(at)
+  }
+
+  claim are_in_order(result)
+  claim every conflict in result { conflict.is_real(suite) and current.has(conflict.later) }
+  claim every later in current { lists_conflicts_of(result, suite, later) }
+
+  clashing = clashes.find(suite, current)
+  tied = ties.find(suite)
+  prove every clash in clashing {
+    clash_on(suite, clash.earlier, clash.later, clash.machines[0])
+  }
+
+  prove every tie in tied {
+    tie.test is some(test)
+      and suite.tests.has(test)
+      and tie_on(suite, tie.earlier, tie.later, test, tie.machines[0])
+  }
+
+  found = conflicts.merged(clashing, tied)
+  prove every later in current {
+    every earlier in 0..later {
+      if are_in_conflict(suite, earlier, later) { lists_pair(found, earlier, later) }
+    }
+  } by {
+    prove lists_pair(clashing, earlier, later) or lists_pair(tied, earlier, later)
+  }
+
+  found
+}
+
+fn undisputed_among(suite: Suite, current: [Int], conflicting: [Conflict]) -> List<Int> {
+  proved require every conflict in conflicting { conflict.is_real(suite) }
+  proved require every at in current { lists_conflicts_of(conflicting, suite, at) }
   proved require every at in current {
     every other in 0..suite.entries.size {
       if are_in_conflict(suite, at, other) { current.has(other) }
@@ -131,6 +169,9 @@ fn undisputed_among(suite: Suite, current: [Int], clashes: [Conflict]) -> List<I
 
   claim if is_rising(current) { is_rising(result) }
 
-  proof conflicts.are_all_in_conflict(suite, clashes)
-  without(without(current, clashes.map(clash => clash.earlier)), clashes.map(clash => clash.later))
+  proof conflicts.are_all_in_conflict(suite, conflicting)
+  without(
+    without(current, conflicting.map(conflict => conflict.earlier)),
+    conflicting.map(conflict => conflict.later),
+  )
 }

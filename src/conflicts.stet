@@ -1,10 +1,10 @@
-// Finds equally specific entries that contradict each other on a real machine. A *clash* is between
-// entries with the same path, and a *tie* between different paths.
-import ./path_index { PathIndex }
-import ./positions { is_rising, positions_in }
+// What a conflict is: equally specific entries that contradict each other on a real machine.
+//
+// There are two kinds, and each has its own search. A *clash* is between entries with the same path
+// (clashes.stet), and a *tie* is between different paths (ties.stet).
+import ./positions { is_rising }
 import ./precedence { decides }
 import ./suite { Suite }
-import ./ties
 import ./vanished { has_vanished }
 
 part proofs/conflicts
@@ -92,41 +92,6 @@ pub spec fn lists_conflicts_of(conflicts: [Conflict], suite: Suite, later: Int) 
   }
 }
 
-// `current` has the positions of the entries that haven't vanished.
-pub fn find(suite: Suite, current: [Int]) -> List<Conflict> {
-  proved require is_rising(current)
-  proved require every at, entry in suite.entries {
-    has_vanished(suite, entry.path) or current.has(at)
-  }
-
-  claim are_in_order(result)
-  claim every conflict in result { conflict.is_real(suite) and current.has(conflict.later) }
-  claim every later in current { lists_conflicts_of(result, suite, later) }
-
-  clashes = all_clashes(suite, current)
-  tied = ties.find(suite)
-  prove every clash in clashes {
-    clash_on(suite, clash.earlier, clash.later, clash.machines[0])
-  }
-
-  prove every tie in tied {
-    tie.test is some(test)
-      and suite.tests.has(test)
-      and tie_on(suite, tie.earlier, tie.later, test, tie.machines[0])
-  }
-
-  found = merged(clashes, tied)
-  prove every later in current {
-    every earlier in 0..later {
-      if are_in_conflict(suite, earlier, later) { lists_pair(found, earlier, later) }
-    }
-  } by {
-    prove lists_pair(clashes, earlier, later) or lists_pair(tied, earlier, later)
-  }
-
-  found
-}
-
 pub spec fn has_no_pair_twice(conflicts: [Conflict]) -> Bool {
   every at, second in conflicts {
     every first in conflicts[..at] {
@@ -135,7 +100,8 @@ pub spec fn has_no_pair_twice(conflicts: [Conflict]) -> Bool {
   }
 }
 
-fn merged(clashes: [Conflict], tied: [Conflict]) -> List<Conflict> {
+// Puts the two kinds together, in the order of their lines.
+pub fn merged(clashes: [Conflict], tied: [Conflict]) -> List<Conflict> {
   proved require has_no_pair_twice(clashes + tied)
   claim are_in_order(result)
   claim every conflict: Conflict {
@@ -143,63 +109,4 @@ fn merged(clashes: [Conflict], tied: [Conflict]) -> List<Conflict> {
   }
 
   (clashes + tied).sorted_by(conflict => (conflict.later, conflict.earlier))
-}
-
-// Returns the conflicts that the entries at `positions` have with earlier ones of the same path.
-fn all_clashes(suite: Suite, positions: [Int]) -> List<Conflict> {
-  proved require is_rising(positions)
-  claim are_in_order(result)
-  claim every conflict in result {
-    conflict.is_real(suite) and conflict.test is none and positions.has(conflict.later)
-  }
-
-  claim every later in positions { lists_clashes_of(result, suite, later) }
-
-  index = PathIndex(suite.entries)
-  var found = List<Conflict>()
-  for later in positions { found.append(clashes_of(suite, index, later)) }
-
-  found
-}
-
-spec fn lists_clashes_of(conflicts: [Conflict], suite: Suite, later: Int) -> Bool {
-  every earlier in 0..later { lists_clash(conflicts, suite, earlier, later) }
-}
-
-spec fn lists_clash(conflicts: [Conflict], suite: Suite, earlier: Int, later: Int) -> Bool {
-  every machine in 0..suite.machines.size {
-    if clash_on(suite, earlier, later, machine) { lists_pair(conflicts, earlier, later) }
-  }
-}
-
-fn clashes_of(suite: Suite, index: PathIndex, later: Int) -> List<Conflict> {
-  require 0 <= later < suite.entries.size
-  proved require index.is_of(suite.entries)
-  claim every conflict in result {
-    conflict.is_real(suite) and conflict.test is none and conflict.later == later
-  }
-
-  claim lists_clashes_of(result, suite, later)
-  claim are_in_order(result)
-
-  entry = suite.entries[later]
-  var found = List<Conflict>()
-  rivals = index.with_path(entry.path.text)
-  for done, earlier in rivals {
-    invariant every rival in rivals[..done] { lists_clash(found, suite, rival, later) }
-    invariant are_in_order(found)
-    invariant every conflict in found {
-      conflict.later == later and rivals[..done].has(conflict.earlier)
-    }
-
-    other = suite.entries[earlier]
-    if earlier >= later or other.expectation == entry.expectation { continue }
-    machines = positions_in(suite.machines)
-      .filter(machine => other.machines.has(machine) and entry.machines.has(machine))
-    if machines.size > 0 {
-      found.push(Conflict { earlier, later, test: none, machines })
-    }
-  }
-
-  found
 }

@@ -150,7 +150,7 @@ fn conflicts_in(suite: Suite, folder: Folder) -> List<Conflict> {
   claim lists_conflicts_in(result, suite, folder)
 
   inner = Suite(suite.entries, tests_in(suite.tests, folder), suite.machines)
-  found = conflicts.find(inner, without(positions_in(inner.entries), vanished.find(inner)))
+  found = audit.find_conflicts(inner, without(positions_in(inner.entries), vanished.find(inner)))
   proof the_inner_conflicts_are_the_folders(suite, folder, inner, found)
   found
 }

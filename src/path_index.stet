@@ -12,13 +12,16 @@ pub spec fn lists_covering(positions: [Int], entries: [Entry], test: Str) -> Boo
     }
 }
 
-pub type PathIndex { by_path: Map<Text, List<Int>>, patterns: PatternIndex }
+// The positions of the entries that have each path, in order.
+pub type ByPath = Map<Text, List<Int>>
+
+pub type PathIndex { by_path: ByPath, patterns: PatternIndex }
 
 pub spec fn PathIndex.is_of(self, entries: [Entry]) -> Bool {
   @patterns.is_of(entries) and lists_by_path(@by_path, entries)
 }
 
-spec fn lists_by_path(by_path: Map<Text, List<Int>>, entries: [Entry]) -> Bool {
+pub spec fn lists_by_path(by_path: ByPath, entries: [Entry]) -> Bool {
   (every path, positions in by_path {
     is_rising(positions)
       and every at in positions { 0 <= at < entries.size and entries[at].path.text == path }
@@ -28,20 +31,26 @@ spec fn lists_by_path(by_path: Map<Text, List<Int>>, entries: [Entry]) -> Bool {
     }
 }
 
-pub fn PathIndex.new(entries: [Entry]) -> PathIndex {
-  claim result.is_of(entries)
+pub fn group_by_path(entries: [Entry]) -> ByPath {
+  claim lists_by_path(result, entries)
 
-  var by_path = Map<Text, List<Int>>()
+  var by_path = ByPath()
   for at, entry in entries {
     invariant lists_by_path(by_path, entries[..at])
 
     by_path.get_or_insert(entry.path.text, []).push(at)
   }
 
-  PathIndex { by_path, patterns: PatternIndex(entries) }
+  by_path
 }
 
-pub fn PathIndex.with_path(self, path: Str) -> [Int] { @by_path.get(path) else [] }
+pub fn PathIndex.new(entries: [Entry]) -> PathIndex {
+  claim result.is_of(entries)
+
+  PathIndex { by_path: group_by_path(entries), patterns: PatternIndex(entries) }
+}
+
+fn PathIndex.with_path(self, path: Str) -> [Int] { @by_path.get(path) else [] }
 
 // Returns their positions in order, so that tests with the same entries get the same list.
 pub fn PathIndex.covering(self, entries: [Entry], test: Str) -> List<Int> {

@@ -1,4 +1,5 @@
 // Lists of positions, by which findings refer to a suite's entries and machines.
+import bitset { BitSet }
 
 // Whether they're in order, with none repeated.
 pub spec fn is_rising(positions: [Int]) -> Bool {
@@ -23,4 +24,13 @@ pub fn without(positions: [Int], unwanted: [Int]) -> List<Int> {
 
   lookup = Set.of(unwanted)
   positions.filter(at => not lookup.has(at))
+}
+
+pub fn in_both(one: BitSet, other: BitSet) -> List<Int> {
+  claim every at: Int { result.has(at) == (one.has(at) and other.has(at)) }
+  claim is_rising(result)
+
+  var both = copy one
+  both.retain_all(other)
+  both.list().map(at => Int(at))
 }
