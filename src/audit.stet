@@ -120,7 +120,7 @@ pub fn run(suite: Suite) -> Findings {
 }
 
 // `current` has the positions of the entries that haven't vanished.
-pub fn find_conflicts(suite: Suite, current: [Int]) -> List<Conflict> {
+fn find_conflicts(suite: Suite, current: [Int]) -> List<Conflict> {
   proved require is_rising(current)
   proved require every at, entry in suite.entries {
     has_vanished(suite, entry.path) or current.has(at)

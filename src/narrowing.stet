@@ -3,15 +3,16 @@
 // The whole suite is audited first, since an entry may cover tests elsewhere too. If only the
 // folder's tests were looked at, a line that others need could be called vanished or redundant.
 import ./audit { Findings }
-import ./conflicts { Conflict, are_in_order, clash_on, lists_pair, tie_on }
+import ./conflicts { Conflict, are_in_order, are_tied, clash_on, lists_pair, tie_on }
 import ./entry_path { EntryPath }
 import ./folders { Folder }
 import ./inventory { Inventory }
 import ./never_run { NeverRun, is_disabled_by_accident, never_runs, times_listed }
 import ./path_index { lists_covering }
-import ./positions { is_rising, positions_in, without }
+import ./positions { is_rising, positions_in }
 import ./precedence { dispute }
 import ./suite { Suite }
+import ./ties
 import ./vanished { has_vanished }
 
 part proofs/narrowing
@@ -137,21 +138,36 @@ pub fn narrow(suite: Suite, take whole: Findings, folder: Folder) -> Findings {
 
   own = Set.of(entries_in(suite, folder))
   Findings {
-    conflicts: conflicts_in(suite, folder),
+    conflicts: conflicts_in(suite, whole.conflicts, own, folder),
     vanished: whole.vanished.filter(at => own.has(at)),
     redundant: whole.redundant.filter(at => own.has(at)),
     never_run: never_run_in(suite, whole.never_run, folder),
   }
 }
 
-// These are searched for again, because the whole audit names just one test for each pair of paths,
-// and that may be outside the folder even though they conflict inside it too.
-fn conflicts_in(suite: Suite, folder: Folder) -> List<Conflict> {
+// A clash is the folder's if its entries are. But ties are searched for again, because the whole
+// audit names just one test for each, and that may be outside the folder even if another is inside.
+fn conflicts_in(suite: Suite, whole: [Conflict], own: Set<Int>, folder: Folder) -> List<Conflict> {
+  proved require lists_conflicts_in(whole, suite, folders.top)
+  proved require every at, entry in suite.entries {
+    own.has(at) == belongs_to(suite, folder, entry.path)
+  }
+
   claim lists_conflicts_in(result, suite, folder)
 
+  clashing = whole.filter(conflict => conflict.test is none and own.has(conflict.later))
   inner = Suite(suite.entries, tests_in(suite.tests, folder), suite.machines)
-  found = audit.find_conflicts(inner, without(positions_in(inner.entries), vanished.find(inner)))
-  proof the_inner_conflicts_are_the_folders(suite, folder, inner, found)
+  tied = ties.find(inner)
+  proof the_own_clashes_are_the_folders(suite, folder, whole, own, clashing)
+  proof the_inner_ties_are_the_folders(suite, folder, inner, tied)
+  prove every clash in clashing {
+    every tie in tied { clash.earlier != tie.earlier or clash.later != tie.later }
+  } by {
+    a_conflict_is_of_one_kind(suite, folder, clash.earlier, clash.later)
+  }
+
+  found = conflicts.merged(clashing, tied)
+  proof both_kinds_are_the_folders(suite, folder, clashing, tied, found)
   found
 }
 

@@ -1,5 +1,5 @@
-// Why a folder's conflicts are those of a suite that has only its tests, and why any dispute over
-// one of those tests is among them.
+// Why a folder's clashes are those of its own entries, why its ties are those of a suite that has
+// only its tests, and why any dispute over one of those tests is among them.
 part of narrowing
 
 spec fn is_cut_from(inner: Suite, suite: Suite, folder: Folder) -> Bool {
@@ -8,37 +8,146 @@ spec fn is_cut_from(inner: Suite, suite: Suite, folder: Folder) -> Bool {
   }
 }
 
-proof fn the_inner_conflicts_are_the_folders(
+spec fn clash_in(suite: Suite, folder: Folder, earlier: Int, later: Int) -> Bool {
+  (any machine in 0..suite.machines.size { clash_on(suite, earlier, later, machine) })
+    and covers_a_test_in(suite, folder, suite.entries[later].path)
+}
+
+spec fn tie_in(suite: Suite, folder: Folder, earlier: Int, later: Int) -> Bool {
+  any test in suite.tests {
+    folder.holds(test)
+      and any machine in 0..suite.machines.size { tie_on(suite, earlier, later, test, machine) }
+  }
+}
+
+spec fn lists_clashes_in(found: [Conflict], suite: Suite, folder: Folder) -> Bool {
+  (every clash in found {
+    clash_in(suite, folder, clash.earlier, clash.later) and is_real_in(clash, suite, folder)
+  })
+    and every later in 0..suite.entries.size {
+      every earlier in 0..later {
+        if clash_in(suite, folder, earlier, later) { lists_pair(found, earlier, later) }
+      }
+    }
+}
+
+spec fn lists_ties_in(found: [Conflict], suite: Suite, folder: Folder) -> Bool {
+  (every tie in found {
+    tie_in(suite, folder, tie.earlier, tie.later) and is_real_in(tie, suite, folder)
+  })
+    and every later in 0..suite.entries.size {
+      every earlier in 0..later {
+        if tie_in(suite, folder, earlier, later) { lists_pair(found, earlier, later) }
+      }
+    }
+}
+
+proof fn a_conflict_is_of_one_kind(suite: Suite, folder: Folder, earlier: Int, later: Int) {
+  claim are_in_conflict_in(suite, folder, earlier, later)
+    == (clash_in(suite, folder, earlier, later) or tie_in(suite, folder, earlier, later))
+  claim not (clash_in(suite, folder, earlier, later) and tie_in(suite, folder, earlier, later))
+}
+
+proof fn both_kinds_are_the_folders(
   suite: Suite,
   folder: Folder,
-  inner: Suite,
+  clashing: [Conflict],
+  tied: [Conflict],
   found: [Conflict],
 ) {
-  require is_cut_from(inner, suite, folder), are_in_order(found)
-  require every conflict in found {
-    conflict.is_real(inner)
-      and 0 <= conflict.later < inner.entries.size
-      and not has_vanished(inner, inner.entries[conflict.later].path)
-  }
-
-  require every later, entry in inner.entries {
-    has_vanished(inner, entry.path) or conflicts.lists_conflicts_of(found, inner, later)
+  require lists_clashes_in(clashing, suite, folder), lists_ties_in(tied, suite, folder)
+  require are_in_order(found)
+  require every conflict: Conflict {
+    found.has(conflict) == (clashing.has(conflict) or tied.has(conflict))
   }
 
   claim lists_conflicts_in(found, suite, folder)
 
-  conflicts.are_all_in_conflict(inner, found)
   prove every conflict in found {
     are_in_conflict_in(suite, folder, conflict.earlier, conflict.later)
       and is_real_in(conflict, suite, folder)
   } by {
-    a_pair_conflicts_alike(suite, folder, inner, conflict.earlier, conflict.later)
-    a_real_conflict_is_real_in(suite, folder, inner, conflict)
+    a_conflict_is_of_one_kind(suite, folder, conflict.earlier, conflict.later)
   }
 
   prove every later in 0..suite.entries.size {
     every earlier in 0..later {
       if are_in_conflict_in(suite, folder, earlier, later) { lists_pair(found, earlier, later) }
+    }
+  } by {
+    a_conflict_is_of_one_kind(suite, folder, earlier, later)
+    prove lists_pair(clashing, earlier, later) or lists_pair(tied, earlier, later)
+  }
+}
+
+proof fn the_own_clashes_are_the_folders(
+  suite: Suite,
+  folder: Folder,
+  whole: [Conflict],
+  own: Set<Int>,
+  found: [Conflict],
+) {
+  require lists_conflicts_in(whole, suite, folders.top)
+  require every at, entry in suite.entries { own.has(at) == belongs_to(suite, folder, entry.path) }
+  require every conflict: Conflict {
+    found.has(conflict)
+      == (whole.has(conflict) and conflict.test is none and own.has(conflict.later))
+  }
+
+  claim lists_clashes_in(found, suite, folder)
+
+  prove every clash in found {
+    clash_in(suite, folder, clash.earlier, clash.later) and is_real_in(clash, suite, folder)
+  } by {
+    prove whole.has(clash) and clash_on(suite, clash.earlier, clash.later, clash.machines[0])
+    a_conflict_is_of_one_kind(suite, folders.top, clash.earlier, clash.later)
+    prove clash_in(suite, folders.top, clash.earlier, clash.later)
+  }
+
+  prove every conflict in whole {
+    if clash_in(suite, folder, conflict.earlier, conflict.later) { found.has(conflict) }
+  } by {
+    prove conflict.machines.has(conflict.machines[0]) and conflict.test is none
+  }
+
+  prove every later in 0..suite.entries.size {
+    every earlier in 0..later {
+      if clash_in(suite, folder, earlier, later) { lists_pair(found, earlier, later) }
+    }
+  } by {
+    prove are_in_conflict_in(suite, folders.top, earlier, later)
+    prove lists_pair(whole, earlier, later)
+  }
+}
+
+proof fn the_inner_ties_are_the_folders(
+  suite: Suite,
+  folder: Folder,
+  inner: Suite,
+  found: [Conflict],
+) {
+  require is_cut_from(inner, suite, folder)
+  require every tie in found { tie.test is not none and tie.is_real(inner) }
+  require every later in 0..inner.entries.size {
+    every earlier in 0..later {
+      if are_tied(inner, earlier, later) { lists_pair(found, earlier, later) }
+    }
+  }
+
+  claim lists_ties_in(found, suite, folder)
+
+  conflicts.are_all_in_conflict(inner, found)
+  prove every tie in found {
+    tie_in(suite, folder, tie.earlier, tie.later) and is_real_in(tie, suite, folder)
+  } by {
+    a_pair_conflicts_alike(suite, folder, inner, tie.earlier, tie.later)
+    a_real_conflict_is_real_in(suite, folder, inner, tie)
+    prove tie.machines.has(tie.machines[0]) and are_tied(inner, tie.earlier, tie.later)
+  }
+
+  prove every later in 0..suite.entries.size {
+    every earlier in 0..later {
+      if tie_in(suite, folder, earlier, later) { lists_pair(found, earlier, later) }
     }
   } by {
     a_pair_conflicts_alike(suite, folder, inner, earlier, later)
@@ -89,9 +198,7 @@ proof fn a_pair_conflicts_alike(
     }
   }
 
-  claim are_in_conflict_in(suite, folder, earlier, later)
-    == (conflicts.are_in_conflict(inner, earlier, later)
-      and not has_vanished(inner, inner.entries[later].path))
+  claim tie_in(suite, folder, earlier, later) == are_tied(inner, earlier, later)
 }
 
 pub proof fn a_dispute_is_a_conflict_in(
