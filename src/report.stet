@@ -1,6 +1,6 @@
 // Words the findings, one to a line, in the FILE:LINE: form that editors follow.
 import ./audit { Findings }
-import ./conflicts { Conflict, are_in_conflict }
+import ./conflicts { Conflict }
 import ./folders { Folder }
 import ./narrowing { are_in_conflict_in, belongs_to }
 import ./never_run {
@@ -61,14 +61,6 @@ pub fn notes_on(suite: Suite, all_skips: Bool = false, folder: Folder = folders.
   claim every later, entry in suite.entries {
     has_note(result, :conflict, entry.line)
       == any earlier in 0..later { are_in_conflict_in(suite, folder, earlier, later) }
-  }
-
-  claim if folder.is_top() {
-    every later, entry in suite.entries {
-      has_note(result, :conflict, entry.line)
-        == (not has_vanished(suite, entry.path)
-          and any earlier in 0..later { are_in_conflict(suite, earlier, later) })
-    }
   }
 
   // No test in the folder is left with two expectations on a machine without a word about it.

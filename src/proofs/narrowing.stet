@@ -201,6 +201,14 @@ proof fn a_pair_conflicts_alike(
   claim tie_in(suite, folder, earlier, later) == are_tied(inner, earlier, later)
 }
 
+// So a claim on any folder's conflicts also says what a run without --only reports.
+pub proof fn the_top_folder_has_every_conflict(suite: Suite, earlier: Int, later: Int) {
+  require 0 <= earlier < later < suite.entries.size
+  claim are_in_conflict_in(suite, folders.top, earlier, later)
+    == (conflicts.are_in_conflict(suite, earlier, later)
+      and not has_vanished(suite, suite.entries[later].path))
+}
+
 pub proof fn a_dispute_is_a_conflict_in(
   suite: Suite,
   folder: Folder,
