@@ -14,6 +14,7 @@ import ./vanished { has_vanished }
 
 // Entries and machines are given by their positions in the suite.
 pub data Findings {
+  entries: List<Int>,  // All those that the findings are about.
   conflicts: List<Conflict>,
   vanished: List<Int>,
   redundant: List<Int>,
@@ -37,6 +38,7 @@ pub spec fn Findings.is_clean(self) -> Bool {
 }
 
 pub fn run(suite: Suite) -> Findings {
+  claim result.entries == positions_in(suite.entries)
   claim every at, entry in suite.entries {
     result.vanished.has(at) == has_vanished(suite, entry.path)
   }
@@ -97,8 +99,9 @@ pub fn run(suite: Suite) -> Findings {
 
   claim result.is_clean() == is_sound(suite)
 
+  entries = positions_in(suite.entries)
   gone = vanished.find(suite)
-  current = without(positions_in(suite.entries), gone)
+  current = without(entries, gone)
   conflicting = find_conflicts(suite, current)
   proof conflicts.are_all_in_conflict(suite, conflicting)
   undisputed = undisputed_among(suite, current, conflicting)
@@ -116,7 +119,7 @@ pub fn run(suite: Suite) -> Findings {
       or (suite.tests.has(found.tests[0]) and is_disabled_by_accident(suite, found.tests[0]))
   }
 
-  Findings { conflicts: conflicting, vanished: gone, redundant, never_run: disabled }
+  Findings { entries, conflicts: conflicting, vanished: gone, redundant, never_run: disabled }
 }
 
 // `current` has the positions of the entries that haven't vanished.

@@ -3,6 +3,7 @@ import cli
 import io
 import printf
 import ./audit
+import ./checker
 import ./entry
 import ./fleet
 import ./folders
@@ -52,20 +53,20 @@ fn run(options: Options) -> Exit {
   // What's printed is the whole report on the folder that was named, and the exit code goes by it.
   // Without --only, that says whether the list is sound.
   claim if succeeds and result != :output_lost {
-    any report.notes_on(checked, all_skips, reported) returned notes {
+    any checker.report_on(checked, all_skips, reported) returned found {
       all_skips == options.all_skips
         and folders.parse(options.only, checked.tests) returns named
         and reported == named
-        and result == (if report.is_clean(notes) { Exit.clean } else { :has_findings })
+        and result == (if report.is_clean(found.notes) { Exit.clean } else { :has_findings })
         and (options.only != "*" or (result == :clean) == audit.is_sound(checked))
         and any print(output) returned _ {
-          output == report.lines(options.expectations.text(), checked, notes, reported)
+          output == found.lines(options.expectations.text(), checked)
         }
     }
   }
 
   // The machines that are audited are all those of the machines file.
-  claim before report.notes_on(checked, _, _) {
+  claim before checker.report_on(checked, _, _) {
     any io.read(from, _) returned contents {
       from == options.machines.path()
         and lines.decode(contents) returns text
@@ -82,13 +83,13 @@ fn run(options: Options) -> Exit {
   }
 
   checked = Suite(entries, tests, builders.machines)
-  notes = report.notes_on(checked, options.all_skips, folder)
-  print(report.lines(options.expectations.text(), checked, notes, folder)) catch e {
+  outcome = checker.report_on(checked, options.all_skips, folder)
+  print(outcome.lines(options.expectations.text(), checked)) catch e {
     io.print_error("the report is incomplete: {e.unquoted()}")
     return :output_lost
   }
 
-  if report.is_clean(notes) { :clean } else { :has_findings }
+  if report.is_clean(outcome.notes) { :clean } else { :has_findings }
 }
 
 fn print(output: [Text]) {

@@ -26,6 +26,14 @@ pub spec fn belongs_to(suite: Suite, folder: Folder, path: EntryPath) -> Bool {
   covers_a_test_in(suite, folder, path) or (has_vanished(suite, path) and folder.holds(path.text))
 }
 
+// Whether these are the positions of exactly the folder's entries, in order.
+pub spec fn lists_entries_in(positions: [Int], suite: Suite, folder: Folder) -> Bool {
+  is_rising(positions) and every at: Int {
+    positions.has(at)
+      == (0 <= at < suite.entries.size and belongs_to(suite, folder, suite.entries[at].path))
+  }
+}
+
 // Whether they're the folder's entries and have the same path, or both decide a test in it.
 pub spec fn are_in_conflict_in(suite: Suite, folder: Folder, earlier: Int, later: Int) -> Bool {
   any test in suite.tests {
@@ -71,20 +79,18 @@ pub spec fn lists_conflicts_in(found: [Conflict], suite: Suite, folder: Folder) 
     }
 }
 
-// Returns the positions of the folder's entries.
-pub fn entries_in(suite: Suite, folder: Folder) -> List<Int> {
-  claim is_rising(result)
-  claim every at: Int {
-    result.has(at)
-      == (0 <= at < suite.entries.size and belongs_to(suite, folder, suite.entries[at].path))
+// Returns the positions of the folder's entries. `gone` has those of all that have vanished.
+fn entries_in(suite: Suite, gone: [Int], folder: Folder) -> Set<Int> {
+  proved require every at in gone { 0 <= at < suite.entries.size }
+  proved require every at, entry in suite.entries {
+    gone.has(at) == has_vanished(suite, entry.path)
   }
 
-  if folder.is_top() { return positions_in(suite.entries) }
+  claim every at, entry in suite.entries { result.has(at) == belongs_to(suite, folder, entry.path) }
 
-  covering = entries_covering(suite, folder)
-  gone = Set.of(vanished.find(suite))
-  positions_in(suite.entries)
-    .filter(at => covering.has(at) or (gone.has(at) and folder.holds(suite.entries[at].path.text)))
+  var own = entries_covering(suite, folder)
+  own.extend(gone.filter(at => folder.holds(suite.entries[at].path.text)))
+  own
 }
 
 fn entries_covering(suite: Suite, folder: Folder) -> Set<Int> {
@@ -112,11 +118,17 @@ fn entries_covering(suite: Suite, folder: Folder) -> Set<Int> {
 
 // `whole` has the findings on all of the suite.
 pub fn narrow(suite: Suite, take whole: Findings, folder: Folder) -> Findings {
+  proved require whole.entries == positions_in(suite.entries)
   proved require lists_conflicts_in(whole.conflicts, suite, folders.top)
   proved require every at in whole.vanished { 0 <= at < suite.entries.size }
+  proved require every at, entry in suite.entries {
+    whole.vanished.has(at) == has_vanished(suite, entry.path)
+  }
+
   proved require every at in whole.redundant { 0 <= at < suite.entries.size }
   proved require every found in whole.never_run { found.is_real(suite) }
   claim if folder.is_top() { result == old whole }
+  claim lists_entries_in(result.entries, suite, folder)
   claim lists_conflicts_in(result.conflicts, suite, folder)
   claim every at: Int {
     result.vanished.has(at)
@@ -136,8 +148,9 @@ pub fn narrow(suite: Suite, take whole: Findings, folder: Folder) -> Findings {
 
   if folder.is_top() { return whole }
 
-  own = Set.of(entries_in(suite, folder))
+  own = entries_in(suite, whole.vanished, folder)
   Findings {
+    entries: whole.entries.filter(at => own.has(at)),
     conflicts: conflicts_in(suite, whole.conflicts, own, folder),
     vanished: whole.vanished.filter(at => own.has(at)),
     redundant: whole.redundant.filter(at => own.has(at)),

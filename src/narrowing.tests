@@ -12,8 +12,8 @@ test "a folder's entries cover a test in it, or have vanished from it" {
   others: List<Text> = ["css", "domino", "*.png", "dom*.png", "dom.html", "domino/gone", "css/dom"]
   entries = (own + others).map(path => "{path} [ Crash ]")
   sample = samples.suite_of(paths, entries.map(entry => entry[..]))
-  expect entries_in(sample, folders.parse("dom", sample.tests)) == positions_in(own)
-  expect entries_in(sample, folders.top) == positions_in(entries)
+  expect findings_in_dom(entries.map(entry => entry[..])).entries == positions_in(own)
+  expect narrow(sample, audit.run(sample), folders.top).entries == positions_in(entries)
 }
 
 test "a conflict between paths names the folder's first test, and that test's machines" {
@@ -26,7 +26,8 @@ test "a conflict between paths names the folder's first test, and that test's ma
 
 test "two of the folder's entries that conflict only outside it get no finding" {
   found = findings_in_dom(["*.svg [ Crash ]", "*/*svg [ Slow ]", "dom/*.svg [ Failure ]"])
-  expect found == Findings { conflicts: [], vanished: [], redundant: [], never_run: [] }
+  expect found
+    == Findings { entries: [0, 1, 2], conflicts: [], vanished: [], redundant: [], never_run: [] }
 }
 
 test "entries with the same path conflict even if they're overridden in all of the folder" {

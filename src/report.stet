@@ -2,15 +2,10 @@
 import ./audit { Findings }
 import ./conflicts { Conflict }
 import ./folders { Folder }
-import ./narrowing { are_in_conflict_in, belongs_to }
-import ./never_run {
-  NeverRun, is_disabled_by_accident, is_skipped_deliberately, never_runs, times_listed,
-}
-import ./precedence { dispute }
+import ./never_run { NeverRun, is_skipped_deliberately, times_listed }
 import ./reasons { Reason }
-import ./redundancy { adds_no_conflict, is_harmless }
 import ./suite { Suite }
-import ./vanished { has_vanished }
+import ./vanished
 
 pub table Kind | label: Str  | is_problem: Bool {
   conflict     | "conflict"  | true
@@ -24,98 +19,33 @@ pub table Kind | label: Str  | is_problem: Bool {
 // else that of a test that no machine runs.
 pub data Note { line: Int, kind: Kind, path: Text, detail: Text = "" }
 
-spec fn has_note(notes: [Note], kind: Kind, line: Int) -> Bool {
+// All that there is to say about a folder. `entries` has the positions of the folder's.
+pub data Report { folder: Folder, entries: List<Int>, notes: List<Note> }
+
+pub spec fn has_note(notes: [Note], kind: Kind, line: Int) -> Bool {
   any note in notes { note.kind == kind and note.line == line }
 }
 
-spec fn times_noted(notes: [Note], kind: Kind, test: Text) -> Int {
+pub spec fn times_noted(notes: [Note], kind: Kind, test: Text) -> Int {
   notes.count(note => note.kind == kind and note.path == test)
 }
 
-// Audits the suite, and returns what there is to say about the folder.
-pub fn notes_on(suite: Suite, all_skips: Bool = false, folder: Folder = folders.top) -> List<Note> {
+// Returns a note for each finding. `explained` has the reason for each redundant entry.
+pub fn notes_on(
+  suite: Suite,
+  findings: Findings,
+  explained: Map<Int, Reason>,
+  all_skips: Bool,
+) -> List<Note> {
+  proved require every found in findings.never_run { found.is_real(suite) }
   claim every note in result {
     any entry in suite.entries { entry.line == note.line }
   }
 
-  // The lines that are called redundant can be deleted by their numbers, all or some.
-  claim every removed: List<Int> {
-    if every at in removed {
-      0 <= at < suite.entries.size and has_note(result, :redundant, suite.entries[at].line)
-    } {
-      is_harmless(suite, removed) and adds_no_conflict(suite, removed)
-    }
-  }
+  claim notes_entries(result, suite, findings)
+  claim notes_skips(result, suite, findings.never_run, all_skips)
+  claim is_clean(result) == findings.is_clean()
 
-  claim every entry in suite.entries {
-    has_note(result, :vanished, entry.line)
-      == (has_vanished(suite, entry.path) and folder.holds(entry.path.text))
-  }
-
-  // The folder's redundant lines are those of the whole audit.
-  claim every at, entry in suite.entries {
-    has_note(result, :redundant, entry.line)
-      == (audit.run(suite).redundant.has(at) and belongs_to(suite, folder, entry.path))
-  }
-
-  claim every later, entry in suite.entries {
-    has_note(result, :conflict, entry.line)
-      == any earlier in 0..later { are_in_conflict_in(suite, folder, earlier, later) }
-  }
-
-  // No test in the folder is left with two expectations on a machine without a word about it.
-  claim every test in suite.tests {
-    every machine in 0..suite.machines.size {
-      every later, entry in suite.entries {
-        every earlier in 0..later {
-          if folder.holds(test) and dispute(suite, [], earlier, later, test, machine) {
-            has_note(result, :conflict, entry.line)
-          }
-        }
-      }
-    }
-  } by {
-    narrowing.a_dispute_is_a_conflict_in(suite, folder, earlier, later, test, machine)
-  }
-
-  // Each of the folder's tests that separate skips have disabled is shown once, and no other is.
-  claim every test: Text {
-    times_noted(result, :never_run, test)
-      == Int(suite.tests.has(test) and folder.holds(test) and is_disabled_by_accident(suite, test))
-  }
-
-  claim every test: Text {
-    times_noted(result, :skipped, test) == Int(
-      all_skips
-        and suite.tests.has(test)
-        and folder.holds(test)
-        and never_runs(suite, test)
-        and is_skipped_deliberately(suite, test)
-    )
-  }
-
-  claim if folder.is_top() { is_clean(result) == audit.is_sound(suite) }
-  claim is_clean(result)
-    == ((every at, entry in suite.entries {
-      not belongs_to(suite, folder, entry.path)
-        or (not has_vanished(suite, entry.path)
-          and not audit.run(suite).redundant.has(at)
-          and every earlier in 0..at { not are_in_conflict_in(suite, folder, earlier, at) })
-    })
-      and every test in suite.tests {
-        not (folder.holds(test) and is_disabled_by_accident(suite, test))
-      })
-
-  whole = audit.run(suite)
-  proof conflicts.are_all_in_conflict(suite, whole.conflicts)
-  prove every test: Text {
-    times_listed(whole.never_run, test) == Int(suite.tests.has(test) and never_runs(suite, test))
-  }
-
-  // A reason mustn't cite a redundant line, even another folder's, so it's found before narrowing.
-  explained = reasons.explain(suite, whole.redundant)
-  findings = narrowing.narrow(suite, whole, folder)
-  proof narrowing.only_accidents_in_the_folder_count(suite, folder, findings.never_run)
   on_entries = entry_notes(suite, findings, explained)
   on_tests = skip_notes(suite, findings.never_run, all_skips)
   spec notes = on_entries + on_tests
@@ -133,6 +63,15 @@ pub fn notes_on(suite: Suite, all_skips: Bool = false, folder: Folder = folders.
   on_entries + on_tests
 }
 
+pub spec fn notes_entries(notes: [Note], suite: Suite, findings: Findings) -> Bool {
+  every at, entry in suite.entries {
+    has_note(notes, :vanished, entry.line) == findings.vanished.has(at)
+      and has_note(notes, :redundant, entry.line) == findings.redundant.has(at)
+      and has_note(notes, :conflict, entry.line)
+        == any conflict in findings.conflicts { conflict.later == at }
+  }
+}
+
 fn entry_notes(suite: Suite, findings: Findings, explained: Map<Int, Reason>) -> List<Note> {
   claim every note in result {
     note.kind is :conflict | :vanished | :redundant
@@ -140,18 +79,7 @@ fn entry_notes(suite: Suite, findings: Findings, explained: Map<Int, Reason>) ->
   }
 
   claim result.size == findings.conflicts.size + findings.vanished.size + findings.redundant.size
-  claim every at, entry in suite.entries {
-    has_note(result, :vanished, entry.line) == findings.vanished.has(at)
-  }
-
-  claim every at, entry in suite.entries {
-    has_note(result, :redundant, entry.line) == findings.redundant.has(at)
-  }
-
-  claim every at, entry in suite.entries {
-    has_note(result, :conflict, entry.line)
-      == any conflict in findings.conflicts { conflict.later == at }
-  }
+  claim notes_entries(result, suite, findings)
 
   variants = vanished.first_variants(suite, findings.vanished)
   findings.conflicts.map(conflict => conflict_note(suite, conflict))
@@ -162,9 +90,8 @@ fn entry_notes(suite: Suite, findings: Findings, explained: Map<Int, Reason>) ->
 pub fn is_clean(notes: [Note]) -> Bool { notes.all(note => not note.kind.is_problem) }
 
 // `file` is the name of the expectations file. The last line is a summary.
-pub fn lines(file: Str, suite: Suite, notes: [Note], folder: Folder = folders.top) -> List<Text> {
-  notes.map(note => "{file}:{note.line}: {note.kind.label}: {note.message()}")
-    + [summary(suite, notes, folder)]
+pub fn Report.lines(self, file: Str, suite: Suite) -> List<Text> {
+  @notes.map(note => "{file}:{note.line}: {note.kind.label}: {note.message()}") + [@summary(suite)]
 }
 
 fn Note.message(self) -> Text {
@@ -252,7 +179,12 @@ fn skip_notes(suite: Suite, never_run: [NeverRun], all_skips: Bool) -> List<Note
   notes
 }
 
-spec fn notes_skips(notes: [Note], suite: Suite, never_run: [NeverRun], all_skips: Bool) -> Bool {
+pub spec fn notes_skips(
+  notes: [Note],
+  suite: Suite,
+  never_run: [NeverRun],
+  all_skips: Bool,
+) -> Bool {
   every test: Text {
     is_deliberate = is_skipped_deliberately(suite, test)
     times = times_listed(never_run, test)
@@ -300,18 +232,18 @@ fn line_list(suite: Suite, positions: [Int]) -> Text {
   "lines {numbers[..numbers.size - 1].join(", ")} and {numbers[numbers.size - 1]}"
 }
 
-fn summary(suite: Suite, notes: [Note], folder: Folder) -> Text {
-  entries = narrowing.entries_in(suite, folder).size.with_noun("entry", "entries")
-  tests = suite.tests.count(test => folder.holds(test)).with_noun("test", "tests")
+fn Report.summary(self, suite: Suite) -> Text {
+  entries = @entries.size.with_noun("entry", "entries")
+  tests = suite.tests.count(test => @folder.holds(test)).with_noun("test", "tests")
   machines = suite.machines.size.with_noun("machine", "machines")
   counts = [
-    count_of(notes, :conflict).with_noun("conflict", "conflicts"),
-    "{count_of(notes, :vanished).with_commas()} vanished",
-    "{count_of(notes, :redundant).with_commas()} redundant",
-    "{count_of(notes, :never_run).with_commas()} never run",
+    count_of(@notes, :conflict).with_noun("conflict", "conflicts"),
+    "{count_of(@notes, :vanished).with_commas()} vanished",
+    "{count_of(@notes, :redundant).with_commas()} redundant",
+    "{count_of(@notes, :never_run).with_commas()} never run",
   ]
-  verdict = if is_clean(notes) { "no problems" } else { counts.join(", ") }
-  place = if folder.is_top() { "" } else { " in {folder.prefix.trim_suffix("/")}" }
+  verdict = if is_clean(@notes) { "no problems" } else { counts.join(", ") }
+  place = if @folder.is_top() { "" } else { " in {@folder.prefix.trim_suffix("/")}" }
   "Checked {entries}, {tests} and {machines}{place}: {verdict}."
 }
 

@@ -1,9 +1,10 @@
+import ./checker
 import ./samples
 
 // The report on the sample machines, without its summary.
 fn notes(tests: Str, entries: [Str]) -> List<Text> {
   sample = samples.suite_of(tests, entries)
-  var all = lines("list", sample, notes_on(sample))
+  var all = checker.report_on(sample).lines("list", sample)
   _ = all.pop()
   all
 }

@@ -223,6 +223,23 @@ pub proof fn a_dispute_is_a_conflict_in(
   }
 }
 
+pub proof fn the_later_lines_are_those_in_conflict(
+  suite: Suite,
+  folder: Folder,
+  found: [Conflict],
+) {
+  require lists_conflicts_in(found, suite, folder)
+  claim every later in 0..suite.entries.size {
+    (any conflict in found { conflict.later == later })
+      == any earlier in 0..later { are_in_conflict_in(suite, folder, earlier, later) }
+  }
+
+  claim every conflict in found {
+    0 <= conflict.earlier < conflict.later < suite.entries.size
+      and belongs_to(suite, folder, suite.entries[conflict.later].path)
+  }
+}
+
 pub proof fn only_accidents_in_the_folder_count(suite: Suite, folder: Folder, all: [NeverRun]) {
   require every found in all { found.is_real(suite) }
   require every test: Text {
