@@ -8,7 +8,6 @@ import ./entry_path { EntryPath }
 import ./folders { Folder }
 import ./inventory { Inventory }
 import ./never_run { NeverRun, is_disabled_by_accident, never_runs, times_listed }
-import ./path_index { lists_covering }
 import ./positions { is_rising, positions_in }
 import ./precedence { dispute }
 import ./suite { Suite }

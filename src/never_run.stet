@@ -1,5 +1,5 @@
 // Finds the tests that every machine skips.
-import ./expectation { Expectation, passes }
+import ./expectation { Expectation }
 import ./path_index { lists_covering }
 import ./positions { is_rising }
 import ./precedence { applies, decides, expects, some_entry_decides, specificity }
@@ -112,57 +112,54 @@ pub fn find(suite: Suite) -> List<NeverRun> {
       times_listed(all, test) <= suite.cohorts[..done].sum(earlier => earlier.tests.count_of(test))
     }
 
-    if not is_skipped_everywhere(suite, cohort) { continue }
-    all.push(describe(suite, cohort))
+    if find_in(suite, cohort) is some(found) { all.push(found) }
   }
 
   all
 }
 
-fn describe(suite: Suite, cohort: Cohort) -> NeverRun {
+// Returns none if some machine runs the cohort's tests.
+fn find_in(suite: Suite, cohort: Cohort) -> NeverRun? {
   proved require suite.cohorts.has(cohort)
-  proved require every test in cohort.tests { never_runs(suite, test) }
-  claim result.tests == cohort.tests and result.is_real(suite)
+  claim every test in cohort.tests { (result is not none) == never_runs(suite, test) }
+  claim if result is some(found) { found.tests == cohort.tests and found.is_real(suite) }
 
-  skips = deciding_anywhere(suite, cohort)
-  proof only_skips_decide(suite, skips, cohort.tests[0])
-  NeverRun { tests: cohort.tests, skips, is_deliberate: is_deliberate(suite, cohort) }
-}
-
-fn is_skipped_everywhere(suite: Suite, cohort: Cohort) -> Bool {
-  proved require suite.cohorts.has(cohort)
-  claim every test in cohort.tests { result == never_runs(suite, test) }
-
-  skips = cohort.entries.filter(at => suite.entries[at].expectation == :skip)
-  unskipped = machines_of(suite, skips).complement(suite.machines.size)
-  if unskipped.first_from(0) is some(machine) {
-    prove every test in cohort.tests {
-      not expects(suite, [], test, machine, :skip) and not is_skipped(suite, [], test, machine)
-    }
-
-    return false
-  }
+  if not has_skips_everywhere(suite, cohort) { return none }
 
   winners = deciding_anywhere(suite, cohort)
   prove every test in cohort.tests {
-    if never_runs(suite, test) {
-      every at in winners { suite.entries[at].expectation == :skip }
-    }
+    never_runs(suite, test) == every at in winners { suite.entries[at].expectation == :skip }
   } by {
-    only_skips_decide(suite, winners, test)
+    the_winners_settle_it(suite, winners, test)
   }
 
+  if winners.any(at => suite.entries[at].expectation != :skip) { return none }
+
+  proof only_skips_decide(suite, winners, cohort.tests[0])
+  NeverRun { tests: cohort.tests, skips: winners, is_deliberate: is_deliberate(suite, cohort) }
+}
+
+// Whether every machine matches one of the cohort's skips. This quickly rules out most cohorts.
+fn has_skips_everywhere(suite: Suite, cohort: Cohort) -> Bool {
+  proved require suite.cohorts.has(cohort)
+  claim every test in cohort.tests {
+    if result { has_entries_everywhere(suite, test) } else { not never_runs(suite, test) }
+  }
+
+  skips = cohort.entries.filter(at => suite.entries[at].expectation == :skip)
+  machine = machines_of(suite, skips).complement(suite.machines.size).first_from(0) else return true
   prove every test in cohort.tests {
-    every machine in 0..suite.machines.size {
-      if every at in winners { suite.entries[at].expectation == :skip } {
-        is_skipped(suite, [], test, machine)
+    not expects(suite, [], test, machine, :skip) and not is_skipped(suite, [], test, machine)
+  } by {
+    // Without this step, the search is near its limit.
+    prove every at, entry in suite.entries {
+      if entry.path.covers(test) and entry.expectation == :skip {
+        skips.has(at) and not entry.machines.has(machine)
       }
     }
-  } by {
-    some_entry_decides(suite, [], test, machine)
   }
 
-  winners.all(at => suite.entries[at].expectation == :skip)
+  false
 }
 
 fn deciding_anywhere(suite: Suite, cohort: Cohort) -> List<Int> {

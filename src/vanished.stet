@@ -1,7 +1,6 @@
 // Finds the entries whose tests no longer exist.
 import ./entry_path { EntryPath }
 import ./inventory
-import ./path_index { lists_covering }
 import ./pattern_index { PatternIndex }
 import ./positions { is_rising, positions_in }
 import ./suite { Suite }

@@ -128,3 +128,24 @@ proof fn only_skips_decide(suite: Suite, skips: [Int], test: Str) {
     }
   }
 }
+
+spec fn has_entries_everywhere(suite: Suite, test: Str) -> Bool {
+  every machine in 0..suite.machines.size {
+    any at in 0..suite.entries.size { applies(suite, at, test, machine) }
+  }
+}
+
+proof fn the_winners_settle_it(suite: Suite, winners: [Int], test: Str) {
+  require has_entries_everywhere(suite, test), lists_deciding(winners, suite, test)
+  require every at in winners { 0 <= at < suite.entries.size }
+  claim never_runs(suite, test) == every at in winners { suite.entries[at].expectation == :skip }
+
+  if never_runs(suite, test) { only_skips_decide(suite, winners, test) }
+  prove every machine in 0..suite.machines.size {
+    if every at in winners { suite.entries[at].expectation == :skip } {
+      is_skipped(suite, [], test, machine)
+    }
+  } by {
+    some_entry_decides(suite, [], test, machine)
+  }
+}
