@@ -76,8 +76,10 @@ pub fn members_of(suite: Suite, cohort: Cohort) -> List<Member> {
   }
 
   found = anchors.find(suite, cohort)
+  skips = never_run.sole_skips(suite, cohort)
   spec all_anchors = found
   var members = List<Member>()
+  members.reserve(found.size + skips.size)
   for done, anchor in take found {
     invariant every group: Group {
       every at: Int {
@@ -110,7 +112,6 @@ pub fn members_of(suite: Suite, cohort: Cohort) -> List<Member> {
   }
 
   spec as_anchors = members
-  skips = never_run.sole_skips(suite, cohort)
   for done, skip in skips {
     invariant every group: Group {
       every at: Int {

@@ -215,6 +215,8 @@ pub fn sole_skips(suite: Suite, cohort: Cohort) -> List<Int> {
   skips = cohort.entries.filter(
     at => suite.entries[at].expectation == :skip and not suite.entries[at].has_condition
   )
+  if skips.is_empty() { return skips }
+
   rivals = cohort.entries.filter(
     at => suite.entries[at].expectation != :skip and not suite.entries[at].machines.is_empty()
   )
