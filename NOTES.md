@@ -20,9 +20,9 @@
    character comes before the mark. The limit is a mark that's joined to the path, with no bug
    before it: `;dom/a.html [ Skip ]` is an entry for `;dom/a.html`, and has vanished unless a test
    has that name. The same goes for a path that begins with a joiner and a mark.
-8. With `--only`, rules 2 to 4 hold for the folder's entries and tests, and the others still hold for
-   the whole of the three files. No test outside the folder is reported as never run or skipped, or
-   is named as the test that two entries both decide.
+8. With `--only`, rules 2 to 4 hold for the folder's entries and tests, and the others still hold
+   for the whole of the three files. No test outside the folder is reported as never run or skipped,
+   or is named as the test that two entries both decide.
 
 ## Other rules that a user would notice
 ### Reading the files
@@ -34,10 +34,11 @@
   means a tab or another control, a no-break space, a zero-width space, a byte-order mark that isn't
   at the start of the file, or an unassigned or private-use character. Joiners and variation
   selectors are allowed, except at the start of a word before the path.
-- A supposed bug is also refused if it's the first word of a test's path. One such as `c*/2` is still
-  taken for a bug, even if it would cover a test as a pattern.
+- A supposed bug is also refused if it's the first word of a test's path. A word such as `c*/2` is
+  still taken for a bug, even if it would cover a test as a pattern.
 - Paths, tags and results are case-sensitive.
-- A machines file with no machine is refused. An empty inventory isn't, and every entry has vanished.
+- A machines file with no machine is refused. An empty inventory isn't, and every entry has
+  vanished.
 - A test that's listed twice counts once. Every line of the inventory that's a folder is named, even
   a repeated one, and without its `./`. A line that's itself refused makes no folder of another.
 
@@ -47,9 +48,9 @@
 - What follows a path's first `?` is a variant. Each variant is a test of its own, has no variants,
   and its slashes don't make folders. So a folder with a `?` in its name can't have an entry, except
   as a pattern.
-- `a.html/*` is refused as a test that's spelled as a folder only if `a.html` itself is a test. If it
-  has only variants, the entry has vanished. A pattern, or a path with a `?`, is never refused for
-  that.
+- `a.html/*` is refused as a test that's spelled as a folder only if `a.html` itself is a test. If
+  it has only variants, the entry has vanished. A pattern, or a path with a `?`, is never refused
+  for that.
 - There's no way to escape a `*`. If a test has one in its name, an entry that spells it out is a
   pattern like any other where that `*` is a wildcard, and isn't the test's own. `a.html?**` has one
   wildcard, after a literal `*`.

@@ -1,7 +1,12 @@
 # expectcheck
 
-Audits a browser engine's list of known test failures against its test inventory and its build
-machines. It only reads the three files, and changes nothing.
+A browser team keeps a long list that says which tests fail, time out or are skipped on which
+platforms, in the style of Chromium's and WebKit's TestExpectations. This command checks such a list
+against the inventory of tests and the build machines. It reports entries that contradict each
+other, entries for tests that have gone, lines that change nothing, and tests that no machine ever
+runs. It only reads the three files, and changes nothing.
+
+To build it and check the example, run these from the project's top folder:
 
     stet build
     cd example
@@ -20,28 +25,21 @@ That prints:
 |-|-|
 | conflict | Two entries have the same path and different results, and a real machine matches both. Or their paths differ but are equally specific, and both decide some test on some machine, where they expect different things. A more specific line can settle that kind. |
 | vanished | The entry's path covers no test in the inventory. An entry for `a.html` doesn't cover variants such as `a.html?x=1`, so if there are any, the first is named. |
-| redundant | The line changes no expectation, and isn't needed to keep a skip deliberate. Delete all of these, or any of them. Another run may then find more. |
+| redundant | The line changes no expectation, and isn't needed to keep a skip deliberate. You can delete all of these, or any of them. Another run may then find more. |
 | never run | Every machine skips the test. If a skip with no condition would do that alone, it's deliberate, and is listed only with `--all-skips`. |
 
-It exits with 0 if it finds nothing, 1 if it finds something, 2 if the input or the command line is
-wrong, and 3 if the report couldn't be written.
+Before you delete a line, be sure that the inventory and the machines file are complete. If a test
+or a machine is missing, the lines that it needs will look vanished or redundant.
 
-With 200,000 tests and 60 machines, a run takes about this long:
-
-| The list | Time | Memory |
-|-|-|-|
-| 20,000 entries | a quarter of a second | 50 MB |
-| The same, where 2,000 are patterns | under a second | 80 MB |
-| 2,000 patterns that are made of the same few words, or have a wildcard between each two characters | under a second | 130 MB |
-| 2,000 patterns whose beginnings nearly match every test, as long runs of 0 and 1 do | 3 seconds | 60 MB |
-| 100 patterns, of which each test matches 50 | 3 to 6 seconds | 210 MB |
-| The same, where they skip their tests or disagree | 4 to 7 seconds | 350 MB |
-
-Conflicts add to that. 250,000 of them take under a second and 300 MB, on one path or between many.
+The command exits with 0 if it finds nothing, 1 if it finds something, 2 if the input or the command
+line is wrong, and 3 if the report couldn't be written.
 
 ## Checking one folder
-`--only FOLDER` checks just the tests in that folder, at any depth. With `--only css`, the example
-prints:
+`--only FOLDER` checks just the tests in that folder, at any depth. Still in example/, run:
+
+    ../tmp/main TestExpectations --tests tests.txt --machines machines.txt --only css
+
+That prints:
 
     TestExpectations:7: redundant: css/grid.html [ Pass Failure ] repeats line 6
     TestExpectations:8: redundant: css/flexbox.html [ Crash ] matches no machine
@@ -53,19 +51,20 @@ the option out. Anything but a folder with a test in it is refused with 2, and s
 
 The folder's entries are those that cover a test in it, and the vanished ones whose paths begin with
 the folder and a slash. The summary counts those and the folder's tests, and the exit code goes by
-what's reported:
-- The conflicts between the folder's entries. Different paths count only if both decide a test in the
-  folder, and the first such test is named.
-- The folder's entries that are vanished or redundant. Both are judged on the whole inventory, so a
-  line such as `*.svg` that another folder needs is neither.
-- The folder's tests that are never run, and with `--all-skips`, its deliberate skips.
+what's reported.
+- It reports the conflicts between the folder's entries. Different paths count only if both decide a
+  test in the folder, and the first such test is named.
+- It reports the folder's entries that are vanished or redundant. Both are judged on the whole
+  inventory, so a line such as `*.svg` that another folder needs is neither.
+- It reports the folder's tests that are never run, and with `--all-skips`, its deliberate skips.
 
-All three files are still read and audited, so a mistyped line anywhere is refused. A small
-folder takes about as long as a whole run, and one with every test up to twice the time and memory.
+Some vanished entries, such as `*.png`, are in no folder's report, so someone still has to run the
+whole check. Even with `--only`, all three files are read, and a mistyped line anywhere is refused.
 
 ## The files
 All three are UTF-8, with lines that end in LF or CR LF. Blank lines are ignored, and a word that
-begins with `#` begins a comment.
+begins with `#` begins a comment. So a path that begins with `#` needs `./` before it, as in
+`./#odd.html`. In an entry, so does a path that begins with `[`.
 
 **The inventory** has one test's path on each line, such as `dom/focus.html`. It's refused if one
 line's path is a folder of another's, so give `find` the option `-type f`. An empty folder can't be
@@ -107,107 +106,60 @@ is the most specific. Otherwise the path with more characters wins, not counting
 counts with its closing slash, so `dom` has four, as `*.svg` does, and `*` has none. If no entry
 applies, the test is expected to pass. The order of the lines doesn't matter.
 
-## What's proved, and what's tested
+## How long it takes
+With 200,000 tests and 60 machines, a run takes about this long:
+
+| The list | Time | Memory |
+|-|-|-|
+| 20,000 entries | a quarter of a second | 50 MB |
+| The same, where 2,000 are patterns | under a second | 80 MB |
+| 2,000 patterns that are made of the same few words, or have a wildcard between each two characters | under a second | 130 MB |
+| 2,000 patterns whose beginnings nearly match every test, as long runs of 0 and 1 do | 3 seconds | 60 MB |
+| 100 patterns, of which each test matches 50 | 3 to 6 seconds | 210 MB |
+| The same, where they skip their tests or disagree | 4 to 7 seconds | 350 MB |
+
+Conflicts add to that. 250,000 of them take under a second and 300 MB, on one path or between many.
+With `--only`, a small folder takes about as long as a whole run, and one with every test takes up
+to twice the time and memory.
+
+## What's proved, and what's only tested
 The proofs hold for any input, on runs that finish. They don't rule out a panic or a lack of memory.
 
-**Reading.** It's proved that:
-- No line of the three files is passed over. Each is blank or a comment, or is read, or else the
-  file is refused. Each entry has its own line's number, and a refused list of expectations names
-  exactly the lines that couldn't be read.
-- Every machine in the machines file is handed to the audit, with its name and its tags, or else
-  nothing is audited.
-- In an inventory that's accepted, no test is a folder of another.
-- An unknown tag, group or result is refused, even beside `Skip`. An entry with `Skip` or `WontFix`
-  is a skip, and any other has just the results that it lists, and any implied `Pass`.
-- A group stands for exactly the tags that its members do, and no later line changes that. Every
-  machine has one tag of each dimension.
-- A condition matches exactly the machines that meet it, as described above. An entry that has one
-  applies only on machines that some word of it names, so an empty one never means every machine.
-- A path that's spelled as a folder covers only tests inside that folder, and never one of its name.
+These things are proved about reading the files:
+- No line is passed over. Each is blank or a comment, or is read, or else its file is refused. Every
+  machine in the machines file is audited.
+- An unknown tag, group or result is refused, and so is an inventory in which one test is another's
+  folder. Groups, conditions and results mean what this page says.
+- A pattern covers exactly the tests that its wildcards can be filled in to spell, a folder's
+  spelling covers only tests inside it, and a test's own entry is the most specific.
 
-These parts of reading are only tested:
-- Cutting a line into its comment, bugs, condition, path and results, or into a declaration, and
-  accepting every well-formed line.
-- Which words are bugs, and that an entry that's commented out by `//`, `;`, or a `#` after an
-  unseen character, covers no test.
-- What a refusal says and quotes.
-- The spellings of a path, which of its stars are wildcards, and how many of its characters count.
-- Which line breaks and hidden characters are refused, and which lines are named as folders or as not
-  UTF-8.
-- That the audit gets no machines but the file's, and gets them in the file's order.
+These are proved about the report, for the whole list or for the folder that `--only` names:
+- Deleting the lines called redundant, all or some, changes no test's expectation on any machine,
+  and brings no new conflict or never-run finding.
+- No redundant line is missed. Deleting a line that isn't vanished, in a conflict anywhere or
+  redundant would change an expectation or bring a never-run finding, either alone or along with
+  some of the redundant ones.
+- A line is reported as a conflict exactly when it hasn't vanished and conflicts with an earlier
+  one. So whenever two entries decide a test on a real machine and disagree, the later one is
+  reported.
+- A line is called vanished exactly when it covers no test.
+- Each test that no machine runs is reported once as never run, unless it's skipped deliberately. No
+  other test is.
+- A run whose report is written counts as clean exactly when it has none of those findings.
 
-**Auditing.** For the entries, tests and machines that were read, it's proved that:
-- A pattern covers exactly the tests that its wildcards can be filled in to spell.
-- A test's own entry is more specific than any other path that covers the test.
-- Removing the lines found redundant, all or some, changes no test's expectation on any machine, and
-  brings no new conflict or never-run finding.
-- No redundant line is missed. A line that's neither vanished, in a conflict nor redundant would
-  change an expectation or bring a never-run finding if it were removed, alone or along with some of
-  the redundant ones.
-- Whenever two entries decide a test on a real machine and expect different things, they're found to
-  conflict. Entries with different paths are found in no other case, and come with the first such
-  test in byte order, and exactly that test's machines.
-- Entries with the same path conflict exactly when it still covers a test, their results differ and
-  a real machine matches both. They come with exactly those machines.
-- Each conflicting pair is found once, in the order of the lines, with its machines in the order in
-  which the audit got them.
-- An entry is found vanished exactly when it covers no test.
-- An entry is at most one of vanished, conflicting and redundant.
-- The tests found to be skipped on every machine are exactly those that are, each with exactly the
-  skips that decide it on some machine. One counts as deliberate exactly when it would stay disabled
-  without the skips that have a condition.
+These parts are only tested:
+- Tests check how a line is cut into its parts, which words are bugs, and that well-formed lines are
+  accepted. They check that a commented-out entry decides nothing, and which characters are refused.
+- They check how paths are spelled, which stars are wildcards, and how many characters count.
+- They check that the audit gets the whole inventory and list, and no machines but the file's.
+- They check the words of each refusal and finding, including the test, machine and other lines that
+  it names, and that a line gets a finding for each of its conflicts. They also check the findings'
+  order, the summary's counts, the printing and the exit codes' numbers.
+- Scripts time the built program on large lists. Its memory was measured by hand.
 
-**Narrowing to a folder.** It's proved that:
-- `--only` accepts `*`, or a folder that has a test in it and no `*` or `?` in its name, and nothing
-  else. The report is about the folder that was given.
-- The folder's entries and conflicts are exactly those described under "Checking one folder".
-- Each conflict is found once, in the order of the lines. One between different paths comes with the
-  folder's first test that both decide, and exactly the machines on which they do.
+Besides worked examples, the tests compare the whole command with a slow model on generated files,
+and put mistakes into such files to see that they're refused.
 
-**Reporting.** Each finding becomes a note, with a line number and a kind, and is then put into
-words. Without `--only`, "the folder" here has every entry and every test. It's proved that:
-- The lines called redundant are exactly the folder's entries that are redundant in the whole list.
-  They can be deleted, all or some, without harm to any test in any folder.
-- The lines called vanished are exactly the folder's entries that cover no test.
-- A line has a conflict note exactly when it's the later line of one of the folder's conflicts. So
-  whenever two entries decide a test in the folder and disagree, the later one is reported.
-- Each of the folder's tests that no machine runs has exactly one "never run" note, unless it's
-  skipped deliberately. No other test has one. Deliberate skips have notes only in the folder, and
-  only with `--all-skips`.
-- Once the input is read and the report written, the run counts as clean exactly when the folder has
-  no conflict, no vanished or redundant entry, and no test that's disabled other than deliberately.
-
-These parts of a run are only tested:
-- Opening the inventory and the expectations, and handing them whole to the audit.
-- That a line in conflict with several earlier ones gets a note for each.
-- The report's words: the test, machine and other lines that a note names, the line at which a
-  skipped test is reported, a redundant line's reason, a vanished path's variant, and the counts.
-- Printing, and the exit codes' numbers.
-- How long it takes. Its memory was measured by hand.
-- That `--only` keeps the whole report's wording and order.
-- That a list without patterns, or a run without `--only`, gets the same report as it did before that
-  feature was added.
-
-**The tests** have examples of all of those. Besides that, they:
-- Run the whole command on generated machines and lists, with comments and blank lines, and compare
-  what it prints with a slow model. They then delete the lines that it calls redundant, by their
-  printed numbers and in every combination, and compare the expectations, the conflicts and the
-  tests never run.
-- Run each of those lists with `--only` on several folders, and compare what it prints with the model
-  and with the whole report.
-- Compare every short pattern with a model, on every short text.
-- Mistype generated lists, and try slips of one character at each place in a few entries.
-- Put hidden characters anywhere in generated lists and their inventory, and try words that could be
-  either a bug or a path.
-- Comment out each shape of entry with each mark, after each unseen character.
-- Compare the folders and variants that are named in generated inventories with a model.
-- Put bytes that aren't UTF-8 anywhere in each of the three files.
-- Run the built program on 20,000 entries and 200,000 tests, with and without patterns, and
-  with `--only`.
-- Time it on many conflicts between paths, on patterns that overlap, and on patterns that are alike.
-
-The main claims are on `parse_all` and `parse` in src/entry.stet, `parse` in src/inventory.stet,
-`Fleet` and `parse` in src/fleet.stet, `run` in src/audit.stet, `parse` in src/folders.stet,
-`narrow` in src/narrowing.stet, `notes_on` in src/report.stet and `run` in src/main.stet.
-src/precedence.stet defines a test's expectation for them, and src/entry_path.stet what a path
-covers.
+The main claims are in src/checker.stet, src/audit.stet and src/main.stet, and src/precedence.stet
+defines a test's expectation for them. The tests of the whole command are in src/command/, with a
+file for each subject. `stet prove` checks the claims, and `stet test --scripts` runs all the tests.
