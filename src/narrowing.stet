@@ -172,11 +172,6 @@ fn conflicts_in(suite: Suite, whole: [Conflict], own: Set<Int>, folder: Folder) 
   tied = ties.find(inner)
   proof the_own_clashes_are_the_folders(suite, folder, whole, own, clashing)
   proof the_inner_ties_are_the_folders(suite, folder, inner, tied)
-  prove every clash in clashing {
-    every tie in tied { clash.earlier != tie.earlier or clash.later != tie.later }
-  } by {
-    a_conflict_is_of_one_kind(suite, folder, clash.earlier, clash.later)
-  }
 
   found = conflicts.merged(clashing, tied)
   proof both_kinds_are_the_folders(suite, folder, clashing, tied, found)

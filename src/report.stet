@@ -48,13 +48,6 @@ pub fn notes_on(
 
   on_entries = entry_notes(suite, findings, explained)
   on_tests = skip_notes(suite, findings.never_run, all_skips)
-  spec notes = on_entries + on_tests
-  prove every kind: Kind {
-    every line: Int {
-      kind is :never_run | :skipped
-        or has_note(notes, kind, line) == has_note(on_entries, kind, line)
-    }
-  }
 
   prove every test: Text {
     times_noted(on_entries, :never_run, test) == 0 and times_noted(on_entries, :skipped, test) == 0

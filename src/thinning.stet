@@ -145,10 +145,6 @@ fn cohorts_at_stake(suite: Suite, turns: Turns) -> AtStake {
     spec before = at_stake
     last = last_to_be_tried(suite, cohort, turns)
     for next, added in last {
-      invariant every _, own in at_stake {
-        every done in own { 0 <= done < suite.cohorts.size }
-      }
-
       invariant every at: Int {
         every done in 0..cohort_at {
           if is_at_stake(before, at, done) { is_at_stake(at_stake, at, done) }

@@ -42,12 +42,6 @@ spec fn lists_ties_in(found: [Conflict], suite: Suite, folder: Folder) -> Bool {
     }
 }
 
-proof fn a_conflict_is_of_one_kind(suite: Suite, folder: Folder, earlier: Int, later: Int) {
-  claim are_in_conflict_in(suite, folder, earlier, later)
-    == (clash_in(suite, folder, earlier, later) or tie_in(suite, folder, earlier, later))
-  claim not (clash_in(suite, folder, earlier, later) and tie_in(suite, folder, earlier, later))
-}
-
 proof fn both_kinds_are_the_folders(
   suite: Suite,
   folder: Folder,
@@ -66,8 +60,6 @@ proof fn both_kinds_are_the_folders(
   prove every conflict in found {
     are_in_conflict_in(suite, folder, conflict.earlier, conflict.later)
       and is_real_in(conflict, suite, folder)
-  } by {
-    a_conflict_is_of_one_kind(suite, folder, conflict.earlier, conflict.later)
   }
 
   prove every later in 0..suite.entries.size {
@@ -75,7 +67,6 @@ proof fn both_kinds_are_the_folders(
       if are_in_conflict_in(suite, folder, earlier, later) { lists_pair(found, earlier, later) }
     }
   } by {
-    a_conflict_is_of_one_kind(suite, folder, earlier, later)
     prove lists_pair(clashing, earlier, later) or lists_pair(tied, earlier, later)
   }
 }
@@ -100,8 +91,6 @@ proof fn the_own_clashes_are_the_folders(
     clash_in(suite, folder, clash.earlier, clash.later) and is_real_in(clash, suite, folder)
   } by {
     prove whole.has(clash) and clash_on(suite, clash.earlier, clash.later, clash.machines[0])
-    a_conflict_is_of_one_kind(suite, folders.top, clash.earlier, clash.later)
-    prove clash_in(suite, folders.top, clash.earlier, clash.later)
   }
 
   prove every conflict in whole {
@@ -115,7 +104,6 @@ proof fn the_own_clashes_are_the_folders(
       if clash_in(suite, folder, earlier, later) { lists_pair(found, earlier, later) }
     }
   } by {
-    prove are_in_conflict_in(suite, folders.top, earlier, later)
     prove lists_pair(whole, earlier, later)
   }
 }
@@ -140,7 +128,6 @@ proof fn the_inner_ties_are_the_folders(
   prove every tie in found {
     tie_in(suite, folder, tie.earlier, tie.later) and is_real_in(tie, suite, folder)
   } by {
-    a_pair_conflicts_alike(suite, folder, inner, tie.earlier, tie.later)
     a_real_conflict_is_real_in(suite, folder, inner, tie)
     prove tie.machines.has(tie.machines[0]) and are_tied(inner, tie.earlier, tie.later)
   }

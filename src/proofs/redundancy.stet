@@ -29,7 +29,6 @@ proof fn removal_is_safe(suite: Suite, spare: Set<Int>, removed: [Int]) {
       the_default_holds(suite, removed, test, machine)
     } else {
       prove every at: Int { not is_in_group(suite, test, :anchors_on(machine), at) }
-      prove every at: Int { not is_anchor(suite, at, test, machine) }
 
       only_a_dispute_has_no_anchor(suite, test, machine)
       a_dispute_remains(suite, removed, test, machine)
@@ -198,7 +197,6 @@ proof fn removal_adds_no_accident(suite: Suite, spare: Set<Int>, removed: [Int])
     }
   } by {
     skips = entries_in_group(suite, test, :sole_skips)
-    prove every at: Int { skips.has(at) == never_run.is_sole_skip(suite, at, test) }
 
     prove skips.is_empty() or is_in_group(suite, test, :sole_skips, skips[0])
     prove skips.is_empty() or any at in skips { not spare.has(at) }

@@ -102,16 +102,6 @@ proof fn earlier_tests_are_in_earlier_cohorts(ties: Ties, suite: Suite, done: In
   }
 
   claim is_done_with_tests_before(ties, suite, suite.cohorts[done].tests[0])
-
-  cohort = suite.cohorts[done]
-  prove every test in suite.tests {
-    every at, own in suite.cohorts {
-      if own.tests.has(test) and at >= done { cohort.tests[0] <= test }
-    }
-  } by {
-    prove suite.cohorts.map(each => each.tests)[at] == own.tests
-    prove suite.cohorts.map(each => each.tests)[done] == cohort.tests
-  }
 }
 
 proof fn a_tie_in_a_tier_is_real(suite: Suite, cohort: Cohort, tier: Tier, tie: Conflict) {
@@ -127,5 +117,4 @@ proof fn a_tie_in_a_tier_is_real(suite: Suite, cohort: Cohort, tier: Tier, tie: 
   claim tie.is_real(suite)
 
   tiers.a_tier_decides_unless_overridden(suite, cohort, tier)
-  prove cohort.tests.has(cohort.tests[0])
 }
