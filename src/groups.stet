@@ -8,7 +8,8 @@ import ./anchors { is_anchor, only_passes }
 import ./never_run { is_sole_skip }
 import ./suite { Cohort, Suite }
 
-// Which of a test's groups is meant. A machine is given by its position in the suite.
+// Which of a test's groups is meant. A machine is given by its position in the suite. Only claims
+// name a single group, since the code works on a GroupSet.
 pub type Group = anchors_on(machine: Int) | sole_skips
 
 // No anchor has to stay where every entry only repeats the default.
